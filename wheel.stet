@@ -1,0 +1,129 @@
+// Finds the crank's position from the times of its wheel's teeth, by comparing each interval with
+// the one before it.
+
+import ./angles { revolution }
+import ./ticks { Tick }
+
+// The teeth that a wheel would have without its gap, so 36 for a 36-1 wheel. The angle from one
+// tooth to the next has to be exact.
+pub type Slots = Int where 12 <= it <= 120 and revolution % it == 0
+
+// After this many microseconds without a tooth, the engine has stopped.
+pub const stall_time = 500_000
+
+// The microseconds that the crank takes to turn by one slot.
+pub type Period = Int where 0 <= it < stall_time
+
+pub type Phase = stopped | searching | counting | synced
+
+pub table LossReason | description: Str {
+  early_tooth        | "a tooth came too soon"
+  late_tooth         | "a tooth came too late"
+  early_gap          | "a gap came before the count was full"
+  missed_gap         | "the count was full and no gap came"
+  stalled            | "the teeth stopped"
+}
+
+// `count` is the teeth that had followed the first one after the gap.
+pub data SyncLoss { at: Tick, reason: LossReason, count: Int }
+
+pub SyncLoss is Shown {
+  fn text(self) -> Text {
+    "lost sync at {@at} us, after tooth {@count}: {@reason.description}"
+  }
+}
+
+type Span = too_short | tooth | gap | too_long
+
+// A gap's upper limit leaves room for a cranking engine to slow down, but stays under the three
+// periods that a gap and a dropped tooth would take together.
+fn span_of(interval: Period, period: Period) -> Span {
+  if 2 * interval < period { return :too_short }
+  if interval < tooth_limit(period) { return :tooth }
+  if interval < gap_limit(period) { :gap } else { :too_long }
+}
+
+fn tooth_limit(period: Period) -> Int { (3 * period + 1) >> 1 }
+fn gap_limit(period: Period) -> Int { (11 * period + 3) >> 2 }
+
+pub type Wheel {
+  pub readonly slots: Slots,
+  pub readonly phase: Phase = :stopped,
+
+  // The first tooth after the gap is number 0, and the last before it is number `slots - 2`.
+  pub readonly count: Int = 0,
+  pub readonly last_tooth: Tick = 0,
+
+  // This is 0 until there has been an interval, which makes the first one too long.
+  pub readonly period: Period = 0,
+}
+  claim 0 <= @count <= @slots - 2
+  claim if @has_gap() { @period > 0 }
+
+pub fn Wheel.new(slots: Slots) -> Wheel { Wheel { slots } }
+
+pub fn Wheel.is_synced(self) -> Bool { @phase is :synced }
+pub fn Wheel.is_gap_next(self) -> Bool { @count == @slots - 2 }
+fn Wheel.has_gap(self) -> Bool { @phase is :counting | :synced }
+
+// Takes in a tooth, and says why if it cost the wheel its sync.
+pub fn Wheel.on_tooth(edit self, at: Tick) -> SyncLoss? {
+  interval = ticks.elapsed(@last_tooth, at)
+  @last_tooth = at
+  if @phase is :stopped or interval >= stall_time {
+    loss = @loss(at, :stalled)
+    @phase = :searching
+    @period = 0
+    return loss
+  }
+
+  span = span_of(interval, @period)
+  if @has_gap() and span == (if @is_gap_next() { Span.gap } else { Span.tooth }) {
+    if span is :gap {
+      @phase = :synced
+      @count = 0
+      @period = interval >> 1
+    } else {
+      @count += 1
+      @period = interval
+    }
+
+    return none
+  }
+
+  loss = @loss(at, reason_for(span))
+
+  // An unexpected gap may be the real one, unless it comes straight after another. Then the period
+  // is half of what it should be, and halving it again would make every tooth look like a gap.
+  if span is :gap and not (@has_gap() and @count == 0) {
+    @phase = :counting
+    @count = 0
+    @period = interval >> 1
+  } else {
+    @phase = :searching
+    @period = interval
+  }
+
+  loss
+}
+
+// Forgets the last tooth once it's too old, so that the clock can't wrap all the way around and
+// make it look recent.
+pub fn Wheel.check_for_stall(edit self, now: Tick) -> SyncLoss? {
+  if ticks.elapsed(@last_tooth, now) < stall_time { return none }
+  loss = @loss(now, :stalled)
+  @phase = :stopped
+  loss
+}
+
+// Only a wheel that has sync can lose it.
+fn Wheel.loss(self, at: Tick, reason: LossReason) -> SyncLoss? {
+  if @is_synced() { SyncLoss { at, reason, count: @count } } else { none }
+}
+
+table reason_for(unexpected: Span) -> LossReason {
+  :too_short => :early_tooth
+  :tooth     => :missed_gap
+  :gap       => :early_gap
+  :too_long  => :late_tooth
+}

@@ -1,0 +1,76 @@
+// Gives the wheel a tooth after each interval, and returns why it lost sync, each time that it did.
+fn Wheel.feed(edit self, intervals: [Int]) -> List<LossReason> {
+  var reasons = List<LossReason>()
+  for interval in intervals {
+    if @on_tooth(ticks.later(@last_tooth, interval)) is some(loss) { reasons.push(loss.reason) }
+  }
+
+  reasons
+}
+
+fn teeth(count: Size) -> List<Int> { List.filled(count, 1000) }
+fn one_turn(slots: Slots) -> List<Int> { teeth(slots - 2) + [2000] }
+
+fn synced_wheel() -> Wheel {
+  var wheel = Wheel(36)
+  expect wheel.feed(one_turn(36) + one_turn(36)).is_empty() and wheel.is_synced()
+  wheel
+}
+
+test "sync comes at the second gap, and not before" {
+  slots = each(12, 32, 36, 60, 120)
+  var wheel = Wheel(slots)
+  for interval in teeth(3) + [2000] + teeth(slots - 2) {
+    _ = wheel.feed([interval])
+    expect not wheel.is_synced()
+  }
+
+  _ = wheel.feed([2000])
+  expect wheel.is_synced() and wheel.count == 0 and wheel.period == 1000
+}
+
+test "a wheel with the wrong number of teeth never syncs" {
+  real_slots = each(18, 30, 40)
+  var wheel = Wheel(36)
+  for _ in 0..6 {
+    expect wheel.feed(one_turn(real_slots)).is_empty() and not wheel.is_synced()
+  }
+}
+
+test "each fault loses sync once, for its own reason, and the wheel recovers" {
+  (intervals, reason) = each(
+    (teeth(5) + [499], LossReason.early_tooth),
+    (teeth(5) + [0], LossReason.early_tooth),
+    (teeth(5) + [1500], LossReason.early_gap),
+    (teeth(34) + [1499], LossReason.missed_gap),
+    (teeth(34) + [2750], LossReason.late_tooth),
+    (teeth(5) + [500_000], LossReason.stalled),
+  )
+
+  var wheel = synced_wheel()
+  expect wheel.feed(intervals) == [reason] and not wheel.is_synced()
+  expect wheel.feed(one_turn(36) + one_turn(36)).is_empty() and wheel.is_synced()
+}
+
+test "intervals just inside the limits keep sync" {
+  var wheel = synced_wheel()
+  intervals = each([500], [1499], teeth(34) + [1500], teeth(34) + [2749])
+  expect wheel.feed(intervals).is_empty() and wheel.is_synced()
+}
+
+test "a glitch that halves the period doesn't make every tooth a gap" {
+  var wheel = Wheel(36)
+  _ = wheel.feed(teeth(4) + [500, 500] + one_turn(36) + one_turn(36))
+  expect wheel.is_synced()
+}
+
+test "a tooth that comes a whole wrap of the clock late isn't taken for the next one" {
+  var wheel = synced_wheel()
+  last = wheel.last_tooth
+  expect wheel.check_for_stall(last + 499_999) is none and wheel.is_synced()
+  expect wheel.check_for_stall(last + 500_000)?.reason == :stalled
+  expect wheel.feed([(1 << 32) + 1000]).is_empty() and wheel.period == 0
+}
+
+expect "{SyncLoss { at: 70, reason: :stalled, count: 3 }}"
+  == "lost sync at 70 us, after tooth 3: the teeth stopped"
