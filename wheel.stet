@@ -38,6 +38,9 @@ type Span = too_short | tooth | gap | too_long
 // A gap's upper limit leaves room for a cranking engine to slow down, but stays under the three
 // periods that a gap and a dropped tooth would take together.
 fn span_of(interval: Period, period: Period) -> Span {
+  claim (result is :tooth) == (period <= 2 * interval < 3 * period)
+  claim (result is :gap) == (6 * period <= 4 * interval < 11 * period)
+
   if 2 * interval < period { return :too_short }
   if interval < tooth_limit(period) { return :tooth }
   if interval < gap_limit(period) { :gap } else { :too_long }
@@ -56,11 +59,28 @@ pub type Wheel {
 
   // This is 0 until there has been an interval, which makes the first one too long.
   pub readonly period: Period = 0,
+
+  // What each interval so far has looked like.
+  spans: ProofOnly<List<Span>> = proof_only([]),
 }
   claim 0 <= @count <= @slots - 2
-  claim if @has_gap() { @period > 0 }
+  claim if @has_gap() { @period > 0 and has_run(@spans, @spans.size, @count) }
 
-pub fn Wheel.new(slots: Slots) -> Wheel { Wheel { slots } }
+  // Sync means that the latest gap came exactly a wheel's worth of teeth after the one before it.
+  claim if @is_synced() { has_run(@spans, @spans.size - @count - 1, @slots - 2) }
+
+// Whether the spans before `end` finish with a gap and then just this many ordinary teeth.
+spec fn has_run(spans: [Span], end: Int, teeth: Int) -> Bool {
+  0 <= teeth < end <= spans.size
+    and spans[end - teeth - 1] is :gap
+    and every i in end - teeth..end { spans[i] is :tooth }
+}
+
+pub fn Wheel.new(slots: Slots) -> Wheel {
+  claim result.phase is :stopped
+
+  Wheel { slots }
+}
 
 pub fn Wheel.is_synced(self) -> Bool { @phase is :synced }
 pub fn Wheel.is_gap_next(self) -> Bool { @count == @slots - 2 }
@@ -68,10 +88,26 @@ fn Wheel.has_gap(self) -> Bool { @phase is :counting | :synced }
 
 // Takes in a tooth, and says why if it cost the wheel its sync.
 pub fn Wheel.on_tooth(edit self, at: Tick) -> SyncLoss? {
+  spec passed = ticks.elapsed(old @last_tooth, at)
+  spec is_first = old @phase is :stopped or passed >= stall_time
+
+  claim @spans == old @spans + [if is_first { :too_long } else { span_of(passed, old @period) }]
+  claim (result is not none) == ((old self).is_synced() and not @is_synced())
+
+  // A wheel that turns steadily is counted, and gains sync at the end of the count and keeps it.
+  claim if (old self).has_gap() and not is_first {
+    if (old self).is_gap_next() {
+      @is_synced() == (span_of(passed, old @period) is :gap)
+    } else if span_of(passed, old @period) is :tooth {
+      @phase == old @phase and @count == old @count + 1
+    }
+  }
+
   interval = ticks.elapsed(@last_tooth, at)
   @last_tooth = at
   if @phase is :stopped or interval >= stall_time {
     loss = @loss(at, :stalled)
+    @spans = proof_only(@spans + [:too_long])
     @phase = :searching
     @period = 0
     return loss
@@ -79,6 +115,7 @@ pub fn Wheel.on_tooth(edit self, at: Tick) -> SyncLoss? {
 
   span = span_of(interval, @period)
   if @has_gap() and span == (if @is_gap_next() { Span.gap } else { Span.tooth }) {
+    @spans = proof_only(@spans + [span])
     if span is :gap {
       @phase = :synced
       @count = 0
@@ -95,7 +132,9 @@ pub fn Wheel.on_tooth(edit self, at: Tick) -> SyncLoss? {
 
   // An unexpected gap may be the real one, unless it comes straight after another. Then the period
   // is half of what it should be, and halving it again would make every tooth look like a gap.
-  if span is :gap and not (@has_gap() and @count == 0) {
+  follows_gap = @has_gap() and @count == 0
+  @spans = proof_only(@spans + [span])
+  if span is :gap and not follows_gap {
     @phase = :counting
     @count = 0
     @period = interval >> 1
@@ -110,6 +149,14 @@ pub fn Wheel.on_tooth(edit self, at: Tick) -> SyncLoss? {
 // Forgets the last tooth once it's too old, so that the clock can't wrap all the way around and
 // make it look recent.
 pub fn Wheel.check_for_stall(edit self, now: Tick) -> SyncLoss? {
+  claim if ticks.elapsed(@last_tooth, now) >= stall_time {
+    @phase is :stopped
+  } else {
+    identical(self, old self)
+  }
+
+  claim (result is not none) == ((old self).is_synced() and not @is_synced())
+
   if ticks.elapsed(@last_tooth, now) < stall_time { return none }
   loss = @loss(now, :stalled)
   @phase = :stopped
