@@ -4,8 +4,13 @@ pub module
 
 must not panic
 
+import ./tables
 import ./ticks
 import ./wheel
+
+pub type Dwell = tables.Dwell
+
+pub type AdvanceDegrees = tables.AdvanceDegrees
 
 // A reading of the board's clock, which counts microseconds and wraps.
 pub type Tick = ticks.Tick
@@ -13,3 +18,6 @@ pub type Tick = ticks.Tick
 pub type Slots = wheel.Slots
 pub type SyncLoss = wheel.SyncLoss
 pub type LossReason = wheel.LossReason
+pub type Load = tables.Load
+pub type AdvanceTable = tables.AdvanceTable
+pub type DwellTable = tables.DwellTable
