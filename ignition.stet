@@ -4,6 +4,8 @@ pub module
 
 must not panic
 
+import ./angles
+import ./rotor
 import ./tables
 import ./ticks
 import ./wheel
@@ -21,3 +23,6 @@ pub type LossReason = wheel.LossReason
 pub type Load = tables.Load
 pub type AdvanceTable = tables.AdvanceTable
 pub type DwellTable = tables.DwellTable
+pub type Angle = angles.Angle
+pub type Coil = rotor.Coil
+pub type CoilCount = rotor.CoilCount

@@ -1,0 +1,66 @@
+// Does the job of a distributor's rotor: it knows which coil is next, and how far the crank has to
+// turn to bring that coil's pistons to top dead center.
+//
+// A coil's revolution runs from one bottom dead center to the next. Its turn begins with that
+// revolution, and ends when it fires or when it's too late to.
+
+import ./angles { Angle, Sweep, degree, revolution }
+
+// Each coil sparks two cylinders at once, so a six has three coils.
+pub type CoilCount = Int where 1 <= it <= 4
+
+// Coils are numbered in firing order.
+pub type Coil = Int where 0 <= it < 4
+
+// This far past top dead center, a spark does little but heat the exhaust.
+pub const latest_spark = 20 * degree
+
+const half_turn = revolution / 2
+
+// The angle from the last tooth to a top dead center, which is negative once that has passed.
+pub type Lead = Int where -latest_spark < it <= revolution + half_turn
+
+pub type Rotor {
+  pub readonly coils: CoilCount,
+  pub readonly top_dead_center: Angle,
+  pub readonly coil: Coil,
+  pub readonly lead: Lead,
+  spacing: Int,
+}
+  claim @coil < @coils and @spacing == revolution / @coils
+
+// Returns a rotor for a crank that's at the first tooth after the gap. `top_dead_center` is coil
+// 0's.
+pub fn Rotor.new(coils: CoilCount, top_dead_center: Angle) -> Rotor {
+  spacing = revolution / coils
+  coil = (coils - top_dead_center / spacing) % coils
+  Rotor { coils, top_dead_center, coil, lead: top_dead_center % spacing, spacing }
+}
+
+// Whether the next coil's turn has begun.
+pub fn Rotor.is_ready(self) -> Bool { @lead <= half_turn }
+
+// Follows the crank to the next tooth. Returns true if that ends a coil's turn.
+pub fn Rotor.turn(edit self, sweep: Sweep) -> Bool {
+  lead = @lead - sweep
+  if lead > -latest_spark {
+    @lead = lead
+    return false
+  }
+
+  @lead = lead + @spacing
+  @coil = @following_coil()
+  true
+}
+
+// Ends the turn of a coil that has fired.
+pub fn Rotor.move_on(edit self) {
+  proved require @is_ready()
+
+  @lead += @spacing
+  @coil = @following_coil()
+}
+
+fn Rotor.following_coil(self) -> Coil {
+  if @coil + 1 < @coils { @coil + 1 } else { 0 }
+}
