@@ -5,6 +5,7 @@ pub module
 must not panic
 
 import ./angles
+import ./forecast
 import ./rotor
 import ./tables
 import ./ticks

@@ -1,0 +1,48 @@
+// Predicts when a coil should charge and fire, supposing that the crank keeps the speed that it had
+// at the last tooth. Each delay is in microseconds after that tooth.
+
+import ./angles { Sweep, revolution }
+import ./rotor { Lead, latest_spark }
+import ./tables { Advance, Dwell }
+import ./wheel { Period, Slots }
+
+pub data Forecast {
+  slots: Slots,
+  period: Period,
+
+  // The angle to the next tooth, and the delay at which that tooth would be too late to keep sync.
+  next_sweep: Sweep,
+  overdue: Int,
+  advance: Advance,
+  dwell: Dwell,
+}
+
+// How many microseconds have passed since the last tooth.
+pub type Waited = Int where 0 <= it < 1 << 32
+
+// Says when to start charging, which is `waited` if that's now. It's none if the decision should be
+// left to the next tooth, since the crank may be stopping, or if no useful spark could come of it.
+pub fn Forecast.charge_delay(self, lead: Lead, waited: Waited) -> Waited? {
+  start = max(@time_to(lead - @advance) - @dwell, waited)
+  if start >= @overdue { return none }
+  if start + @least_charge() > @time_to(lead + latest_spark) { return none }
+  start
+}
+
+// Says how long a charge should last in all, if it began at the delay `began`, which may be
+// negative.
+pub fn Forecast.charge_length(self, lead: Lead, began: i32, longest: Dwell) -> Dwell {
+  claim result <= longest
+
+  angle = lead - @advance
+
+  // If a tooth should come before the spark, the spark waits a slot for it. Otherwise a crank
+  // that's slowing against compression would get its spark early, and could be kicked backward.
+  patience = if angle >= @next_sweep { @period } else { 0 }
+  min(max(@time_to(angle) + patience - began, @least_charge()), longest)
+}
+
+// When the crank speeds up, a spark that's slightly late is better than one that's too weak.
+fn Forecast.least_charge(self) -> Dwell { (@dwell + 1) >> 1 }
+
+inline fn Forecast.time_to(self, angle: Int) -> Int { angle * (@period * @slots) / revolution }
