@@ -1,19 +1,18 @@
 // An ignition driver for a crank wheel with one missing tooth.
+//
+// Provide a Board, and call `on_tooth` and `on_timer` from its interrupts. One call mustn't
+// interrupt another.
 
 pub module
 
 must not panic
 
 import ./angles
-import ./forecast
-import ./rotor
+import ./forecast { Forecast, Waited }
+import ./rotor { Rotor }
 import ./tables
 import ./ticks
-import ./wheel
-
-pub type Dwell = tables.Dwell
-
-pub type AdvanceDegrees = tables.AdvanceDegrees
+import ./wheel { Wheel }
 
 // A reading of the board's clock, which counts microseconds and wraps.
 pub type Tick = ticks.Tick
@@ -22,8 +21,179 @@ pub type Slots = wheel.Slots
 pub type SyncLoss = wheel.SyncLoss
 pub type LossReason = wheel.LossReason
 pub type Load = tables.Load
+pub type AdvanceDegrees = tables.AdvanceDegrees
 pub type AdvanceTable = tables.AdvanceTable
+pub type Dwell = tables.Dwell
 pub type DwellTable = tables.DwellTable
 pub type Angle = angles.Angle
 pub type Coil = rotor.Coil
 pub type CoilCount = rotor.CoilCount
+
+// Angles are in hundredths of a degree.
+pub const degree = angles.degree
+
+// The charge timer starts a charge, and the spark timer ends it. Between charges, the spark timer
+// watches for a stall.
+pub type Timer = charge | spark
+
+pub port Board {
+  // Asks for one call of `on_timer`, in place of any that this timer was set for. If `at` has just
+  // passed, the timer has to expire at once, and not wait for the clock to wrap.
+  set_timer(timer: Timer, at: Tick)
+  stop_timer(timer: Timer)
+  start_charge(coil: Coil)
+
+  // Cuts a coil's current, which makes the spark.
+  fire(coil: Coil)
+  log_sync_loss(loss: SyncLoss)
+}
+
+pub data Setup {
+  slots: Slots,
+  coils: CoilCount,
+
+  // How far the crank turns from the first tooth after the gap to coil 0's top dead center.
+  top_dead_center: Angle,
+  advance: AdvanceTable = tables.stock_advance,
+  dwell: DwellTable = tables.stock_dwell,
+
+  // The most microseconds that a coil may charge for.
+  charge_limit: Dwell = 9000,
+
+  // The most microseconds that the board takes from a timer's expiry to switching a coil. Every
+  // charge is planned to end this much short of the limit.
+  timer_latency: u16 = 100,
+}
+
+// The dwell table asks for a charge that the limit, less the timer's latency, doesn't allow.
+pub data DwellOverLimit { dwell: Dwell, longest: Int }
+
+pub DwellOverLimit is Shown {
+  fn text(self) -> Text {
+    "a dwell of {@dwell} us is over the {@longest} us that charge_limit and timer_latency allow"
+  }
+}
+
+data Charge { coil: Coil, began: Tick, length: Dwell }
+
+pub type Driver {
+  pub readonly setup: Setup,
+  longest_charge: Dwell,
+  wheel: Wheel,
+
+  // These two only mean something while the wheel has sync.
+  rotor: Rotor,
+  forecast: Forecast,
+  charge: Charge? = none,
+}
+  claim if @charge is not none and @wheel.is_synced() { @rotor.is_ready() }
+  claim if @charge is not none { @wheel.phase is not :counting }
+
+// The board should start with its coils off and its timers stopped.
+pub fn Driver.new(setup: Setup) -> Driver fails DwellOverLimit uses nothing {
+  longest = setup.charge_limit - setup.timer_latency
+  for dwell in setup.dwell {
+    if dwell > longest { fail DwellOverLimit { dwell, longest } }
+  }
+
+  crank = Wheel(setup.slots)
+  Driver {
+    setup,
+    longest_charge: longest,
+    wheel: crank,
+    rotor: Rotor(setup.coils, setup.top_dead_center),
+    forecast: make_forecast(setup, crank, millivolts: 0, load: 0),
+  }
+}
+
+pub fn Driver.is_synced(self) -> Bool uses nothing { @wheel.is_synced() }
+
+// The speed over the last interval, or 0 without sync.
+pub fn Driver.rpm(self) -> Int uses nothing { @wheel.rpm() }
+
+// Call this for each tooth, in order, with the time that the hardware captured.
+pub fn Driver.on_tooth(edit self, at: Tick, battery_millivolts: u16, load: Load) uses Board {
+  was_synced = @wheel.is_synced()
+  sweep = @wheel.next_sweep()
+  loss = @wheel.on_tooth(at)
+  if @wheel.is_synced() {
+    if not was_synced {
+      @rotor = Rotor(@setup.coils, @setup.top_dead_center)
+    } else if @rotor.turn(sweep) and @charge.take() is some(charge) {
+      Board.fire(charge.coil)
+    }
+
+    @forecast = make_forecast(@setup, @wheel, battery_millivolts, load)
+    if edit @charge is some(charge) {
+      began = ticks.offset(at, charge.began)
+      charge.length = @forecast.charge_length(@rotor.lead, i32(began), @longest_charge)
+    }
+  } else if @charge is not none {
+    // This coil still has to fire. Counting only after that keeps its next spark a revolution away.
+    @wheel.restart_count()
+  }
+
+  // The spark timer would see to this too, unless a flood of false teeth kept its interrupt out.
+  if @charge is some(charge) and ticks.offset(charge.began, at) >= charge.length { @fire() }
+  @set_timers(waited: 0)
+  if loss is some(lost) { Board.log_sync_loss(lost) }
+}
+
+// Call this when either timer expires, with the time as it is now. It only does what's due, so an
+// extra call, as from a timer that expired just as it was being revised, does no harm.
+pub fn Driver.on_timer(edit self, now: Tick) uses Board {
+  if @charge is some(charge) and ticks.elapsed(charge.began, now) >= charge.length { @fire() }
+  loss = @wheel.check_for_stall(now)
+  waited = ticks.elapsed(@wheel.last_tooth, now)
+  if @charge_delay(waited) == waited {
+    length = @forecast.charge_length(@rotor.lead, i32(waited), @longest_charge)
+    @charge = Charge { coil: @rotor.coil, began: now, length }
+
+    // The timer that will end the charge is set before the charge begins.
+    @set_timers(waited)
+    Board.start_charge(@rotor.coil)
+  } else {
+    @set_timers(waited)
+  }
+
+  if loss is some(lost) { Board.log_sync_loss(lost) }
+}
+
+fn make_forecast(setup: Setup, crank: Wheel, millivolts: u16, load: Load) -> Forecast {
+  Forecast {
+    slots: crank.slots,
+    period: crank.period,
+    next_sweep: crank.next_sweep(),
+    overdue: crank.overdue(),
+    advance: tables.advance_at(setup.advance, crank.rpm(), load),
+    dwell: tables.dwell_at(setup.dwell, millivolts),
+  }
+}
+
+// How long after the last tooth the next charge should start, if one should.
+fn Driver.charge_delay(self, waited: Waited) -> Waited? {
+  if @charge is not none or not @wheel.is_synced() or not @rotor.is_ready() { return none }
+  @forecast.charge_delay(@rotor.lead, waited)
+}
+
+fn Driver.fire(edit self) {
+  charge = @charge.take() else return
+  Board.fire(charge.coil)
+  if @wheel.is_synced() { @rotor.move_on() }
+}
+
+fn Driver.set_timers(self, waited: Waited) {
+  if @charge is some(charge) {
+    Board.set_timer(:spark, ticks.later(charge.began, charge.length))
+  } else if @wheel.phase is :stopped {
+    Board.stop_timer(:spark)
+  } else {
+    Board.set_timer(:spark, ticks.later(@wheel.last_tooth, wheel.stall_time))
+  }
+
+  if @charge_delay(waited) is some(delay) {
+    Board.set_timer(:charge, ticks.later(@wheel.last_tooth, delay))
+  } else {
+    Board.stop_timer(:charge)
+  }
+}

@@ -1,7 +1,7 @@
 // Finds the crank's position from the times of its wheel's teeth, by comparing each interval with
 // the one before it.
 
-import ./angles { revolution }
+import ./angles { Sweep, degree, revolution }
 import ./ticks { Tick }
 
 // The teeth that a wheel would have without its gap, so 36 for a 36-1 wheel. The angle from one
@@ -51,6 +51,7 @@ fn gap_limit(period: Period) -> Int { (11 * period + 3) >> 2 }
 
 pub type Wheel {
   pub readonly slots: Slots,
+  pub readonly pitch: Sweep,
   pub readonly phase: Phase = :stopped,
 
   // The first tooth after the gap is number 0, and the last before it is number `slots - 2`.
@@ -63,6 +64,7 @@ pub type Wheel {
   // What each interval so far has looked like.
   spans: ProofOnly<List<Span>> = proof_only([]),
 }
+  claim @pitch * @slots == revolution and @pitch <= 30 * degree
   claim 0 <= @count <= @slots - 2
   claim if @has_gap() { @period > 0 and has_run(@spans, @spans.size, @count) }
 
@@ -79,12 +81,25 @@ spec fn has_run(spans: [Span], end: Int, teeth: Int) -> Bool {
 pub fn Wheel.new(slots: Slots) -> Wheel {
   claim result.phase is :stopped
 
-  Wheel { slots }
+  Wheel { slots, pitch: revolution / slots }
 }
 
 pub fn Wheel.is_synced(self) -> Bool { @phase is :synced }
-pub fn Wheel.is_gap_next(self) -> Bool { @count == @slots - 2 }
+fn Wheel.is_gap_next(self) -> Bool { @count == @slots - 2 }
 fn Wheel.has_gap(self) -> Bool { @phase is :counting | :synced }
+
+pub fn Wheel.next_sweep(self) -> Sweep {
+  if @is_gap_next() { 2 * @pitch } else { @pitch }
+}
+
+// The shortest interval that would be too long for the next tooth.
+pub fn Wheel.overdue(self) -> Int {
+  if @is_gap_next() { gap_limit(@period) } else { tooth_limit(@period) }
+}
+
+pub fn Wheel.rpm(self) -> Int {
+  if @is_synced() { 60_000_000 / (@period * @slots) } else { 0 }
+}
 
 // Takes in a tooth, and says why if it cost the wheel its sync.
 pub fn Wheel.on_tooth(edit self, at: Tick) -> SyncLoss? {
@@ -161,6 +176,11 @@ pub fn Wheel.check_for_stall(edit self, now: Tick) -> SyncLoss? {
   loss = @loss(now, :stalled)
   @phase = :stopped
   loss
+}
+
+// Abandons a count that's under way, so that it starts again at the next gap.
+pub fn Wheel.restart_count(edit self) {
+  if @phase is :counting { @phase = :searching }
 }
 
 // Only a wheel that has sync can lose it.
