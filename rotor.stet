@@ -1,8 +1,8 @@
 // Does the job of a distributor's rotor: it knows which coil is next, and how far the crank has to
 // turn to bring that coil's pistons to top dead center.
 //
-// A coil's revolution runs from one bottom dead center to the next. Its turn begins with that
-// revolution, and ends when it fires or when it's too late to.
+// A coil's revolution runs from one bottom dead center to the next. It has one turn in each, which
+// ends when it fires or when it's too late to.
 
 import ./angles { Angle, Sweep, degree, revolution }
 
@@ -15,10 +15,12 @@ pub type Coil = Int where 0 <= it < 4
 // This far past top dead center, a spark does little but heat the exhaust.
 pub const latest_spark = 20 * degree
 
-const half_turn = revolution / 2
+// A turn begins this far before top dead center. That's well after bottom dead center, so that a
+// false tooth, which puts the count ahead of the crank, doesn't move it into the last revolution.
+const earliest_charge = 150 * degree
 
 // The angle from the last tooth to a top dead center, which is negative once that has passed.
-pub type Lead = Int where -latest_spark < it <= revolution + half_turn
+pub type Lead = Int where -latest_spark < it <= revolution + earliest_charge
 
 pub type Rotor {
   pub readonly coils: CoilCount,
@@ -38,7 +40,7 @@ pub fn Rotor.new(coils: CoilCount, top_dead_center: Angle) -> Rotor {
 }
 
 // Whether the next coil's turn has begun.
-pub fn Rotor.is_ready(self) -> Bool { @lead <= half_turn }
+pub fn Rotor.is_ready(self) -> Bool { @lead <= earliest_charge }
 
 // Follows the crank to the next tooth. Returns true if that ends a coil's turn.
 pub fn Rotor.turn(edit self, sweep: Sweep) -> Bool {

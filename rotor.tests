@@ -10,10 +10,10 @@ test "a coil that doesn't fire loses its turn 20 degrees after top dead center" 
   expect rotor.turn(10 * degree) and rotor.coil == 1 and rotor.lead == 160 * degree
 }
 
-test "a lone coil that has fired waits for bottom dead center" {
+test "a lone coil that has fired waits until 30 degrees after bottom dead center" {
   var rotor = Rotor(1, 30 * degree)
   rotor.move_on()
-  for _ in 0..21 {
+  for _ in 0..24 {
     expect not rotor.is_ready()
     _ = rotor.turn(10 * degree)
   }
