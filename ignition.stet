@@ -5,7 +5,8 @@
 
 pub module
 
-must not panic
+// The stricter `must not panic` would be forced on every caller's Board too.
+must only panic explicitly
 
 import ./angles
 import ./forecast { Forecast, Waited }

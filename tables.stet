@@ -27,11 +27,18 @@ const load_step = 25
 const millivolt_step = 2000
 
 pub fn advance_at(cells: AdvanceTable, rpm: Int, load: Load) -> Advance {
-  (column, across) = locate(rpm, first: 500, step: rpm_step, entries: 12)
   (row, down) = locate(load, first: 0, step: load_step, entries: 5)
-  upper = blend(cells[row][column], cells[row][column + 1], across, rpm_step)
-  lower = blend(cells[row + 1][column], cells[row + 1][column + 1], across, rpm_step)
+  upper = advance_in_row(cells[row], rpm)
+  lower = advance_in_row(cells[row + 1], rpm)
   blend(upper, lower, down, load_step) / (rpm_step * load_step / degree)
+}
+
+// Degrees, multiplied by `rpm_step`.
+type RowAdvance = Int where -10 * rpm_step <= it <= 50 * rpm_step
+
+fn advance_in_row(row: [AdvanceDegrees; 12], rpm: Int) -> RowAdvance {
+  (column, across) = locate(rpm, first: 500, step: rpm_step, entries: 12)
+  blend(row[column], row[column + 1], across, rpm_step)
 }
 
 pub fn dwell_at(cells: DwellTable, millivolts: u16) -> Dwell {

@@ -1,0 +1,27 @@
+// This file is only here for its proofs, and the package's users can't import it.
+
+import cost
+
+import ./ignition { Board, Coil, Driver, Load, SyncLoss, Tick, Timer }
+
+// With a board that does nothing, the claims below are about the driver's own work.
+type IdleBoard {}
+
+IdleBoard is Board {
+  fn set_timer(self, _timer: Timer, _at: Tick) {}
+  fn stop_timer(self, _timer: Timer) {}
+  fn start_charge(self, _coil: Coil) {}
+  fn fire(self, _coil: Coil) {}
+  fn log_sync_loss(self, _loss: SyncLoss) {}
+}
+
+pub fn handle_interrupts(edit driver: Driver, at: Tick, millivolts: u16, load: Load, now: Tick) {
+  claim never panics
+  claim never allocates
+  claim cost.steps() <= 0
+
+  with Board = IdleBoard {} {
+    driver.on_tooth(at, millivolts, load)
+    driver.on_timer(now)
+  }
+}

@@ -1,0 +1,177 @@
+// These tests spin a wheel by a script, and judge the sparks by where the crank really was.
+
+import ./ignition { CoilCount, Slots, degree }
+
+// `passed` has the time at which each slot went by the sensor, whether or not it had a tooth.
+type Spinner { rig: Rig, period: Int, millivolts: u16 = 14_000, passed: List<Int> = [0] }
+
+fn Spinner.pulse(edit self, at: Int) {
+  @rig.run_until(max(at + 5, @rig.now()))
+  @rig.tooth(at, @millivolts, 50)
+}
+
+fn Spinner.last_slot(self) -> Int { @passed[@passed.size - 1] }
+
+// Slot 0 has the first tooth after the gap.
+fn Spinner.spin(edit self, slots: Int, is_sensed: Bool = true) {
+  for _ in 0..slots {
+    at = @last_slot() + @period
+    @passed.push(at)
+    if is_sensed and @passed.size % @rig.driver.setup.slots != 0 { @pulse(at) }
+  }
+}
+
+// The degrees that the crank has turned since a coil's first top dead center.
+fn Spinner.degrees_at(self, time: Int, coil: Coil) -> F64 {
+  setup = @rig.driver.setup
+  slot = @passed.partition_point(at => at <= time) - 1
+  part = if @passed.get(slot + 1) is some(next) {
+    F64(time - @passed[slot]) / F64(next - @passed[slot])
+  } else {
+    0.0
+  }
+
+  first = F64(setup.top_dead_center) / 100.0 + 360.0 * F64(coil) / F64(setup.coils)
+  (F64(slot) + part) * 360.0 / F64(setup.slots) - first
+}
+
+fn Spinner.revolution_of(self, spark: Spark) -> F64 {
+  (@degrees_at(spark.at, spark.coil) / 360.0 + 0.5).floor()
+}
+
+fn Spinner.advance_of(self, spark: Spark) -> F64 {
+  360.0 * @revolution_of(spark) - @degrees_at(spark.at, spark.coil)
+}
+
+// A charge has to wait for a tooth within 150 degrees of top dead center. On a coarse wheel, the
+// gap can make that tooth late enough to shorten the dwell.
+fn Spinner.turn_began(self, spark: Spark) -> Int {
+  earliest = 360.0 * @revolution_of(spark) - 150.0
+  slot = @passed.partition_point(at => @degrees_at(at, spark.coil) < earliest)
+  @passed[if (slot + 1) % @rig.driver.setup.slots == 0 { slot + 1 } else { slot }]
+}
+
+test "at a steady speed every coil fires once a revolution, at the table's angle" {
+  slots: Slots = each(12, 36, 60)
+  coils: CoilCount = each(1..=4)
+  top_dead_center = each(0, 15, 65, 359) * degree
+  (rpm, advance) = each((100, 4.0), (1250, 13.0), (4000, 34.0))
+  setup = Setup { slots, coils, top_dead_center, timer_latency: 5 }
+  var spinner = Spinner { rig: Rig(setup), period: 60_000_000 / (rpm * slots) }
+  spinner.spin(8 * slots)
+
+  sparks = spinner.rig.sparks().filter(spark => spark.at > spinner.passed[3 * slots])
+  expect sparks.size >= 5 * coils - 1 and spinner.rig.losses().is_empty()
+  for i, spark in sparks {
+    expect (spinner.advance_of(spark) - advance).abs() < 0.5
+    start = max(spark.at - 3000, spinner.turn_began(spark))
+    expect (spark.charged_from - start).abs() < 30
+    expect spark.coil == (sparks[0].coil + i) % coils
+  }
+}
+
+test "a V8 that has no time for the whole dwell shortens it, and keeps its timing" {
+  setup = Setup { slots: 36, coils: 4, top_dead_center: 50 * degree, timer_latency: 5 }
+  var spinner = Spinner { rig: Rig(setup), period: 250 }
+  spinner.spin(10 * 36)
+  for spark in spinner.rig.sparks().last_items(24) {
+    expect (spinner.advance_of(spark) - 35.0).abs() < 0.5
+    expect 2200 < spark.at - spark.charged_from <= 2270
+  }
+}
+
+type Percent = Int where 1 <= it < 100
+type Wheel = small | common | fine
+
+type Upset =
+  | nothing
+  | slower(Percent)
+  | faster(Percent)
+  | battery(u16)
+  | dropped_tooth
+  | false_tooth(Percent)
+  | pause(u16)
+  | pause_for_a_wrap
+
+data Trial {
+  wheel: Wheel,
+  coils: CoilCount,
+  top_dead_center: ignition.Angle,
+  advance: ignition.AdvanceTable,
+  speed: Percent,
+  steps: List<(Upset, Percent)>,
+}
+
+// Runs each upset and then some good teeth, and ends by stopping the crank.
+fn Trial.run(self, clock: Tick) -> Spinner {
+  slots = [24, 36, 60][Int(@wheel)]
+  setup = Setup { slots, coils: @coils, top_dead_center: @top_dead_center, advance: @advance }
+  var spinner = Spinner { rig: Rig(setup, clock), period: 600_000 / (@speed * slots) }
+
+  // The first gap ends at slot `slots`, and the count is full a revolution later.
+  spinner.spin(2 * slots - 1)
+  expect spinner.rig.sparks().is_empty() and not spinner.rig.is_charging()
+  spinner.spin(1)
+  expect spinner.rig.driver.is_synced()
+
+  for (upset, teeth) in @steps {
+    spinner.suffer(upset)
+    spinner.spin(teeth)
+  }
+
+  spinner.rig.run_until(spinner.rig.now() + 1_000_000)
+  spinner
+}
+
+fn Spinner.suffer(edit self, upset: Upset) {
+  match upset {
+    :nothing => {}
+    :slower(percent) => @period = min(@period * (100 + percent) / 100, 600_000)
+    :faster(percent) => @period = max(@period * 100 / (100 + percent), 20)
+    :battery(millivolts) => @millivolts = millivolts
+    :dropped_tooth => @spin(1, is_sensed: false)
+    :false_tooth(percent) => {
+      @pulse(@last_slot() + @period * percent / 100)
+      @spin(1)
+    }
+    :pause(tens) => @pause(10 * Int(tens))
+    :pause_for_a_wrap => @pause(1 << 32)
+  }
+}
+
+fn Spinner.pause(edit self, micros: Int) {
+  @period += micros
+  @spin(1)
+  @period -= micros
+}
+
+test "whatever goes wrong, no coil is overcharged or fires twice in a revolution" (trial: Trial) {
+  spinner = trial.run(0)
+  expect not spinner.rig.is_charging() and not spinner.rig.driver.is_synced()
+  expect not spinner.rig.losses().is_empty()
+
+  var fired_in = [-9.0; 4]
+  for spark in spinner.rig.sparks() {
+    expect spark.at - spark.charged_from <= 9000
+    expect spinner.revolution_of(spark) > fired_in[spark.coil]
+    fired_in[spark.coil] = spinner.revolution_of(spark)
+  }
+}
+
+test "it makes no difference where the clock wraps" (trial: Trial, when: Percent) {
+  plain = trial.run(0)
+  clock = u32.wrap(-plain.passed[plain.passed.size * when / 100] - 1)
+  wrapped = trial.run(clock)
+  expect wrapped.rig.sparks() == plain.rig.sparks()
+  expect wrapped.rig.losses()
+    == plain.rig.losses().map(loss => SyncLoss { ..loss, at: loss.at +% clock })
+}
+
+test "a pause of exactly one wrap of the clock is a stall" {
+  var spinner = Spinner { rig: Rig(Setup { slots: 36, coils: 3, top_dead_center: 0 }), period: 999 }
+  spinner.spin(each(72..108))
+  spinner.pause(1 << 32)
+  spinner.spin(2)
+  expect spinner.rig.losses().map(loss => loss.reason) == [:stalled]
+  expect not spinner.rig.driver.is_synced()
+}
