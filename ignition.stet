@@ -77,6 +77,8 @@ pub DwellOverLimit is Shown {
 
 data Charge { coil: Coil, began: Tick, length: Dwell }
 
+fn Charge.end(self) -> Tick { ticks.later(@began, @length) }
+
 pub type Driver {
   pub readonly setup: Setup,
   longest_charge: Dwell,
@@ -89,6 +91,26 @@ pub type Driver {
 }
   claim if @charge is not none and @wheel.is_synced() { @rotor.is_ready() }
   claim if @charge is not none { @wheel.phase is not :counting }
+  claim @longest_charge + @setup.timer_latency == @setup.charge_limit
+  claim if @charge is some(charge) { charge.length <= @longest_charge }
+
+  // These cover both handlers, and any that's added later.
+  claim every pub method except [is_synced, rpm] {
+    before Board.start_charge(_) { (old self).is_synced() }
+  }
+
+  claim every pub method except [is_synced, rpm] {
+    if @charge is some(charge) {
+      last Board.set_timer(timer, time) returned _
+        and timer is :spark
+        and time == charge.end()
+        and Board.stop_timer(timer: :spark) never called
+    }
+  }
+
+  claim every pub method except [is_synced, rpm] {
+    Board.log_sync_loss.calls.size == Int((old self).is_synced() and not @is_synced())
+  }
 
 // The board should start with its coils off and its timers stopped.
 pub fn Driver.new(setup: Setup) -> Driver fails DwellOverLimit uses nothing {
@@ -114,6 +136,13 @@ pub fn Driver.rpm(self) -> Int uses nothing { @wheel.rpm() }
 
 // Call this for each tooth, in order, with the time that the hardware captured.
 pub fn Driver.on_tooth(edit self, at: Tick, battery_millivolts: u16, load: Load) uses Board {
+  claim Board.start_charge never called
+
+  // A charge either goes on, with the spark timer set to end it, or its coil is fired.
+  claim if old @charge is some(was) and not Board.fire(was.coil) called {
+    @charge is some(charge) and charge.coil == was.coil and charge.began == was.began
+  }
+
   was_synced = @wheel.is_synced()
   sweep = @wheel.next_sweep()
   loss = @wheel.on_tooth(at)
@@ -143,6 +172,20 @@ pub fn Driver.on_tooth(edit self, at: Tick, battery_millivolts: u16, load: Load)
 // Call this when either timer expires, with the time as it is now. It only does what's due, so an
 // extra call, as from a timer that expired just as it was being revised, does no harm.
 pub fn Driver.on_timer(edit self, now: Tick) uses Board {
+  claim Board.start_charge.calls.size <= 1
+  claim every Board.start_charge(coil) returned _ {
+    @is_synced() and @charge is some(charge) and charge.coil == coil and charge.began == now
+  }
+
+  // A coil is fired once its time is up, and until then its charge stays as it was.
+  claim if old @charge is some(was) {
+    if ticks.elapsed(was.began, now) >= was.length {
+      Board.fire(was.coil) called
+    } else {
+      @charge == was and Board.start_charge never called
+    }
+  }
+
   if @charge is some(charge) and ticks.elapsed(charge.began, now) >= charge.length { @fire() }
   loss = @wheel.check_for_stall(now)
   waited = ticks.elapsed(@wheel.last_tooth, now)
@@ -184,17 +227,17 @@ fn Driver.fire(edit self) {
 }
 
 fn Driver.set_timers(self, waited: Waited) {
-  if @charge is some(charge) {
-    Board.set_timer(:spark, ticks.later(charge.began, charge.length))
-  } else if @wheel.phase is :stopped {
-    Board.stop_timer(:spark)
-  } else {
-    Board.set_timer(:spark, ticks.later(@wheel.last_tooth, wheel.stall_time))
-  }
-
   if @charge_delay(waited) is some(delay) {
     Board.set_timer(:charge, ticks.later(@wheel.last_tooth, delay))
   } else {
     Board.stop_timer(:charge)
+  }
+
+  if @charge is some(charge) {
+    Board.set_timer(:spark, charge.end())
+  } else if @wheel.phase is :stopped {
+    Board.stop_timer(:spark)
+  } else {
+    Board.set_timer(:spark, ticks.later(@wheel.last_tooth, wheel.stall_time))
   }
 }
