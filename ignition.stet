@@ -89,7 +89,12 @@ pub type Driver {
   forecast: Forecast,
   charge: Charge? = none,
 }
-  claim if @charge is not none and @wheel.is_synced() { @rotor.is_ready() }
+  claim @rotor.coils == @setup.coils and @rotor.top_dead_center == @setup.top_dead_center
+  claim if @wheel.is_synced() { @rotor.is_at(@wheel.angle()) }
+  claim if @charge is some(charge) and @wheel.is_synced() {
+    @rotor.is_ready() and charge.coil == @rotor.coil
+  }
+
   claim if @charge is not none { @wheel.phase is not :counting }
   claim @longest_charge + @setup.timer_latency == @setup.charge_limit
   claim if @charge is some(charge) { charge.length <= @longest_charge }
@@ -111,6 +116,17 @@ pub type Driver {
   claim every pub method except [is_synced, rpm] {
     Board.log_sync_loss.calls.size == Int((old self).is_synced() and not @is_synced())
   }
+
+  // A spark uses up its coil's turn. `on_tooth` claims when a coil gets another.
+  claim every pub method except [is_synced, rpm] {
+    Board.fire.calls.size <= 1
+      and every Board.fire(coil) returned _ { (old self).may_fire(coil) and not @may_fire(coil) }
+  }
+
+// Without sync, only a coil that's already charging has a turn.
+spec fn Driver.may_fire(self, coil: Int) -> Bool {
+  if @wheel.is_synced() { @rotor.has_turn(coil) } else { @charge?.coil == coil }
+}
 
 // The board should start with its coils off and its timers stopped.
 pub fn Driver.new(setup: Setup) -> Driver fails DwellOverLimit uses nothing {
@@ -141,6 +157,18 @@ pub fn Driver.on_tooth(edit self, at: Tick, battery_millivolts: u16, load: Load)
   // A charge either goes on, with the spark timer set to end it, or its coil is fired.
   claim if old @charge is some(was) and not Board.fire(was.coil) called {
     @charge is some(charge) and charge.coil == was.coil and charge.began == was.began
+  }
+
+  // A coil gets a new turn once a revolution, as the teeth pass its own place on the wheel. It may
+  // also get one at the end of a full count, during which nothing has fired.
+  claim every coil in 0..@setup.coils {
+    if @may_fire(coil) and not (old self).may_fire(coil) {
+      if (old self).is_synced() {
+        (old @rotor).passes_turn_of(coil, (old @wheel).angle(), (old @wheel).next_sweep())
+      } else {
+        old @wheel.phase is :counting
+      }
+    }
   }
 
   was_synced = @wheel.is_synced()
@@ -184,6 +212,10 @@ pub fn Driver.on_timer(edit self, now: Tick) uses Board {
     } else {
       @charge == was and Board.start_charge never called
     }
+  }
+
+  claim every coil in 0..@setup.coils {
+    if @may_fire(coil) { (old self).may_fire(coil) }
   }
 
   if @charge is some(charge) and ticks.elapsed(charge.began, now) >= charge.length { @fire() }

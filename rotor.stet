@@ -34,6 +34,9 @@ pub type Rotor {
 // Returns a rotor for a crank that's at the first tooth after the gap. `top_dead_center` is coil
 // 0's.
 pub fn Rotor.new(coils: CoilCount, top_dead_center: Angle) -> Rotor {
+  claim result.coils == coils and result.top_dead_center == top_dead_center
+  claim result.is_at(0)
+
   spacing = revolution / coils
   coil = (coils - top_dead_center / spacing) % coils
   Rotor { coils, top_dead_center, coil, lead: top_dead_center % spacing, spacing }
@@ -44,6 +47,15 @@ pub fn Rotor.is_ready(self) -> Bool { @lead <= earliest_charge }
 
 // Follows the crank to the next tooth. Returns true if that ends a coil's turn.
 pub fn Rotor.turn(edit self, sweep: Sweep) -> Bool {
+  claim every angle: Int {
+    if (old self).is_at(angle) { @is_at(angle + sweep) }
+  }
+
+  claim every coil in 0..@coils {
+    passed = if result and coil == old @coil { revolution } else { 0 }
+    @lead_of(coil) == (old self).lead_of(coil) - sweep + passed
+  }
+
   lead = @lead - sweep
   if lead > -latest_spark {
     @lead = lead
@@ -58,6 +70,13 @@ pub fn Rotor.turn(edit self, sweep: Sweep) -> Bool {
 // Ends the turn of a coil that has fired.
 pub fn Rotor.move_on(edit self) {
   proved require @is_ready()
+  claim every angle: Int {
+    if (old self).is_at(angle) { @is_at(angle) }
+  }
+
+  claim every coil in 0..@coils {
+    @lead_of(coil) == (old self).lead_of(coil) + if coil == old @coil { revolution } else { 0 }
+  }
 
   @lead += @spacing
   @coil = @following_coil()
@@ -65,4 +84,23 @@ pub fn Rotor.move_on(edit self) {
 
 fn Rotor.following_coil(self) -> Coil {
   if @coil + 1 < @coils { @coil + 1 } else { 0 }
+}
+
+// The angle from the last tooth to the top dead center that a coil will next fire for.
+pub spec fn Rotor.lead_of(self, coil: Int) -> Int {
+  @lead + (coil - @coil) * @spacing + if coil < @coil { revolution } else { 0 }
+}
+
+// Whether a coil's turn has begun, and not yet ended.
+pub spec fn Rotor.has_turn(self, coil: Int) -> Bool { @lead_of(coil) <= earliest_charge }
+
+// Whether the rotor agrees with a crank whose last tooth was at this angle.
+pub spec fn Rotor.is_at(self, angle: Int) -> Bool {
+  (angle + @lead - @top_dead_center - @coil * @spacing) % revolution == 0
+}
+
+// Whether a crank that sweeps on from `angle` passes the place where a coil's turn begins.
+pub spec fn Rotor.passes_turn_of(self, coil: Int, angle: Int, sweep: Int) -> Bool {
+  begins = @top_dead_center + coil * @spacing - earliest_charge
+  0 < (begins - angle).floor_mod(revolution) <= sweep
 }

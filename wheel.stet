@@ -88,6 +88,9 @@ pub fn Wheel.is_synced(self) -> Bool { @phase is :synced }
 fn Wheel.is_gap_next(self) -> Bool { @count == @slots - 2 }
 fn Wheel.has_gap(self) -> Bool { @phase is :counting | :synced }
 
+// Where the last tooth is on the wheel.
+pub spec fn Wheel.angle(self) -> Int { @count * @pitch }
+
 pub fn Wheel.next_sweep(self) -> Sweep {
   if @is_gap_next() { 2 * @pitch } else { @pitch }
 }
@@ -108,6 +111,13 @@ pub fn Wheel.on_tooth(edit self, at: Tick) -> SyncLoss? {
 
   claim @spans == old @spans + [if is_first { :too_long } else { span_of(passed, old @period) }]
   claim (result is not none) == ((old self).is_synced() and not @is_synced())
+
+  claim if not (old self).has_gap() { not @is_synced() and (@phase is :searching or @count == 0) }
+  claim if @is_synced() and (old self).is_synced() {
+    @angle() == ((old self).angle() + (old self).next_sweep()) % revolution
+  } else if @is_synced() {
+    @angle() == 0
+  }
 
   // A wheel that turns steadily is counted, and gains sync at the end of the count and keeps it.
   claim if (old self).has_gap() and not is_first {
