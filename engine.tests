@@ -1,0 +1,63 @@
+import ./ignition { CoilCount }
+
+// The gap is midway between two top dead centers, where the crank's speed changes least.
+fn taxi(coils: CoilCount, slots: ignition.Slots = 36) -> Setup {
+  Setup { slots, coils, top_dead_center: 180 * degree / coils }
+}
+
+fn running_six() -> Engine {
+  var engine = Engine(Setup { ..taxi(3), timer_latency: 0 })
+  engine.run(1200ms, Controls { starter: true })
+  engine.run(500ms, Controls {})
+  engine
+}
+
+test "a rough start keeps sync, and has no weak, missing or early sparks" {
+  (coils, battery_millivolts) = each((1, 12_600), (2, 8000), (3, 7000), (4, 7000))
+  setup = taxi(coils, slots: each(36, 60))
+  var engine = Engine(setup, angle: setup.top_dead_center + 5 * degree, clock: u32.wrap(-2_500_000))
+  cranking = Controls { starter: true, battery_millivolts: u16(battery_millivolts) }
+
+  // A cold engine turns over for a while before its fuel arrives.
+  engine.run(2500ms, Controls { ..cranking, has_fuel: false })
+  dry = engine.firings.size
+  expect dry > 0 and engine.rpm < 260.0
+  engine.run(1s, cranking)
+  expect engine.rpm > 500.0 and engine.losses().is_empty()
+
+  for i, firing in engine.firings {
+    expect firing.coil == (engine.firings[0].coil + i) % coils
+    expect firing.has_lit == (i >= dry)
+    if firing.rpm < 400.0 { expect 3.0 < firing.advance < 5.0 }
+  }
+}
+
+test "a starter that stalls against compression makes no sparks" {
+  var engine = Engine(taxi(2))
+  engine.run(1s, Controls { starter: true, battery_millivolts: 6000 })
+  expect engine.rpm == 0.0 and engine.firings.is_empty()
+}
+
+test "the advance follows the table as the engine speeds up" {
+  var engine = running_six()
+  idling = engine.firings.size
+  engine.run(2s, Controls { load: 100 })
+  expect engine.rpm > 3000.0 and engine.losses().is_empty()
+
+  // At full load, the stock table rises by 4 degrees for each 500 rpm in this range. A spark
+  // that's due just after a tooth has to wait for that tooth's interrupt, which can take a step.
+  for firing in engine.firings[idling..].filter(firing => 1000.0 < firing.rpm < 3000.0) {
+    longest_wait = 6.0 * firing.rpm * F64(step) / 1e6
+    expect -0.2 - longest_wait < firing.advance - (firing.rpm / 125.0 - 2.0) < 0.2
+  }
+}
+
+test "after a break in the sensor's wire, the sparks stop for a revolution and then return" {
+  var engine = running_six()
+  engine.run(30ms, Controls { is_sensor_connected: false })
+  before = engine.firings.size
+  engine.run(60ms, Controls {})
+  expect engine.losses().size == 1 and engine.firings.size == before
+  engine.run(500ms, Controls {})
+  expect engine.losses().size == 1 and engine.is_synced() and engine.firings.size > before
+}
