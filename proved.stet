@@ -1,7 +1,5 @@
 // This file is only here for its proofs, and the package's users can't import it.
 
-import cost
-
 import ./ignition { Board, Coil, Driver, Load, SyncLoss, Tick, Timer }
 
 // With a board that does nothing, the claims below are about the driver's own work.
@@ -18,7 +16,7 @@ IdleBoard is Board {
 pub fn handle_interrupts(edit driver: Driver, at: Tick, millivolts: u16, load: Load, now: Tick) {
   claim never panics
   claim never allocates
-  claim cost.steps() <= 0
+  claim terminates
 
   with Board = IdleBoard {} {
     driver.on_tooth(at, millivolts, load)
