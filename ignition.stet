@@ -89,6 +89,7 @@ pub type Driver {
   forecast: Forecast,
   charge: Charge? = none,
 }
+  claim @wheel.slots == @setup.slots
   claim @rotor.coils == @setup.coils and @rotor.top_dead_center == @setup.top_dead_center
   claim if @wheel.is_synced() { @rotor.is_at(@wheel.angle()) }
   claim if @charge is some(charge) and @wheel.is_synced() {
@@ -113,6 +114,16 @@ pub type Driver {
     }
   }
 
+  // A timer is always set while a tooth is remembered, so the clock can't wrap past it unnoticed.
+  claim every pub method except [is_synced, rpm] {
+    if @charge is none and @wheel.phase is not :stopped {
+      last Board.set_timer(timer, time) returned _
+        and timer is :spark
+        and time == ticks.later(@wheel.last_tooth, wheel.stall_time)
+        and Board.stop_timer(timer: :spark) never called
+    }
+  }
+
   claim every pub method except [is_synced, rpm] {
     Board.log_sync_loss.calls.size == Int((old self).is_synced() and not @is_synced())
   }
@@ -130,6 +141,9 @@ spec fn Driver.may_fire(self, coil: Int) -> Bool {
 
 // The board should start with its coils off and its timers stopped.
 pub fn Driver.new(setup: Setup) -> Driver fails DwellOverLimit uses nothing {
+  claim fails == setup.dwell.any(dwell => dwell + setup.timer_latency > setup.charge_limit)
+  claim if succeeds { result.wheel.phase is :stopped and result.charge is none }
+
   longest = setup.charge_limit - setup.timer_latency
   for dwell in setup.dwell {
     if dwell > longest { fail DwellOverLimit { dwell, longest } }
@@ -214,6 +228,7 @@ pub fn Driver.on_timer(edit self, now: Tick) uses Board {
     }
   }
 
+  claim if ticks.elapsed(@wheel.last_tooth, now) >= wheel.stall_time { @wheel.phase is :stopped }
   claim every coil in 0..@setup.coils {
     if @may_fire(coil) { (old self).may_fire(coil) }
   }

@@ -109,6 +109,7 @@ pub fn Wheel.on_tooth(edit self, at: Tick) -> SyncLoss? {
   spec passed = ticks.elapsed(old @last_tooth, at)
   spec is_first = old @phase is :stopped or passed >= stall_time
 
+  claim @last_tooth == at
   claim @spans == old @spans + [if is_first { :too_long } else { span_of(passed, old @period) }]
   claim (result is not none) == ((old self).is_synced() and not @is_synced())
 
