@@ -25,7 +25,7 @@ fn main() {
     coil 1 at 8 degrees, 258 rpm
     coil 2 at 8 degrees, 317 rpm
 
-demo/main.stet takes a longer drive, with a tired battery, a loose sensor and a stall. Build and run it with `stet run demo/main.stet`. The engine is a sketch that lurches as a real one does, so don't tune a real one by it. To play back teeth that you've recorded, use the `Rig` in `taxi/ignition/rig`.
+demo/main.stet takes a longer drive, with a tired battery, a loose sensor and a stall. Build it with `stet build demo/main.stet -o tmp/demo`, and run tmp/demo. The engine is a sketch that lurches as a real one does, so don't tune a real one by it. To play back teeth that you've recorded, use the `Rig` in `taxi/ignition/rig`.
 
 ## Put it on a board
 Provide the `Board` port, and call `on_tooth` and `on_timer` from your interrupts.

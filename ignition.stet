@@ -167,6 +167,7 @@ pub fn Driver.rpm(self) -> Int uses nothing { @wheel.rpm() }
 // Call this for each tooth, in order, with the time that the hardware captured.
 pub fn Driver.on_tooth(edit self, at: Tick, battery_millivolts: u16, load: Load) uses Board {
   claim Board.start_charge never called
+  claim @wheel.last_tooth == at
 
   // A charge either goes on, with the spark timer set to end it, or its coil is fired.
   claim if old @charge is some(was) and not Board.fire(was.coil) called {

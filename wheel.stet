@@ -110,6 +110,10 @@ pub fn Wheel.on_tooth(edit self, at: Tick) -> SyncLoss? {
   spec is_first = old @phase is :stopped or passed >= stall_time
 
   claim @last_tooth == at
+  claim if @has_gap() {
+    @period == if @count == 0 { passed / 2 } else { passed }
+  }
+
   claim @spans == old @spans + [if is_first { :too_long } else { span_of(passed, old @period) }]
   claim (result is not none) == ((old self).is_synced() and not @is_synced())
 
