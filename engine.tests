@@ -32,6 +32,29 @@ test "a rough start keeps sync, and has no weak, missing or early sparks" {
   }
 }
 
+test "a six starts on an 8 volt battery, with its sparks within a degree" {
+  var engine = Engine(taxi(3))
+  engine.run(4s, Controls { starter: true, battery_millivolts: 8000 })
+  expect engine.rpm > 500.0 and engine.losses().is_empty()
+
+  slow = engine.firings.filter(firing => firing.rpm < 400.0)
+  expect not slow.is_empty() and slow.all(firing => 3.0 < firing.advance < 5.0)
+}
+
+// From one tooth of a coarse wheel to the next, this gain in speed is much like a false pulse's.
+test "the sparks of an engine that's catching aren't held back" {
+  (slots, coils, degrees, millivolts, load) =
+    each((12, 3, 60, 7000, 0), (18, 3, 25, 8000, 100), (24, 4, 110, 8000, 100))
+
+  setup = Setup { slots, coils, top_dead_center: degrees * degree }
+  var engine = Engine(setup, angle: setup.top_dead_center + 5 * degree)
+  cranking = Controls { starter: true, battery_millivolts: u16(millivolts) }
+  engine.run(2s, Controls { ..cranking, has_fuel: false })
+  engine.run(500ms, Controls { ..cranking, load })
+  lit = engine.firings.filter(firing => firing.has_lit)
+  expect 3.0 < lit[1].advance < 5.0
+}
+
 test "a starter that stalls against compression makes no sparks" {
   var engine = Engine(taxi(2))
   engine.run(1s, Controls { starter: true, battery_millivolts: 6000 })

@@ -175,3 +175,70 @@ test "a pause of exactly one wrap of the clock is a stall" {
   expect spinner.rig.losses().map(loss => loss.reason) == [:stalled]
   expect not spinner.rig.driver.is_synced()
 }
+
+// A crank that takes `revolution` microseconds for every turn.
+data Cruise { setup: Setup, revolution: Int, millivolts: u16 = 14_000 }
+
+fn Cruise.time_of(self, slot: Int) -> Int { slot * @revolution / @setup.slots }
+
+fn Cruise.run(self, false_pulse: Int?) -> Spinner {
+  var spinner = Spinner { rig: Rig(@setup), period: 0, millivolts: @millivolts }
+  for slot in 1..=7 * @setup.slots {
+    spinner.period = @time_of(slot) - spinner.last_slot()
+    if false_pulse is some(at) and spinner.last_slot() <= at < @time_of(slot) { spinner.pulse(at) }
+    spinner.spin(1)
+  }
+
+  spinner
+}
+
+fn six_at(period: Int) -> Cruise {
+  setup = Setup { slots: 36, coils: 3, top_dead_center: 60 * degree, timer_latency: 0 }
+  Cruise { setup, revolution: 36 * period }
+}
+
+// A coil's sparks in the revolution that has this top dead center.
+fn Cruise.sparks_for(self, rig: Rig, coil: Coil, top_dead_center: Int) -> List<Spark> {
+  rig.sparks().filter(spark => {
+    spark.coil == coil and 2 * (spark.at - top_dead_center).abs() < @revolution
+  })
+}
+
+test "a false pulse doesn't fire the next coil of a six early" {
+  (period, pulse, coil, top_dead_center, earliest) = each(
+    (1000, 111_650, 1, 126_000, 121_200),
+    (1000, 140_650, 0, 150_000, 145_200),
+    (1000, 143_600, 0, 150_000, 145_200),
+    (400, 43_860, 1, 50_400, 47_827),
+  )
+
+  six = six_at(period)
+  for spark in six.sparks_for(six.run(pulse).rig, coil, top_dead_center) {
+    expect spark.at >= earliest
+  }
+}
+
+test "a coil that's charging at a false pulse fires once, and the sparks return" {
+  six = six_at(1000)
+  rig = six.run(111_200).rig
+  sparks = six.sparks_for(rig, 0, 114_000)
+  expect sparks.size == 1 and sparks[0].at - sparks[0].charged_from <= 9000
+  expect rig.losses().size == 1
+  expect rig.sparks().filter(spark => spark.at >= 184_201)
+    == six.run(none).rig.sparks().filter(spark => spark.at >= 184_201)
+}
+
+test "with no false pulse, a six fires every 12,000 us" {
+  rig = six_at(1000).run(none).rig
+  expect rig.sparks().size == 15 and rig.losses().is_empty()
+  for i, spark in rig.sparks() {
+    at = 76_201 + 12_000 * i
+    expect spark == Spark { coil: i % 3, charged_from: at - 3000, at }
+  }
+}
+
+// The pulse comes during a charge whose spark is due just after the gap.
+test "after a false pulse, the sparks return at the end of the next full count" {
+  rig = six_at(400).run(41_460).rig
+  expect rig.sparks().first_where(spark => spark.charged_from > 41_460)?.charged_from == 57_605
+}
