@@ -1,13 +1,22 @@
 // These tests spin a wheel by a script, and judge the sparks by where the crank really was.
 
+import random
+
 import ./ignition { CoilCount, Slots, degree }
+import ./tables
 
 // `passed` has the time at which each slot went by the sensor, whether or not it had a tooth.
-type Spinner { rig: Rig, period: Int, millivolts: u16 = 14_000, passed: List<Int> = [0] }
+type Spinner {
+  rig: Rig,
+  period: Int,
+  millivolts: u16 = 14_000,
+  load: Load = 50,
+  passed: List<Int> = [0],
+}
 
 fn Spinner.pulse(edit self, at: Int) {
   @rig.run_until(max(at + 5, @rig.now()))
-  @rig.tooth(at, @millivolts, 50)
+  @rig.tooth(at, @millivolts, @load)
 }
 
 fn Spinner.last_slot(self) -> Int { @passed[@passed.size - 1] }
@@ -145,17 +154,20 @@ fn Spinner.pause(edit self, micros: Int) {
   @period -= micros
 }
 
+fn Spinner.expect_limits_kept(self) {
+  var fired_in = [-9.0; 4]
+  for spark in @rig.sparks() {
+    expect spark.at - spark.charged_from <= @rig.driver.setup.charge_limit
+    expect @revolution_of(spark) > fired_in[spark.coil]
+    fired_in[spark.coil] = @revolution_of(spark)
+  }
+}
+
 test "whatever goes wrong, no coil is overcharged or fires twice in a revolution" (trial: Trial) {
   spinner = trial.run(0)
   expect not spinner.rig.is_charging() and not spinner.rig.driver.is_synced()
   expect not spinner.rig.losses().is_empty()
-
-  var fired_in = [-9.0; 4]
-  for spark in spinner.rig.sparks() {
-    expect spark.at - spark.charged_from <= 9000
-    expect spinner.revolution_of(spark) > fired_in[spark.coil]
-    fired_in[spark.coil] = spinner.revolution_of(spark)
-  }
+  spinner.expect_limits_kept()
 }
 
 test "it makes no difference where the clock wraps" (trial: Trial, when: Percent) {
@@ -177,12 +189,12 @@ test "a pause of exactly one wrap of the clock is a stall" {
 }
 
 // A crank that takes `revolution` microseconds for every turn.
-data Cruise { setup: Setup, revolution: Int, millivolts: u16 = 14_000 }
+data Cruise { setup: Setup, revolution: Int, millivolts: u16 = 14_000, load: Load = 50 }
 
 fn Cruise.time_of(self, slot: Int) -> Int { slot * @revolution / @setup.slots }
 
 fn Cruise.run(self, false_pulse: Int?) -> Spinner {
-  var spinner = Spinner { rig: Rig(@setup), period: 0, millivolts: @millivolts }
+  var spinner = Spinner { rig: Rig(@setup), period: 0, millivolts: @millivolts, load: @load }
   for slot in 1..=7 * @setup.slots {
     spinner.period = @time_of(slot) - spinner.last_slot()
     if false_pulse is some(at) and spinner.last_slot() <= at < @time_of(slot) { spinner.pulse(at) }
@@ -241,4 +253,55 @@ test "with no false pulse, a six fires every 12,000 us" {
 test "after a false pulse, the sparks return at the end of the next full count" {
   rig = six_at(400).run(41_460).rig
   expect rig.sparks().first_where(spark => spark.charged_from > 41_460)?.charged_from == 57_605
+}
+
+fn Cruise.expect_harmless(self, false_pulse: Int) {
+  spinner = @run(false_pulse)
+  spinner.expect_limits_kept()
+  expect spinner.rig.losses().size <= 1
+
+  wanted = tables.advance_at(@setup.advance, 60_000_000 / @revolution, @load)
+  earliest = F64(wanted) / 100.0 + 3.0 * 360.0 / F64(@setup.slots)
+  for spark in spinner.rig.sparks() { expect spinner.advance_of(spark) <= earliest }
+}
+
+test "no false pulse on a 36-1 wheel brings a spark over three slots early" {
+  coils: CoilCount = each(2..=4)
+  period = each(2400, 1000, 400, 278)
+  setup = Setup { slots: 36, coils, top_dead_center: 180 * degree / coils, timer_latency: 0 }
+  cruise = Cruise { setup, revolution: 36 * period }
+  for slot in 108..144 {
+    for percent in [30, 51, 60, 66, 70, 90] {
+      cruise.expect_harmless(cruise.time_of(slot) + period * percent / 100)
+    }
+  }
+}
+
+// The draws are even, since the harm is in the middle of most ranges. A charge limit of 7,000 us is
+// the least that the stock dwell allows.
+test "no false pulse on any engine brings a spark over three slots early" (seed: u32) {
+  var rng = random.new(seed)
+  slots = [12, 15, 18, 24, 36, 45, 60, 90, 120][rng.below(9)]
+  timer_latency = u16(100 * rng.below(2))
+  setup = Setup {
+    slots,
+    coils: 1 + rng.below(4),
+    top_dead_center: rng.below(360 * degree),
+    charge_limit: timer_latency + [7000, 8900][rng.below(2)],
+    timer_latency,
+  }
+
+  cruise = Cruise {
+    setup,
+    revolution: 60_000_000 / (100 + rng.below(6400)),
+    millivolts: u16(5000 + rng.below(12_000)),
+    load: rng.below(101),
+  }
+
+  // Pulses fall anywhere from the first tooth on, and more thickly around a gap.
+  for _ in 0..8 {
+    cruise.expect_harmless(rng.below(4 * cruise.revolution))
+    gap = (1 + rng.below(4)) * cruise.revolution
+    cruise.expect_harmless(gap - cruise.time_of(5) + rng.below(cruise.time_of(6)))
+  }
 }
