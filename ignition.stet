@@ -96,7 +96,12 @@ pub type Driver {
     @rotor.is_ready() and charge.coil == @rotor.coil
   }
 
-  claim if @charge is not none { @wheel.phase is not :counting }
+  // No coil fires in the second half of a count, where the revolution of a top dead center that
+  // follows the count may already have begun.
+  claim if @charge is not none and @wheel.phase is :counting {
+    @wheel.angle() + @wheel.next_sweep() < angles.revolution / 2
+  }
+
   claim @longest_charge + @setup.timer_latency == @setup.charge_limit
   claim if @charge is some(charge) { charge.length <= @longest_charge }
 
@@ -175,7 +180,7 @@ pub fn Driver.on_tooth(edit self, at: Tick, battery_millivolts: u16, load: Load)
   }
 
   // A coil gets a new turn once a revolution, as the teeth pass its own place on the wheel. It may
-  // also get one at the end of a full count, during which nothing has fired.
+  // also get one at the end of a full count, in whose second half nothing has fired.
   claim every coil in 0..@setup.coils {
     if @may_fire(coil) and not (old self).may_fire(coil) {
       if (old self).is_synced() {
@@ -201,8 +206,9 @@ pub fn Driver.on_tooth(edit self, at: Tick, battery_millivolts: u16, load: Load)
       began = ticks.offset(at, charge.began)
       charge.length = @forecast.charge_length(@rotor.lead, i32(began), @longest_charge)
     }
-  } else if @charge is not none {
-    // This coil still has to fire. Counting only after that keeps its next spark a revolution away.
+  } else if @charge is not none and 3 * @wheel.count >= @wheel.slots {
+    // This coil still has to fire. If the count went on, that spark and its first one after sync
+    // could fall in the same revolution.
     @wheel.restart_count()
   }
 

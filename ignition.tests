@@ -61,6 +61,19 @@ test "a loss of sync is logged, and leaves a spark where it was planned" {
   expect Board.timers == [none, 104_400] and Board.charging == 0
 }
 
+// The coil fires at 105,400 us, which is after tooth 11 of the new count, or after tooth 12.
+test "a count goes on unless a coil is still charging a third of the way through it" {
+  (period, is_synced) = each((250, true), (240, false))
+  var driver = charging_driver()
+  for slot in 0..=40 {
+    at = Tick(101_450 + slot * period)
+    driver.on_timer(at)
+    if slot % 36 != 3 { driver.teeth([at]) }
+  }
+
+  expect Board.sparks == 1 and driver.is_synced() == is_synced
+}
+
 test "a flood of teeth can't hold a coil on" {
   var driver = charging_driver()
   for at in 101_401..=105_400 { driver.teeth([Tick(at)]) }

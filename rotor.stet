@@ -35,7 +35,7 @@ pub type Rotor {
 // 0's.
 pub fn Rotor.new(coils: CoilCount, top_dead_center: Angle) -> Rotor {
   claim result.coils == coils and result.top_dead_center == top_dead_center
-  claim result.is_at(0)
+  claim result.is_at(0) and result.lead >= 0
 
   spacing = revolution / coils
   coil = (coils - top_dead_center / spacing) % coils
