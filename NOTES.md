@@ -16,11 +16,12 @@ None.
 ## Other rules
 - One coil charges at a time.
 - A coil that's charging when sync is lost fires when it was already planned to, and not at once.
-- An interval from half the last period up to 1.5 times it is a tooth, and one from 1.5 up to 2.75 times it is the gap. Anything else, or either one at the wrong count, loses sync. Noise isn't filtered out.
+- An interval from half the last period up to 1.5 times it is a tooth, and one from 1.5 up to 2.75 times it is the gap. Anything else, or either one at the wrong count, loses sync. A false pulse isn't filtered out, so it costs sync.
 - A gap at the wrong count starts a new count, unless it comes straight after another gap. A count is abandoned if a coil is still charging a third of the way through it.
 - Half a second without a tooth is a stall, and is logged even when the engine was just switched off. Until then `is_synced` and `rpm` keep their last values, but no charge starts once a tooth is overdue.
 - A count that fails before there was sync isn't logged.
 - A charge starts only after a tooth that's within 150 degrees of the coil's top dead center, and after the previous coil has fired. At high speed, either can shorten the dwell.
 - A spark is put off until its coil has had half its dwell, and is skipped if that would be more than 20 degrees after top dead center. A coil that's still charging at a tooth 20 or more degrees after it fires there.
 - If a tooth should come before a spark, the spark waits up to one slot for that tooth. The charge limit overrides all waiting.
+- When a tooth comes early, a spark is planned no more than two slots ahead of where the speed before that tooth would put it. A charge doesn't start so soon that its limit would end it before then.
 - Beyond the end of a table's axis, its last entry holds. There's no rev limiter.

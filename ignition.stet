@@ -257,7 +257,7 @@ pub fn Driver.on_timer(edit self, now: Tick) uses Board {
   if loss is some(lost) { Board.log_sync_loss(lost) }
 }
 
-fn make_forecast(setup: Setup, crank: Wheel, millivolts: u16, load: Load) -> Forecast {
+inline fn make_forecast(setup: Setup, crank: Wheel, millivolts: u16, load: Load) -> Forecast {
   Forecast {
     slots: crank.slots,
     period: crank.period,
@@ -265,13 +265,15 @@ fn make_forecast(setup: Setup, crank: Wheel, millivolts: u16, load: Load) -> For
     overdue: crank.overdue(),
     advance: tables.advance_at(setup.advance, crank.rpm(), load),
     dwell: tables.dwell_at(setup.dwell, millivolts),
+    trusted: crank.trusted_pace()
+      .map(pace => (pace, tables.advance_at(setup.advance, pace.rpm, load))),
   }
 }
 
 // How long after the last tooth the next charge should start, if one should.
 fn Driver.charge_delay(self, waited: Waited) -> Waited? {
   if @charge is not none or not @wheel.is_synced() or not @rotor.is_ready() { return none }
-  @forecast.charge_delay(@rotor.lead, waited)
+  @forecast.charge_delay(@rotor.lead, waited, @longest_charge)
 }
 
 fn Driver.fire(edit self) {

@@ -193,9 +193,9 @@ data Cruise { setup: Setup, revolution: Int, millivolts: u16 = 14_000, load: Loa
 
 fn Cruise.time_of(self, slot: Int) -> Int { slot * @revolution / @setup.slots }
 
-fn Cruise.run(self, false_pulse: Int?) -> Spinner {
+fn Cruise.run(self, false_pulse: Int?, revolutions: Int = 7) -> Spinner {
   var spinner = Spinner { rig: Rig(@setup), period: 0, millivolts: @millivolts, load: @load }
-  for slot in 1..=7 * @setup.slots {
+  for slot in 1..=revolutions * @setup.slots {
     spinner.period = @time_of(slot) - spinner.last_slot()
     if false_pulse is some(at) and spinner.last_slot() <= at < @time_of(slot) { spinner.pulse(at) }
     spinner.spin(1)
@@ -263,6 +263,10 @@ fn Cruise.expect_harmless(self, false_pulse: Int) {
   wanted = tables.advance_at(@setup.advance, 60_000_000 / @revolution, @load)
   earliest = F64(wanted) / 100.0 + 3.0 * 360.0 / F64(@setup.slots)
   for spark in spinner.rig.sparks() { expect spinner.advance_of(spark) <= earliest }
+
+  // The wheel needs a few good teeth to see a gap, and then it counts to the next.
+  gap = (false_pulse * @setup.slots / @revolution + 5).round_up(@setup.slots)
+  expect @run(false_pulse, revolutions: gap / @setup.slots + 1).rig.driver.is_synced()
 }
 
 test "no false pulse on a 36-1 wheel brings a spark over three slots early" {

@@ -49,6 +49,18 @@ fn span_of(interval: Period, period: Period) -> Span {
 fn tooth_limit(period: Period) -> Int { (3 * period + 1) >> 1 }
 fn gap_limit(period: Period) -> Int { (11 * period + 3) >> 2 }
 
+data Tooth { at: Tick = 0, period: Period = 0 }
+
+// Whether a later time is this many of the tooth's periods after it, to a sixteenth of one. A much
+// looser fit would take in an engine that's just catching.
+fn Tooth.foretells(self, slots: u8, later: Tick) -> Bool {
+  16 * (ticks.elapsed(@at, later) - slots * @period).abs() <= @period
+}
+
+// The speed at an earlier tooth, and how many microseconds sooner the last tooth came than if the
+// crank had kept to it.
+pub data Pace { period: Period, rpm: Int, time_gained: i32 }
+
 pub type Wheel {
   pub readonly slots: Slots,
   pub readonly pitch: Sweep,
@@ -61,12 +73,18 @@ pub type Wheel {
   // This is 0 until there has been an interval, which makes the first one too long.
   pub readonly period: Period = 0,
 
+  // The teeth before the last one, newest first.
+  earlier: [Tooth; 3] = [Tooth {}; 3],
+
   // What each interval so far has looked like.
   spans: ProofOnly<List<Span>> = proof_only([]),
 }
   claim @pitch * @slots == revolution and @pitch <= 30 * degree
   claim 0 <= @count <= @slots - 2
   claim if @has_gap() { @period > 0 and has_run(@spans, @spans.size, @count) }
+  claim every i in 0..3 {
+    if @is_synced() or (@has_gap() and i < @count) { @earlier[i].period > 0 }
+  }
 
   // Sync means that the latest gap came exactly a wheel's worth of teeth after the one before it.
   claim if @is_synced() { has_run(@spans, @spans.size - @count - 1, @slots - 2) }
@@ -100,8 +118,34 @@ pub fn Wheel.overdue(self) -> Int {
   if @is_gap_next() { gap_limit(@period) } else { tooth_limit(@period) }
 }
 
-pub fn Wheel.rpm(self) -> Int {
-  if @is_synced() { 60_000_000 / (@period * @slots) } else { 0 }
+pub fn Wheel.rpm(self) -> Int { @rpm_at(@period) }
+
+inline fn Wheel.rpm_at(self, period: Period) -> Int {
+  if @is_synced() { 60_000_000 / (period * @slots) } else { 0 }
+}
+
+// Looks back to a tooth that one false pulse can't have touched. The last tooth may be the pulse.
+// So may the one before, if the two came in the time of one. The tooth after such a pair can still
+// pass for the gap, but sync lasts no longer than that.
+//
+// It's none if the crank seems to have gained too little speed to matter: two slots a revolution at
+// most, when a spark is planned less than half a revolution ahead.
+pub fn Wheel.trusted_pace(self) -> Pace? {
+  slowest = max(@earlier[0].period, max(@earlier[1].period, @earlier[2].period))
+  if (slowest - @period) * @slots <= 2 * slowest { return none }
+
+  back = if @count == 0 and @earlier[2].foretells(1, @earlier[0].at) {
+    3
+  } else if @earlier[1].foretells(if @count == 1 { 2 } else { 1 }, @last_tooth) {
+    2
+  } else {
+    1
+  }
+
+  Tooth { at, period } = @earlier[back - 1]
+  slots_since = if @count < back { back + 1 } else { back }
+  time_gained = ticks.offset(@last_tooth, ticks.later(at, slots_since * period))
+  Pace { period, rpm: @rpm_at(period), time_gained: i32(time_gained) }
 }
 
 // Takes in a tooth, and says why if it cost the wheel its sync.
@@ -134,6 +178,7 @@ pub fn Wheel.on_tooth(edit self, at: Tick) -> SyncLoss? {
   }
 
   interval = ticks.elapsed(@last_tooth, at)
+  @earlier = [Tooth { at: @last_tooth, period: @period }, @earlier[0], @earlier[1]]
   @last_tooth = at
   if @phase is :stopped or interval >= stall_time {
     loss = @loss(at, :stalled)

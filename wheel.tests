@@ -58,6 +58,30 @@ test "intervals just inside the limits keep sync" {
   expect wheel.feed(intervals).is_empty() and wheel.is_synced()
 }
 
+// In the last row, the crank really is speeding up.
+test "the trusted pace is from before anything that may have been a false pulse" {
+  (intervals, period, time_gained) = each(
+    (teeth(5) + [944], 1000, 56),
+    (teeth(5) + [650], 1000, 350),
+    (teeth(5) + [650, 350], 1000, 1000),
+    (teeth(34) + [1550], 1000, 450),
+    (teeth(34) + [1550, 450], 1000, 1000),
+    (teeth(32) + [600, 400, 1000], 1000, 2000),
+    (teeth(5) + [700, 500], 700, 200),
+  )
+
+  var wheel = synced_wheel()
+  expect wheel.feed(intervals).is_empty()
+  pace = wheel.trusted_pace()
+  expect pace?.period == period and pace?.time_gained == time_gained
+}
+
+test "a tooth that's about on time, or late, raises no doubt" {
+  var wheel = synced_wheel()
+  expect wheel.feed(each([1000], [945], [1400], one_turn(36))).is_empty()
+  expect wheel.trusted_pace() is none
+}
+
 test "a glitch that halves the period doesn't make every tooth a gap" {
   var wheel = Wheel(36)
   _ = wheel.feed(teeth(4) + [500, 500] + one_turn(36) + one_turn(36))
