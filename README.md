@@ -1,7 +1,7 @@
 # ignition
 An ignition driver for a crank wheel with one missing tooth. Give it each tooth's timestamp, the battery's voltage and the engine's load. It finds the gap, looks up the advance and the dwell in small interpolated tables, and keeps revising two timers to charge and fire one to four coils. Each coil sparks two cylinders, so that covers a twin up to a V8.
 
-It uses only integers, with no loop or heap in its handlers. A tooth takes about 25 ns on a desktop processor, timers included (bench/main.stet).
+It uses only integers, with no loop or heap in its handlers. A tooth takes about 30 ns on a desktop processor, timers included (bench/main.stet).
 
     stet add PATH/TO/THIS/FOLDER taxi/ignition
 
@@ -68,7 +68,9 @@ The guarantees below depend on the board doing its part:
 
 `Driver(setup)` fails if a dwell and the latency together are over the limit.
 
-**Mount the gap midway between two top dead centers:** 90 degrees before one on a four, 60 on a six and 45 on a V8. Near compression, a weakly cranked engine changes speed enough to hide the gap. One sensor can't tell which way the crank is turning, or a well-timed false pulse from a tooth.
+**Mount the gap midway between two top dead centers:** 90 degrees before one on a four, 60 on a six and 45 on a V8. Near compression, a weakly cranked engine changes speed enough to hide the gap. One sensor can't tell which way the crank is turning.
+
+**Keep the sensor's wire away from the plug leads.** One false pulse costs sync and a revolution or two of sparks. At a steady speed with the stock tables, it never brings a spark more than three slots ahead of the table's angle, which is 30 degrees on a 36-1 wheel. Several false pulses together can't always be told from teeth, so they can fire a coil earlier than that.
 
 ## What's proved
 These hold for any timestamps, and any order of calls.
@@ -81,6 +83,7 @@ These hold for any timestamps, and any order of calls.
 
 ## What's only tested
 - That the sparks do come, at the table's angle and with the table's dwell: within half a degree at steady speeds, and within a degree while cranking on a weak battery with a 36-1 or 60-1 wheel. The rig's timers are always as late as `timer_latency` allows, which retards its sparks.
+- That one false pulse brings no spark more than three slots early, and that sync returns after it: with wheels of 12 to 120 slots and one to four coils, at steady speeds from 100 to 6,500 rpm.
 - Interpolation, against a plain version in floating point, and the reason that's logged for a loss.
 - That the whole driver does the same thing wherever the clock wraps.
 - The charge limit and one spark a revolution by the true time and angle, through generated noise, dropped teeth, lurches and stalls.
