@@ -75,7 +75,7 @@ The guarantees below depend on the board doing its part:
 ## What's proved
 These hold for any timestamps, and any order of calls.
 - **No coil begins charging without sync,** and sync means that the latest gap came exactly a wheel's worth of teeth after the one before it.
-- **Each coil fires at most once per revolution, as the teeth count it.** A spark uses up that coil's turn. It gets another only when the teeth pass its place on the wheel, or at the end of a full count in whose second half nothing fired.
+- **Each coil fires at most once per revolution, as the teeth count it.** A spark uses up that coil's turn. It gets another only when the teeth pass its place on the wheel, or at the end of a full count. A count is abandoned if a coil is still charging a third of the way through it, and otherwise good teeth always complete it.
 - **No coil is left charging beyond its limit.** Whenever a handler returns with a coil on, the spark timer is set for no later than the limit less the latency, and `on_timer` fires the coil once that time has come.
 - **Wraparound doesn't change an interval** of less than 72 minutes. So that a longer one can't be mistaken, a timer is always set while a tooth is remembered, and `on_timer` forgets a tooth that's half a second old.
 - **Each loss of sync is logged once,** and nothing else is.

@@ -96,8 +96,11 @@ pub type Driver {
     @rotor.is_ready() and charge.coil == @rotor.coil
   }
 
-  // No coil fires in the second half of a count, where the revolution of a top dead center that
-  // follows the count may already have begun.
+  // A coil may charge only in the first third of a count.
+  claim if @charge is not none and @wheel.phase is :counting { 3 * @wheel.count < @setup.slots }
+
+  // So none fires in the second half, where the revolution of a top dead center that follows the
+  // count may already have begun.
   claim if @charge is not none and @wheel.phase is :counting {
     @wheel.angle() + @wheel.next_sweep() < angles.revolution / 2
   }
@@ -179,8 +182,20 @@ pub fn Driver.on_tooth(edit self, at: Tick, battery_millivolts: u16, load: Load)
     @charge is some(charge) and charge.coil == was.coil and charge.began == was.began
   }
 
+  // A tooth that comes when it should keeps sync, or carries a count on. The count is abandoned
+  // only if a coil is still charging a third of the way through it.
+  claim if (old @wheel).expects(at) {
+    if (old self).is_synced() or (old @wheel).is_gap_next() {
+      @is_synced()
+    } else if old @charge is none or 3 * (old @wheel.count + 1) < @setup.slots {
+      @wheel.phase is :counting and @wheel.count == old @wheel.count + 1
+    } else {
+      @wheel.phase is :searching
+    }
+  }
+
   // A coil gets a new turn once a revolution, as the teeth pass its own place on the wheel. It may
-  // also get one at the end of a full count, in whose second half nothing has fired.
+  // also get one at the end of a full count, in whose last two thirds nothing has fired.
   claim every coil in 0..@setup.coils {
     if @may_fire(coil) and not (old self).may_fire(coil) {
       if (old self).is_synced() {

@@ -103,11 +103,24 @@ pub fn Wheel.new(slots: Slots) -> Wheel {
 }
 
 pub fn Wheel.is_synced(self) -> Bool { @phase is :synced }
-fn Wheel.is_gap_next(self) -> Bool { @count == @slots - 2 }
+pub fn Wheel.is_gap_next(self) -> Bool { @count == @slots - 2 }
 fn Wheel.has_gap(self) -> Bool { @phase is :counting | :synced }
 
 // Where the last tooth is on the wheel.
 pub spec fn Wheel.angle(self) -> Int { @count * @pitch }
+
+// Whether a wheel that's counting or synced is right to take a pulse at this time for its next
+// tooth.
+pub spec fn Wheel.expects(self, at: Tick) -> Bool {
+  passed = ticks.elapsed(@last_tooth, at)
+  fits = if @is_gap_next() {
+    6 * @period <= 4 * passed < 11 * @period
+  } else {
+    @period <= 2 * passed < 3 * @period
+  }
+
+  @has_gap() and passed < stall_time and fits
+}
 
 pub fn Wheel.next_sweep(self) -> Sweep {
   if @is_gap_next() { 2 * @pitch } else { @pitch }
