@@ -3,54 +3,8 @@
 import random
 
 import ./ignition { CoilCount, Slots, degree }
+import ./spinner { Spinner }
 import ./tables
-
-// `passed` has the time at which each slot went by the sensor, whether or not it had a tooth.
-type Spinner {
-  rig: Rig,
-  period: Int,
-  millivolts: u16 = 14_000,
-  load: Load = 50,
-  passed: List<Int> = [0],
-}
-
-fn Spinner.pulse(edit self, at: Int) {
-  @rig.run_until(max(at + 5, @rig.now()))
-  @rig.tooth(at, @millivolts, @load)
-}
-
-fn Spinner.last_slot(self) -> Int { @passed[@passed.size - 1] }
-
-// Slot 0 has the first tooth after the gap.
-fn Spinner.spin(edit self, slots: Int, is_sensed: Bool = true) {
-  for _ in 0..slots {
-    at = @last_slot() + @period
-    @passed.push(at)
-    if is_sensed and @passed.size % @rig.driver.setup.slots != 0 { @pulse(at) }
-  }
-}
-
-// The degrees that the crank has turned since a coil's first top dead center.
-fn Spinner.degrees_at(self, time: Int, coil: Coil) -> F64 {
-  setup = @rig.driver.setup
-  slot = @passed.partition_point(at => at <= time) - 1
-  part = if @passed.get(slot + 1) is some(next) {
-    F64(time - @passed[slot]) / F64(next - @passed[slot])
-  } else {
-    0.0
-  }
-
-  first = F64(setup.top_dead_center) / 100.0 + 360.0 * F64(coil) / F64(setup.coils)
-  (F64(slot) + part) * 360.0 / F64(setup.slots) - first
-}
-
-fn Spinner.revolution_of(self, spark: Spark) -> F64 {
-  (@degrees_at(spark.at, spark.coil) / 360.0 + 0.5).floor()
-}
-
-fn Spinner.advance_of(self, spark: Spark) -> F64 {
-  360.0 * @revolution_of(spark) - @degrees_at(spark.at, spark.coil)
-}
 
 // A charge has to wait for a tooth within 150 degrees of top dead center. On a coarse wheel, the
 // gap can make that tooth late enough to shorten the dwell.
@@ -145,21 +99,6 @@ fn Spinner.suffer(edit self, upset: Upset) {
     }
     :pause(tens) => @pause(10 * Int(tens))
     :pause_for_a_wrap => @pause(1 << 32)
-  }
-}
-
-fn Spinner.pause(edit self, micros: Int) {
-  @period += micros
-  @spin(1)
-  @period -= micros
-}
-
-fn Spinner.expect_limits_kept(self) {
-  var fired_in = [-9.0; 4]
-  for spark in @rig.sparks() {
-    expect spark.at - spark.charged_from <= @rig.driver.setup.charge_limit
-    expect @revolution_of(spark) > fired_in[spark.coil]
-    fired_in[spark.coil] = @revolution_of(spark)
   }
 }
 
