@@ -20,8 +20,8 @@ None.
 - A gap at the wrong count starts a new count, unless it comes straight after another gap. A count is abandoned if a coil is still charging a third of the way through it.
 - Half a second without a tooth is a stall, and is logged even when the engine was just switched off. Until then `is_synced` and `rpm` keep their last values, but no charge starts once a tooth is overdue.
 - A count that fails before there was sync isn't logged.
-- A charge starts only after a tooth that's within 150 degrees of the coil's top dead center, and after the previous coil has fired. At high speed, either can shorten the dwell.
-- A spark is put off until its coil has had half its dwell, and is skipped if that would be more than 20 degrees after top dead center. A coil that's still charging at a tooth 20 or more degrees after it fires there.
+- A charge starts only after a tooth that's within 150 degrees of the coil's top dead center, and after the previous coil has fired or been skipped. At high speed, either can shorten the dwell.
+- A spark is put off until its coil has had half its dwell, and is skipped if that would be more than 20 degrees after top dead center. The first tooth that finds this passes the turn to the next coil. A coil that's still charging at a tooth 20 or more degrees after it fires there.
 - If a tooth should come before a spark, the spark waits up to one slot for that tooth. The charge limit overrides all waiting.
 - When a tooth comes early, a spark is planned no more than two slots ahead of where the speed before that tooth would put it. A charge doesn't start so soon that its limit would end it before then.
 - Beyond the end of a table's axis, its last entry holds. There's no rev limiter.

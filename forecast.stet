@@ -34,8 +34,13 @@ pub fn Forecast.charge_delay(self, lead: Lead, waited: Waited, longest: Dwell) -
   // If a charge began any sooner than this, its limit would force an early spark.
   if @soonest_spark(lead) is some(soonest) { start = max(start, soonest - longest) }
   if start >= @overdue { return none }
-  if start + @least_charge() > @time_to(lead + latest_spark) { return none }
+  if @is_too_late(lead, start) { return none }
   start
+}
+
+// Whether a charge that began at this delay would have no useful spark, for want of half its dwell.
+pub fn Forecast.is_too_late(self, lead: Lead, start: Waited) -> Bool {
+  start + @least_charge() > @time_to(lead + latest_spark)
 }
 
 // Says how long a charge should last in all, if it began at the delay `began`, which may be

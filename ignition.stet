@@ -229,6 +229,10 @@ pub fn Driver.on_tooth(edit self, at: Tick, battery_millivolts: u16, load: Load)
 
   // The spark timer would see to this too, unless a flood of false teeth kept its interrupt out.
   if @charge is some(charge) and ticks.offset(charge.began, at) >= charge.length { @fire() }
+
+  // A coil that's too late to charge gives up its turn. If it waited for the turn to end, the next
+  // coil could be too late in the same way, and so could every one after that.
+  if @is_coil_waiting() and @forecast.is_too_late(@rotor.lead, start: 0) { @rotor.move_on() }
   @set_timers(waited: 0)
   if loss is some(lost) { Board.log_sync_loss(lost) }
 }
@@ -285,9 +289,14 @@ inline fn make_forecast(setup: Setup, crank: Wheel, millivolts: u16, load: Load)
   }
 }
 
+// Whether a coil's turn has begun, and its charge hasn't.
+fn Driver.is_coil_waiting(self) -> Bool {
+  @charge is none and @wheel.is_synced() and @rotor.is_ready()
+}
+
 // How long after the last tooth the next charge should start, if one should.
 fn Driver.charge_delay(self, waited: Waited) -> Waited? {
-  if @charge is not none or not @wheel.is_synced() or not @rotor.is_ready() { return none }
+  if not @is_coil_waiting() { return none }
   @forecast.charge_delay(@rotor.lead, waited, @longest_charge)
 }
 

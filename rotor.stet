@@ -67,7 +67,7 @@ pub fn Rotor.turn(edit self, sweep: Sweep) -> Bool {
   true
 }
 
-// Ends the turn of a coil that has fired.
+// Ends the turn of a coil that has fired, or that's too late to.
 pub fn Rotor.move_on(edit self) {
   proved require @is_ready()
   claim every angle: Int {

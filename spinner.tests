@@ -1,7 +1,12 @@
 // A wheel that tests spin by a script. It remembers where the crank really was, to judge sparks by.
 
-import ./ignition { Coil, Load }
+import random
+
+import ./ignition { Coil, Load, Setup, degree }
 import ./rig { Rig, Spark }
+
+// The microseconds from a tooth's capture to its interrupt.
+pub const tooth_latency = 5
 
 // `passed` has the time at which each slot went by the sensor, whether or not it had a tooth.
 pub data Spinner {
@@ -13,7 +18,7 @@ pub data Spinner {
 }
 
 pub fn Spinner.pulse(edit self, at: Int) {
-  @rig.run_until(max(at + 5, @rig.now()))
+  @rig.run_until(max(at + tooth_latency, @rig.now()))
   @rig.tooth(at, @millivolts, @load)
 }
 
@@ -62,5 +67,49 @@ pub fn Spinner.expect_limits_kept(self) {
     expect spark.at - spark.charged_from <= @rig.driver.setup.charge_limit
     expect @revolution_of(spark) > fired_in[spark.coil]
     fired_in[spark.coil] = @revolution_of(spark)
+  }
+}
+
+// Any wheel, coils and mounting, with the stock tables. Coarse wheels are drawn more often, since
+// one slot matters more to them.
+pub fn draw_stock_setup(edit rng: random.Rng) -> Setup {
+  wheels = [
+    12, 15, 16, 18, 20, 24, 25, 30, 32, 36, 40, 45, 48, 50, 60, 72, 75, 80, 90, 96, 100, 120,
+  ]
+  Setup {
+    slots: wheels[rng.below([3, wheels.size, wheels.size][rng.below(3)])],
+    coils: 1 + rng.below(4),
+    top_dead_center: rng.below(360 * degree),
+    timer_latency: [u16(0), 5, 100][rng.below(3)],
+  }
+}
+
+// The same, with other coils, limits and advances too. The charge limit is often the least that the
+// dwell allows.
+pub fn draw_setup(edit rng: random.Rng) -> Setup {
+  var setup = draw_stock_setup(edit rng)
+  longest = [500, 2000, 7000, 7000, 20_000, 90_000][rng.below(6)]
+  for edit dwell in setup.dwell { dwell = dwell * longest / 7000 }
+  if rng.below(4) == 0 { setup.timer_latency = u16(rng.below(2000)) }
+
+  spare = [0, longest / 4, 3 * longest, 100_000][rng.below(4)]
+  setup.charge_limit = min(longest + setup.timer_latency + spare, 100_000)
+  if rng.below(2) == 0 {
+    for edit row in setup.advance {
+      for edit cell in row { cell = rng.below(61) - 10 }
+    }
+  }
+
+  setup
+}
+
+// A crank at any speed from 60 to 7,000 rpm, and often a cranking one, with any battery and load.
+pub fn draw_spinner(edit rng: random.Rng, setup: Setup) -> Spinner {
+  rpm = 60 + rng.below([400, 6941, 6941][rng.below(3)])
+  Spinner {
+    rig: Rig(setup, clock: u32.wrap(-rng.below(1_000_000))),
+    period: 60_000_000 / (rpm * setup.slots),
+    millivolts: u16(5000 + rng.below(12_000)),
+    load: rng.below(101),
   }
 }

@@ -1,0 +1,53 @@
+// With good teeth at a steady speed, the sparks do come.
+
+import random
+
+import ./ignition { CoilCount, Setup, Slots, degree }
+import ./model
+import ./rig { Rig }
+import ./spinner { Spinner, draw_setup, draw_spinner }
+
+// Spins a wheel until its sparks have settled, and counts them for five revolutions.
+fn settled_sparks(setup: Setup, rpm: Int, millivolts: Int) -> Int {
+  period = 60_000_000 / (rpm * setup.slots)
+  var crank = Spinner { rig: Rig(setup), period, millivolts: u16(millivolts) }
+  crank.spin(11 * setup.slots)
+  model.expect_every_spark(crank, synced: 2 * setup.slots)
+  crank.rig.sparks().count(spark => 4.0 <= crank.revolution_of(spark) < 9.0)
+}
+
+test "with the stock tables no spark is missed, up to 4,000 rpm on any battery" {
+  slots: Slots = each(12, 18, 36, 60)
+  coils: CoilCount = each(1..=4)
+  setup = Setup { slots, coils, top_dead_center: each(11, 100, 135) * degree }
+  for millivolts in 6000..=16_000 by 2000 {
+    fastest = if millivolts >= 12_000 { 6500 } else { 4000 }
+    for rpm in 250..=fastest by 625 { expect settled_sparks(setup, rpm, millivolts) == 5 * coils }
+  }
+}
+
+// Half the dwell fits between two sparks, but not between the tooth that ends a turn and the end of
+// the next. So one skipped spark used to cost every later one.
+test "a fast V8 gets over a skipped spark" {
+  (slots, degrees, rpm, millivolts) = each((12, 11, 5800, 12_000), (36, 11, 6400, 10_000))
+  setup = Setup { slots, coils: 4, top_dead_center: degrees * degree }
+  expect settled_sparks(setup, rpm, millivolts) == 20
+}
+
+// Half the dwell takes 120 degrees, and a turn comes every 90. It used to get none of the 20.
+test "a V8 with no time for all of its sparks still gets some" {
+  setup = Setup { slots: 36, coils: 4, top_dead_center: 45 * degree }
+  expect settled_sparks(setup, rpm: 5700, millivolts: 6000) == 12
+}
+
+test "any engine gets every spark that it has time for" (seed: u32) {
+  var rng = random.new(seed)
+  for _ in 0..20 {
+    setup = draw_setup(edit rng)
+    var crank = draw_spinner(edit rng, setup)
+    crank.spin(6 * setup.slots)
+    expect crank.rig.losses().is_empty()
+    model.expect_every_spark(crank, synced: 2 * setup.slots)
+    crank.expect_limits_kept()
+  }
+}
