@@ -3,6 +3,7 @@
 import random
 
 import ./ignition { CoilCount, Slots, degree }
+import ./model
 import ./spinner { Spinner }
 import ./tables
 
@@ -206,6 +207,29 @@ fn Cruise.expect_harmless(self, false_pulse: Int) {
   // The wheel needs a few good teeth to see a gap, and then it counts to the next.
   gap = (false_pulse * @setup.slots / @revolution + 5).round_up(@setup.slots)
   expect @run(false_pulse, revolutions: gap / @setup.slots + 1).rig.driver.is_synced()
+
+  // Making no sparks would be one way to make no early ones. The model needs even slots.
+  if @has_time_for_every_spark() { @expect_few_missed(spinner, false_pulse) }
+  even = Cruise { ..self, revolution: @revolution - @revolution % @setup.slots }
+  model.expect_every_spark(even.run(false_pulse))
+}
+
+// A turn lasts at least 90 degrees, even if the gap of a 12-1 wheel delays it.
+fn Cruise.has_time_for_every_spark(self) -> Bool {
+  tables.dwell_at(@setup.dwell, @millivolts) / 2 + 2 * @setup.timer_latency + 50 <= @revolution / 4
+}
+
+// A coil may miss only the sparks that were due from the pulse until sync returned.
+fn Cruise.expect_few_missed(self, spinner: Spinner, false_pulse: Int) {
+  for coil in 0..@setup.coils {
+    angle = (@setup.top_dead_center + coil * 360 * degree / @setup.coils) % (360 * degree)
+    for turn in 2..7 {
+      top = turn * @revolution + angle * @revolution / (360 * degree)
+      is_before = 2 * @revolution + @revolution / 4 <= top <= false_pulse - @revolution / 12
+      is_after = @time_of(spinner.synced) + @revolution / 4 <= top <= 13 * @revolution / 2
+      if is_before or is_after { expect @sparks_for(spinner.rig, coil, top).size == 1 }
+    }
+  }
 }
 
 test "no false pulse on a 36-1 wheel brings a spark over three slots early" {

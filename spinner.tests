@@ -15,11 +15,16 @@ pub data Spinner {
   millivolts: u16 = 14_000,
   load: Load = 50,
   passed: List<Int> = [0],
+
+  // The slot at which the driver last gained sync.
+  synced: Int = 0,
 }
 
 pub fn Spinner.pulse(edit self, at: Int) {
   @rig.run_until(max(at + tooth_latency, @rig.now()))
+  was_synced = @rig.driver.is_synced()
   @rig.tooth(at, @millivolts, @load)
+  if @rig.driver.is_synced() and not was_synced { @synced = @passed.size - 1 }
 }
 
 pub fn Spinner.last_slot(self) -> Int { @passed[@passed.size - 1] }

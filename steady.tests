@@ -12,7 +12,7 @@ fn settled_sparks(setup: Setup, rpm: Int, millivolts: Int) -> Int {
   period = 60_000_000 / (rpm * setup.slots)
   var crank = Spinner { rig: Rig(setup), period, millivolts: u16(millivolts) }
   crank.spin(11 * setup.slots)
-  model.expect_every_spark(crank, synced: 2 * setup.slots)
+  model.expect_every_spark(crank)
   crank.rig.sparks().count(spark => 4.0 <= crank.revolution_of(spark) < 9.0)
 }
 
@@ -46,8 +46,8 @@ test "any engine gets every spark that it has time for" (seed: u32) {
     setup = draw_setup(edit rng)
     var crank = draw_spinner(edit rng, setup)
     crank.spin(6 * setup.slots)
-    expect crank.rig.losses().is_empty()
-    model.expect_every_spark(crank, synced: 2 * setup.slots)
+    expect crank.synced == 2 * setup.slots and crank.rig.losses().is_empty()
+    model.expect_every_spark(crank)
     crank.expect_limits_kept()
   }
 }
