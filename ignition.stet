@@ -297,6 +297,7 @@ fn Driver.is_coil_waiting(self) -> Bool {
 // How long after the last tooth the next charge should start, if one should.
 fn Driver.charge_delay(self, waited: Waited) -> Waited? {
   if not @is_coil_waiting() { return none }
+  if @wheel.is_in_doubt() and @rotor.lead > rotor.earliest_charge_in_doubt { return none }
   @forecast.charge_delay(@rotor.lead, waited, @longest_charge)
 }
 

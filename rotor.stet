@@ -19,6 +19,11 @@ pub const latest_spark = 20 * degree
 // false tooth, which puts the count ahead of the crank, doesn't move it into the last revolution.
 const earliest_charge = 150 * degree
 
+// While the count is in doubt, a charge waits until here. That leaves room for the count to be a
+// quarter of a turn ahead. A crank that really gains speed so fast is slow, and needs no sooner
+// charge.
+pub const earliest_charge_in_doubt = 90 * degree
+
 // The angle from the last tooth to a top dead center, which is negative once that has passed.
 pub type Lead = Int where -latest_spark < it <= revolution + earliest_charge
 

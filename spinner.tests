@@ -38,6 +38,17 @@ pub fn Spinner.spin(edit self, slots: Int, is_sensed: Bool = true) {
   }
 }
 
+// Spins on while false pulses come, at these delays after the last slot.
+pub fn Spinner.spin_through(edit self, delays: [Int]) {
+  began = @last_slot()
+  for delay in delays.sorted() {
+    while @last_slot() + @period <= began + delay { @spin(1) }
+    @pulse(began + delay)
+  }
+
+  @spin(1)
+}
+
 // The degrees that the crank has turned since a coil's first top dead center.
 pub fn Spinner.degrees_at(self, time: Int, coil: Coil) -> F64 {
   setup = @rig.driver.setup
@@ -66,10 +77,16 @@ pub fn Spinner.pause(edit self, micros: Int) {
   @period -= micros
 }
 
-pub fn Spinner.expect_limits_kept(self) {
-  var fired_in = [-9.0; 4]
+pub fn Spinner.expect_no_overcharge(self) {
   for spark in @rig.sparks() {
     expect spark.at - spark.charged_from <= @rig.driver.setup.charge_limit
+  }
+}
+
+pub fn Spinner.expect_limits_kept(self) {
+  @expect_no_overcharge()
+  var fired_in = [-9.0; 4]
+  for spark in @rig.sparks() {
     expect @revolution_of(spark) > fired_in[spark.coil]
     fired_in[spark.coil] = @revolution_of(spark)
   }

@@ -76,6 +76,9 @@ pub type Wheel {
   // The teeth before the last one, newest first.
   earlier: [Tooth; 3] = [Tooth {}; 3],
 
+  // How many more teeth the count is in doubt for.
+  doubt: u8 = 0,
+
   // What each interval so far has looked like.
   spans: ProofOnly<List<Span>> = proof_only([]),
 }
@@ -105,6 +108,11 @@ pub fn Wheel.new(slots: Slots) -> Wheel {
 pub fn Wheel.is_synced(self) -> Bool { @phase is :synced }
 pub fn Wheel.is_gap_next(self) -> Bool { @count == @slots - 2 }
 fn Wheel.has_gap(self) -> Bool { @phase is :counting | :synced }
+
+// Whether the count may be well ahead of the crank. At a steady speed, a false pulse can only pass
+// for a tooth by cutting an interval short. Its error can last until the count is full, and then
+// grow by a slot, if a tooth passes for the gap.
+pub fn Wheel.is_in_doubt(self) -> Bool { @doubt > 0 }
 
 // Where the last tooth is on the wheel.
 pub spec fn Wheel.angle(self) -> Int { @count * @pitch }
@@ -193,6 +201,8 @@ pub fn Wheel.on_tooth(edit self, at: Tick) -> SyncLoss? {
   interval = ticks.elapsed(@last_tooth, at)
   @earlier = [Tooth { at: @last_tooth, period: @period }, @earlier[0], @earlier[1]]
   @last_tooth = at
+  if 4 * interval <= 3 * @period { @doubt = u8(@slots - 1) } else if @doubt > 0 { @doubt -= 1 }
+
   if @phase is :stopped or interval >= stall_time {
     loss = @loss(at, :stalled)
     @spans = proof_only(@spans + [:too_long])

@@ -82,6 +82,13 @@ test "a tooth that's about on time, or late, raises no doubt" {
   expect wheel.trusted_pace() is none
 }
 
+test "an interval that's a quarter short puts the count in doubt for a revolution" {
+  var wheel = synced_wheel()
+  expect wheel.feed([751]).is_empty() and not wheel.is_in_doubt()
+  expect wheel.feed([1000, 750] + teeth(31) + [2000, 1000, 1000]).is_empty() and wheel.is_in_doubt()
+  expect wheel.feed([1000]).is_empty() and not wheel.is_in_doubt()
+}
+
 test "a glitch that halves the period doesn't make every tooth a gap" {
   var wheel = Wheel(36)
   _ = wheel.feed(teeth(4) + [500, 500] + one_turn(36) + one_turn(36))

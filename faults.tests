@@ -1,0 +1,119 @@
+// One fault after another, on any wheel and with any limits. The draws are even, since the harm is
+// in the middle of most ranges.
+
+import random { Rng }
+
+import ./ignition { Setup, degree }
+import ./rig { Rig }
+import ./spinner { Spinner, draw_setup, draw_spinner }
+
+// Anything that can go wrong, apart from a false pulse.
+fn upset(edit crank: Spinner, edit rng: Rng) {
+  percent = 101 + rng.below(99)
+  match rng.below(6) {
+    0 => crank.period = min(crank.period * percent / 100, 600_000)
+    1 => crank.period = max(crank.period * 100 / percent, 20)
+    2 => crank.spin(1 + rng.below(2), is_sensed: false)
+    3 => crank.pause(rng.below([crank.period, 4 * crank.period, 700_000][rng.below(3)]))
+    4 => crank.millivolts = u16(5000 + rng.below(12_000))
+    else => crank.load = rng.below(101)
+  }
+}
+
+// The delays of a burst of false pulses, which are scattered, evenly spaced, or placed where the
+// driver will take them all for teeth.
+fn draw_burst(edit rng: Rng, period: Int, most: Int) -> List<Int> {
+  count = if rng.below(2) == 0 { most } else { 1 + rng.below(most) }
+  first = rng.below(period)
+  step = rng.below(period)
+  span = period * (1 + rng.below(count))
+  match rng.below(4) {
+    0 => List.filled_by(count, _ => rng.below(span))
+    1 => List.filled_by(count, i => first + i * step)
+    else => List.filled_by(count, i => i * period + period.ceil_div(2) + rng.below(period / 12))
+  }
+}
+
+// A run of close pulses, such as a plug lead gives off.
+fn draw_ringing(edit rng: Rng, period: Int) -> List<Int> {
+  first = rng.below(period)
+  step = rng.below(period / 8)
+  List.filled_by(2 + rng.below(200), i => first + i * step)
+}
+
+// Gains sync, and then has faults that are often close enough together to meet.
+fn rough_run(edit rng: Rng, fault: fn(edit Spinner, edit Rng)) -> Spinner {
+  setup = draw_setup(edit rng)
+  var crank = draw_spinner(edit rng, setup)
+  crank.spin(2 * setup.slots + rng.below(2 * setup.slots))
+  for _ in 0..=rng.below(6) {
+    fault(edit crank, edit rng)
+    crank.spin(rng.below([2, 2, setup.slots, 3 * setup.slots][rng.below(4)]))
+  }
+
+  crank.spin(rng.below(3 * setup.slots))
+  crank.rig.run_until(crank.rig.now() + 1_000_000)
+  expect not crank.rig.is_charging() and not crank.rig.losses().is_empty()
+  crank
+}
+
+// This leaves out noise that can't be told from a crank that's really turning faster: more false
+// pulses in a revolution than README.md allows, or one just as the crank slows. The next test has
+// it.
+test "no coil fires twice in a revolution, through faults and bursts of false pulses" (seed: u32) {
+  var rng = random.new(seed)
+  for _ in 0..40 {
+    var quiet_until = 0
+    spinner = rough_run(edit rng, (edit crank, edit draws) => {
+      slots = crank.rig.driver.setup.slots
+      kind = draws.below(4)
+      if kind < 2 or crank.passed.size < quiet_until { return upset(edit crank, edit draws) }
+      crank.spin(2)
+      crank.spin_through(
+        if kind == 2 or draws.below(2) == 0 {
+          draw_burst(edit draws, crank.period, most: slots / 4 - 1)
+        } else {
+          draw_ringing(edit draws, crank.period)
+        }
+      )
+
+      quiet_until = crank.passed.size + slots
+    })
+
+    spinner.expect_limits_kept()
+  }
+}
+
+test "no coil is overcharged, whatever the noise" (seed: u32) {
+  var rng = random.new(seed)
+  for _ in 0..20 {
+    spinner = rough_run(edit rng, (edit crank, edit draws) => {
+      most = [1, 3, 2 * crank.rig.driver.setup.slots][draws.below(3)]
+      if draws.below(2) == 0 { upset(edit crank, edit draws) }
+      crank.spin_through(draw_burst(edit draws, crank.period, most))
+    })
+
+    spinner.expect_no_overcharge()
+  }
+}
+
+// The pulses put the count more than 30 degrees ahead, so a charge used to start before bottom dead
+// center. When the crank stopped there, the coil had to fire in a revolution that had had its
+// spark.
+test "a coil doesn't fire twice when the crank stops just after false pulses" {
+  (slots, period, pulses) =
+    each((12, 2000, [1100]), (15, 1557, [826]), (18, 1300, [700]), (36, 600, [310, 910, 1510]))
+
+  for degrees in 0..180 by 5 {
+    for place in slots - 8..slots {
+      setup = Setup { slots, coils: 2, top_dead_center: degrees * degree }
+      var crank = Spinner { rig: Rig(setup), period, millivolts: 9000 }
+      crank.spin(3 * slots + place)
+      crank.spin_through(pulses)
+      crank.spin(1)
+      crank.pause(400_000)
+      crank.spin(slots)
+      crank.expect_limits_kept()
+    }
+  }
+}
