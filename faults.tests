@@ -4,6 +4,7 @@
 import random { Rng }
 
 import ./ignition { Setup, degree }
+import ./model
 import ./rig { Rig }
 import ./spinner { Spinner, draw_setup, draw_spinner }
 
@@ -95,6 +96,22 @@ test "no coil is overcharged, whatever the noise" (seed: u32) {
 
     spinner.expect_no_overcharge()
   }
+}
+
+test "each spark is timed by the last good tooth, through any faults" (seed: u32) {
+  var rng = random.new(seed)
+  var sparks = 0, judged = 0
+  for _ in 0..30 {
+    spinner = rough_run(edit rng, (edit crank, edit draws) => {
+      if draws.below(4) > 0 { return upset(edit crank, edit draws) }
+      crank.spin_through(draw_burst(edit draws, crank.period, most: 3))
+    })
+
+    sparks += spinner.rig.sparks().size
+    judged += model.expect_sparks_timed(spinner)
+  }
+
+  expect 4 * judged > 3 * sparks
 }
 
 // The pulses put the count more than 30 degrees ahead, so a charge used to start before bottom dead

@@ -2,7 +2,8 @@
 // crank really was, and shares only the tables with the driver.
 
 import ./ignition { Setup, degree }
-import ./spinner { Spinner, tooth_latency }
+import ./rig { Spark }
+import ./spinner { Reading, Spinner, tooth_latency }
 import ./tables
 
 const revolution = 360 * degree
@@ -79,4 +80,69 @@ pub fn expect_every_spark(spinner: Spinner) {
 
     turn += 1
   }
+}
+
+// Judges each spark by the last tooth that had sync before it, whatever the crank did afterward. It
+// passes over those that were planned on a spoiled signal, and returns how many it judged.
+pub fn expect_sparks_timed(spinner: Spinner) -> Int {
+  var judged = 0
+  for number, spark in spinner.rig.sparks() {
+    reading = spinner.readings[spinner.readings.partition_point(each => each.sparks <= number) - 1]
+    if reading.is_sound {
+      expect_timed(spinner, reading, spark)
+      judged += 1
+    }
+  }
+
+  judged
+}
+
+fn expect_timed(spinner: Spinner, reading: Reading, spark: Spark) {
+  setup = spinner.rig.driver.setup
+  course = course_at(spinner, reading.slot)
+  angle = course.angle_of(reading.slot)
+
+  // The top dead center that it's for is the coil's first since its last bottom dead center.
+  first_top = setup.top_dead_center + spark.coil * revolution / setup.coils
+  top = angle + (first_top - angle + 180 * degree).floor_mod(revolution) - 180 * degree
+  expect top - angle <= 150 * degree
+  if top - angle <= -20 * degree {
+    expect spark.at == course.began + tooth_latency
+    return
+  }
+
+  target = top - tables.advance_at(setup.advance, course.rpm(), reading.load)
+  is_tooth_due = course.angle_of(next_tooth(setup, reading.slot)) <= target
+  patience = if is_tooth_due { course.period } else { 0 }
+
+  // A spark may be held to within two slots of what any of the three teeth before foretold.
+  var held = course.began, slot = reading.slot
+  for _ in 0..3 {
+    slot = previous_tooth(setup, slot)
+    earlier = course_at(spinner, slot)
+    due = earlier.time_of(top - tables.advance_at(setup.advance, earlier.rpm(), reading.load))
+    held = max(held, due - 2 * earlier.period)
+  }
+
+  half_charged = spark.charged_from + tables.dwell_at(setup.dwell, reading.millivolts).ceil_div(2)
+  forced = spark.charged_from + setup.charge_limit - setup.timer_latency
+  earliest = max(course.time_of(target) + patience, half_charged)
+  expect spark.at >= min(earliest, forced) - 2
+  expect spark.at <= max(earliest, held + patience) + slack(setup)
+}
+
+// The course that a tooth foretells, from the interval that led up to it.
+fn course_at(spinner: Spinner, slot: Int) -> Course {
+  setup = spinner.rig.driver.setup
+  before = previous_tooth(setup, slot)
+  period = (spinner.passed[slot] - spinner.passed[before]) / (slot - before)
+  Course { slots: setup.slots, first: slot, began: spinner.passed[slot], period }
+}
+
+fn previous_tooth(setup: Setup, slot: Int) -> Int {
+  if slot % setup.slots == 0 { slot - 2 } else { slot - 1 }
+}
+
+fn next_tooth(setup: Setup, slot: Int) -> Int {
+  if (slot + 2) % setup.slots == 0 { slot + 2 } else { slot + 1 }
 }

@@ -95,7 +95,7 @@ fn Spinner.suffer(edit self, upset: Upset) {
     :battery(millivolts) => @millivolts = millivolts
     :dropped_tooth => @spin(1, is_sensed: false)
     :false_tooth(percent) => {
-      @pulse(@last_slot() + @period * percent / 100)
+      @false_pulse(@last_slot() + @period * percent / 100)
       @spin(1)
     }
     :pause(tens) => @pause(10 * Int(tens))
@@ -108,6 +108,10 @@ test "whatever goes wrong, no coil is overcharged or fires twice in a revolution
   expect not spinner.rig.is_charging() and not spinner.rig.driver.is_synced()
   expect not spinner.rig.losses().is_empty()
   spinner.expect_limits_kept()
+}
+
+test "whatever goes wrong, each spark is timed by the last good tooth" (trial: Trial) {
+  _ = model.expect_sparks_timed(trial.run(0))
 }
 
 test "it makes no difference where the clock wraps" (trial: Trial, when: Percent) {
@@ -137,7 +141,10 @@ fn Cruise.run(self, false_pulse: Int?, revolutions: Int = 7) -> Spinner {
   var spinner = Spinner { rig: Rig(@setup), period: 0, millivolts: @millivolts, load: @load }
   for slot in 1..=revolutions * @setup.slots {
     spinner.period = @time_of(slot) - spinner.last_slot()
-    if false_pulse is some(at) and spinner.last_slot() <= at < @time_of(slot) { spinner.pulse(at) }
+    if false_pulse is some(at) and spinner.last_slot() <= at < @time_of(slot) {
+      spinner.false_pulse(at)
+    }
+
     spinner.spin(1)
   }
 

@@ -8,6 +8,9 @@ import ./rig { Rig, Spark }
 // The microseconds from a tooth's capture to its interrupt.
 pub const tooth_latency = 5
 
+// A pulse after which the driver had sync. `sparks` is how many had come before it.
+pub data Reading { slot: Int, millivolts: u16, load: Load, sparks: Int, is_sound: Bool }
+
 // `passed` has the time at which each slot went by the sensor, whether or not it had a tooth.
 pub data Spinner {
   rig: Rig,
@@ -18,13 +21,41 @@ pub data Spinner {
 
   // The slot at which the driver last gained sync.
   synced: Int = 0,
+  readings: List<Reading> = [],
+
+  // The last slot that had a false pulse or a dropped tooth.
+  spoiled: Int = 0,
 }
 
-pub fn Spinner.pulse(edit self, at: Int) {
+pub fn Spinner.false_pulse(edit self, at: Int) {
+  @spoiled = @passed.size
+  @pulse(at)
+}
+
+fn Spinner.pulse(edit self, at: Int) {
   @rig.run_until(max(at + tooth_latency, @rig.now()))
   was_synced = @rig.driver.is_synced()
+  sparks = @rig.sparks().size
   @rig.tooth(at, @millivolts, @load)
-  if @rig.driver.is_synced() and not was_synced { @synced = @passed.size - 1 }
+  if not @rig.driver.is_synced() { return }
+
+  slot = @passed.size - 1
+  if not was_synced { @synced = slot }
+  @readings.push(Reading {
+    slot,
+    millivolts: @millivolts,
+    load: @load,
+    sparks,
+    is_sound: @is_sound(),
+  })
+}
+
+// Whether the driver can know where the crank is: the last gap looked like one, and the sensor has
+// been right since a few teeth before it.
+fn Spinner.is_sound(self) -> Bool {
+  first = @passed.size - 1 - (@passed.size - 1) % @rig.driver.setup.slots
+  @spoiled < first - 6
+    and 2 * (@passed[first] - @passed[first - 2]) >= 3 * (@passed[first - 2] - @passed[first - 3])
 }
 
 pub fn Spinner.last_slot(self) -> Int { @passed[@passed.size - 1] }
@@ -34,7 +65,8 @@ pub fn Spinner.spin(edit self, slots: Int, is_sensed: Bool = true) {
   for _ in 0..slots {
     at = @last_slot() + @period
     @passed.push(at)
-    if is_sensed and @passed.size % @rig.driver.setup.slots != 0 { @pulse(at) }
+    if @passed.size % @rig.driver.setup.slots == 0 { continue }
+    if is_sensed { @pulse(at) } else { @spoiled = @passed.size - 1 }
   }
 }
 
@@ -43,7 +75,7 @@ pub fn Spinner.spin_through(edit self, delays: [Int]) {
   began = @last_slot()
   for delay in delays.sorted() {
     while @last_slot() + @period <= began + delay { @spin(1) }
-    @pulse(began + delay)
+    @false_pulse(began + delay)
   }
 
   @spin(1)
