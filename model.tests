@@ -54,7 +54,7 @@ pub fn expect_every_spark(spinner: Spinner) {
   loop {
     top = setup.top_dead_center + turn * spacing
     deadline = course.time_of(top + 20 * degree)
-    if deadline + late >= spinner.last_slot() { return }
+    if deadline + late >= spinner.rig.now() { return }
 
     due = course.time_of(top - advance)
     earliest = max(due - dwell, course.tooth_from(course.time_of(top - 150 * degree - 1) + 1))
