@@ -4,7 +4,7 @@
 // That tooth may have been a false pulse, which looks like a sudden gain in speed. So no plan runs
 // far ahead of what an earlier, trusted tooth foretold.
 
-import ./angles { Sweep, revolution }
+import ./angles { Sweep, degree, revolution }
 import ./rotor { Lead, latest_spark }
 import ./tables { Advance, Dwell }
 import ./wheel { Pace, Period, Slots }
@@ -29,6 +29,15 @@ pub type Waited = Int where 0 <= it < 1 << 32
 // Says when to start charging, which is `waited` if that's now. It's none if the decision should be
 // left to the next tooth, since the crank may be stopping, or if no useful spark could come of it.
 pub fn Forecast.charge_delay(self, lead: Lead, waited: Waited, longest: Dwell) -> Waited? {
+  claim if result is some(start) { start >= waited and @may_charge(lead, start, longest) }
+
+  // No chance to charge is passed over.
+  claim every delay: Int {
+    if delay >= waited and @should_charge(lead, delay, longest) {
+      result is some(start) and start <= delay
+    }
+  }
+
   var start = max(@time_to(lead - @advance) - @dwell, waited)
 
   // If a charge began any sooner than this, its limit would force an early spark.
@@ -40,6 +49,8 @@ pub fn Forecast.charge_delay(self, lead: Lead, waited: Waited, longest: Dwell) -
 
 // Whether a charge that began at this delay would have no useful spark, for want of half its dwell.
 pub fn Forecast.is_too_late(self, lead: Lead, start: Waited) -> Bool {
+  claim result == not @has_time(lead, start)
+
   start + @least_charge() > @time_to(lead + latest_spark)
 }
 
@@ -47,6 +58,8 @@ pub fn Forecast.is_too_late(self, lead: Lead, start: Waited) -> Bool {
 // negative.
 pub fn Forecast.charge_length(self, lead: Lead, began: i32, longest: Dwell) -> Dwell {
   claim result <= longest
+  claim @may_fire(lead, began, result, longest)
+  claim result == 1 or not @should_fire(lead, began, result - 1)
 
   angle = lead - @advance
   var spark = @time_to(angle)
@@ -70,3 +83,53 @@ fn Forecast.soonest_spark(self, lead: Lead) -> Int? {
 fn Forecast.least_charge(self) -> Dwell { (@dwell + 1) >> 1 }
 
 inline fn Forecast.time_to(self, angle: Int) -> Int { angle * (@period * @slots) / revolution }
+
+// The rest is the notes' rules, for claims. They take their own numbers and do their own sums, so
+// that a slip in the code above can't change them too. The code rounds, so each `may_` allows a
+// microsecond more than its `should_`.
+
+// Whether a crank that keeps this period has turned by the angle after the delay.
+spec fn Forecast.has_turned(self, angle: Int, delay: Int, period: Int) -> Bool {
+  delay * revolution >= angle * (period * @slots)
+}
+
+// Whether a spark at this delay is no more than two slots ahead of the trusted pace.
+spec fn Forecast.keeps_pace(self, lead: Int, delay: Int) -> Bool {
+  (pace, advance) = @trusted else return true
+  @has_turned(lead - advance, delay - pace.time_gained + 2 * pace.period, pace.period)
+}
+
+// Whether a charge that starts at this delay has half its dwell by 20 degrees after top dead
+// center.
+pub spec fn Forecast.has_time(self, lead: Int, start: Int) -> Bool {
+  (start + @dwell.ceil_div(2)) * revolution <= (lead + 20 * degree) * (@period * @slots)
+}
+
+// Whether the spark is at most a dwell away, and the limit wouldn't force it ahead of the trusted
+// pace.
+spec fn Forecast.is_charge_due(self, lead: Int, start: Int, longest: Int) -> Bool {
+  @has_turned(lead - @advance, start + @dwell, @period) and @keeps_pace(lead, start + longest)
+}
+
+pub spec fn Forecast.should_charge(self, lead: Int, start: Int, longest: Int) -> Bool {
+  @is_charge_due(lead, start, longest) and @has_time(lead, start) and start < @overdue
+}
+
+pub spec fn Forecast.may_charge(self, lead: Int, start: Int, longest: Int) -> Bool {
+  @is_charge_due(lead, start + 1, longest) and @has_time(lead, start) and start < @overdue
+}
+
+// Whether the crank has reached the table's angle, and any tooth that should have come first is a
+// slot late.
+spec fn Forecast.is_spark_due(self, lead: Int, delay: Int) -> Bool {
+  patience = if lead - @advance >= @next_sweep { @period } else { 0 }
+  @has_turned(lead - @advance, delay - patience, @period) and @keeps_pace(lead, delay - patience)
+}
+
+pub spec fn Forecast.should_fire(self, lead: Int, began: Int, length: Int) -> Bool {
+  2 * length >= @dwell and @is_spark_due(lead, began + length)
+}
+
+pub spec fn Forecast.may_fire(self, lead: Int, began: Int, length: Int, longest: Int) -> Bool {
+  length >= longest or (2 * length >= @dwell and @is_spark_due(lead, began + length + 1))
+}
