@@ -7,7 +7,7 @@
 import ./angles { Sweep, degree, revolution }
 import ./rotor { Lead, latest_spark }
 import ./tables { Advance, Dwell }
-import ./wheel { Pace, Period, Slots }
+import ./wheel { Pace, Period, Slots, Wheel }
 
 pub data Forecast {
   slots: Slots,
@@ -87,6 +87,15 @@ inline fn Forecast.time_to(self, angle: Int) -> Int { angle * (@period * @slots)
 // The rest is the notes' rules, for claims. They take their own numbers and do their own sums, so
 // that a slip in the code above can't change them too. The code rounds, so each `may_` allows a
 // microsecond more than its `should_`.
+
+// Whether it was made from the wheel as it is now.
+pub spec fn Forecast.is_for(self, wheel: Wheel) -> Bool {
+  @slots == wheel.slots
+    and @period == wheel.period
+    and @next_sweep == wheel.next_sweep()
+    and @overdue == wheel.overdue()
+    and @trusted.map(((pace, _)) => pace) == wheel.trusted_pace()
+}
 
 // Whether a crank that keeps this period has turned by the angle after the delay.
 spec fn Forecast.has_turned(self, angle: Int, delay: Int, period: Int) -> Bool {

@@ -105,8 +105,21 @@ pub type Driver {
     @wheel.angle() + @wheel.next_sweep() < angles.revolution / 2
   }
 
+  claim @forecast.dwell <= @longest_charge
   claim @longest_charge + @setup.timer_latency == @setup.charge_limit
   claim if @charge is some(charge) { charge.length <= @longest_charge }
+
+  // The forecast is always the last tooth's, and a charge always has the length that it calls for.
+  claim if @wheel.is_synced() { @forecast.is_for(@wheel) }
+  claim if @charge is some(charge) and @wheel.is_synced() {
+    began = ticks.offset(@wheel.last_tooth, charge.began)
+    @forecast.may_fire(@rotor.lead, began, charge.length, @longest_charge)
+      and (charge.length == 1 or not @forecast.should_fire(@rotor.lead, began, charge.length - 1))
+  }
+
+  // The limit never keeps a charge from half its dwell.
+  claim every dwell in @setup.dwell { dwell <= @longest_charge }
+  claim if @charge is some(charge) { 2 * charge.length >= @forecast.dwell }
 
   // These cover both handlers, and any that's added later.
   claim every pub method except [is_synced, rpm] {
@@ -147,6 +160,14 @@ spec fn Driver.may_fire(self, coil: Int) -> Bool {
   if @wheel.is_synced() { @rotor.has_turn(coil) } else { @charge?.coil == coil }
 }
 
+// Whether the next coil should be charging by this long after the last tooth, and isn't.
+spec fn Driver.should_charge(self, delay: Int) -> Bool {
+  @wheel.is_synced()
+    and @charge is none
+    and @rotor.lead <= (if @wheel.is_in_doubt() { 90 } else { 150 }) * degree
+    and @forecast.should_charge(@rotor.lead, delay, @longest_charge)
+}
+
 // The board should start with its coils off and its timers stopped.
 pub fn Driver.new(setup: Setup) -> Driver fails DwellOverLimit uses nothing {
   claim fails == setup.dwell.any(dwell => dwell + setup.timer_latency > setup.charge_limit)
@@ -180,6 +201,28 @@ pub fn Driver.on_tooth(edit self, at: Tick, battery_millivolts: u16, load: Load)
   // A charge either goes on, with the spark timer set to end it, or its coil is fired.
   claim if old @charge is some(was) and not Board.fire(was.coil) called {
     @charge is some(charge) and charge.coil == was.coil and charge.began == was.began
+  }
+
+  // The tables are read for this tooth's speed, load and battery.
+  claim if @is_synced() {
+    @forecast.advance == tables.advance_at(@setup.advance, @rpm(), load)
+      and @forecast.dwell == tables.dwell_at(@setup.dwell, battery_millivolts)
+      and (@forecast.trusted is not some((pace, advance))
+        or advance == tables.advance_at(@setup.advance, pace.rpm, load))
+  }
+
+  // With sync, a coil fires here if this tooth is 20 degrees after its top dead center, and
+  // otherwise only if its spark is due. Without sync, it fires when it was already planned to.
+  claim if old @charge is some(was) {
+    lead = old @rotor.lead - (old @wheel).next_sweep()
+    charged = ticks.offset(was.began, at)
+    if not @is_synced() {
+      @charge == if charged >= was.length { none } else { was }
+    } else if lead <= -20 * degree {
+      @charge is none
+    } else {
+      @charge is not none or @forecast.may_fire(lead, -charged, charged, @longest_charge)
+    }
   }
 
   // A tooth that comes when it should keeps sync, or carries a count on. The count is abandoned
@@ -244,6 +287,16 @@ pub fn Driver.on_timer(edit self, now: Tick) uses Board {
   claim every Board.start_charge(coil) returned _ {
     @is_synced() and @charge is some(charge) and charge.coil == coil and charge.began == now
   }
+
+  // A charge starts only when the forecast allows, and never before its coil's turn.
+  claim if Board.start_charge called {
+    @forecast.may_charge(@rotor.lead, ticks.elapsed(@wheel.last_tooth, now), @longest_charge)
+      and @rotor.lead <= (if @wheel.is_in_doubt() { 90 } else { 150 }) * degree
+  }
+
+  // No charge that's due is left unstarted.
+  claim not @should_charge(ticks.elapsed(@wheel.last_tooth, now))
+  claim Board.start_charge called or @charge is none or @charge == old @charge
 
   // A coil is fired once its time is up, and until then its charge stays as it was.
   claim if old @charge is some(was) {
