@@ -126,11 +126,16 @@ pub type Driver {
     before Board.start_charge(_) { (old self).is_synced() }
   }
 
+  // One coil charges at a time.
+  claim every pub method except [is_synced, rpm] {
+    before Board.start_charge(_) { old @charge is none or Board.fire called }
+  }
+
   claim every pub method except [is_synced, rpm] {
     if @charge is some(charge) {
       last Board.set_timer(timer, time) returned _
         and timer is :spark
-        and time == charge.end()
+        and ticks.elapsed(charge.began, time) == charge.length
         and Board.stop_timer(timer: :spark) never called
     }
   }
@@ -166,6 +171,19 @@ spec fn Driver.should_charge(self, delay: Int) -> Bool {
     and @charge is none
     and @rotor.lead <= (if @wheel.is_in_doubt() { 90 } else { 150 }) * degree
     and @forecast.should_charge(@rotor.lead, delay, @longest_charge)
+}
+
+// Whether the charge timer has been set for no later than the next coil should start charging.
+spec fn Driver.has_charge_timer(self, waited: Int) -> Bool {
+  every delay: Int {
+    if delay >= waited and @should_charge(delay) {
+      Board.stop_timer(timer: :charge) never called
+        and Board.set_timer(timer: :charge).calls.size == 1
+        and any Board.set_timer(timer, time) returned _ {
+          timer is :charge and waited <= ticks.elapsed(@wheel.last_tooth, time) <= delay
+        }
+    }
+  }
 }
 
 // The board should start with its coils off and its timers stopped.
@@ -224,6 +242,16 @@ pub fn Driver.on_tooth(edit self, at: Tick, battery_millivolts: u16, load: Load)
       @charge is not none or @forecast.may_fire(lead, -charged, charged, @longest_charge)
     }
   }
+
+  // With sync, a coil only loses its turn by firing, or by being too late for half its dwell.
+  claim if (old self).is_synced() and @is_synced() {
+    every coil in 0..@setup.coils {
+      lead = (old @rotor).lead_of(coil) - (old @wheel).next_sweep()
+      @rotor.lead_of(coil) == lead or Board.fire(coil) called or not @forecast.has_time(lead, 0)
+    }
+  }
+
+  claim @has_charge_timer(waited: 0)
 
   // A tooth that comes when it should keeps sync, or carries a count on. The count is abandoned
   // only if a coil is still charging a third of the way through it.
@@ -294,7 +322,9 @@ pub fn Driver.on_timer(edit self, now: Tick) uses Board {
       and @rotor.lead <= (if @wheel.is_in_doubt() { 90 } else { 150 }) * degree
   }
 
-  // No charge that's due is left unstarted.
+  // No charge that's due is left unstarted, and no coil loses its turn without firing.
+  claim @rotor == old @rotor or Board.fire called
+  claim @has_charge_timer(ticks.elapsed(@wheel.last_tooth, now))
   claim not @should_charge(ticks.elapsed(@wheel.last_tooth, now))
   claim Board.start_charge called or @charge is none or @charge == old @charge
 

@@ -136,6 +136,9 @@ pub fn Wheel.next_sweep(self) -> Sweep {
 
 // The shortest interval that would be too long for the next tooth.
 pub fn Wheel.overdue(self) -> Int {
+  claim result
+    == if @is_gap_next() { (11 * @period).ceil_div(4) } else { (3 * @period).ceil_div(2) }
+
   if @is_gap_next() { gap_limit(@period) } else { tooth_limit(@period) }
 }
 
