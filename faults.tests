@@ -195,15 +195,22 @@ test "after any fault, sync and the sparks return at the end of the next full co
 // center. When the crank stopped there, the coil had to fire in a revolution that had had its
 // spark.
 test "a coil doesn't fire twice when the crank stops just after false pulses" {
-  (slots, period, pulses) =
-    each((12, 2000, [1100]), (15, 1557, [826]), (18, 1300, [700]), (36, 600, [310, 910, 1510]))
+  // The last two rows have as many pulses as README.md allows.
+  (slots, period, first, count) = each(
+    (12, 2000, 1100, 1),
+    (15, 1557, 826, 1),
+    (18, 1300, 700, 1),
+    (36, 600, 310, 3),
+    (12, 2000, 1100, 2),
+    (36, 600, 310, 8),
+  )
 
   for degrees in 0..180 by 5 {
-    for place in slots - 8..slots {
+    for place in slots / 3..slots {
       setup = Setup { slots, coils: 2, top_dead_center: degrees * degree }
       var crank = Spinner { rig: Rig(setup), period, millivolts: 9000 }
       crank.spin(3 * slots + place)
-      crank.spin_through(pulses)
+      crank.spin_through(List.filled_by(count, i => first + i * period))
       crank.spin(1)
       crank.pause(400_000)
       crank.spin(slots)
