@@ -170,14 +170,18 @@ test "a lurch of up to a quarter costs no spark, and moves none by over half a s
   }
 }
 
-test "after any fault, sync and the sparks return at the end of the next full count" (seed: u32) {
+test "after a fault, sync and the sparks return at the end of the next full count" (seed: u32) {
   var rng = random.new(seed)
   for _ in 0..20 {
     setup = draw_setup(edit rng)
     var crank = draw_spinner(edit rng, setup)
     crank.spin(2 * setup.slots + rng.below(2 * setup.slots))
     match rng.below(4) {
-      0 => crank.spin(2 + rng.below(setup.slots), is_sensed: false)
+      0 => {
+        // The gap has no tooth to drop.
+        if (crank.passed.size + 1) % setup.slots == 0 { crank.spin(1) }
+        crank.spin(1 + rng.below(2) * rng.below(setup.slots), is_sensed: false)
+      }
       1 => crank.pause(2 * crank.period + rng.below(700_000))
       2 => crank.period = crank.period * (250 + rng.below(50)) / 100
       else => crank.spin_through(draw_burst(edit rng, crank.period, most: setup.slots / 4 - 1))

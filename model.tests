@@ -28,9 +28,9 @@ fn Course.tooth_from(self, time: Int) -> Int {
 // How late the board may do anything, with a microsecond or two for rounding.
 fn slack(setup: Setup) -> Int { tooth_latency + setup.timer_latency + 2 }
 
-// Judges each top dead center from when sync last came to the end of the run. The
-// crank has to have been steady for all that time. A charge has to start on time or as soon as it
-// could, and a spark can only be late or missing for want of half its dwell.
+// Judges each top dead center since sync last came. The crank has to have been steady for all that
+// time. A charge has to start on time or as soon as it could, and a spark can only be late or
+// missing for want of half its dwell.
 pub fn expect_every_spark(spinner: Spinner) {
   expect spinner.rig.driver.is_synced()
   synced = spinner.synced
