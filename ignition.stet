@@ -105,7 +105,6 @@ pub type Driver {
     @wheel.angle() + @wheel.next_sweep() < angles.revolution / 2
   }
 
-  claim @forecast.dwell <= @longest_charge
   claim @longest_charge + @setup.timer_latency == @setup.charge_limit
   claim if @charge is some(charge) { charge.length <= @longest_charge }
 
@@ -119,6 +118,7 @@ pub type Driver {
 
   // The limit never keeps a charge from half its dwell.
   claim every dwell in @setup.dwell { dwell <= @longest_charge }
+  claim @forecast.dwell <= @longest_charge
   claim if @charge is some(charge) { 2 * charge.length >= @forecast.dwell }
 
   // These cover both handlers, and any that's added later.
@@ -214,6 +214,7 @@ pub fn Driver.rpm(self) -> Int uses nothing { @wheel.rpm() }
 // Call this for each tooth, in order, with the time that the hardware captured.
 pub fn Driver.on_tooth(edit self, at: Tick, battery_millivolts: u16, load: Load) uses Board {
   claim Board.start_charge never called
+  claim if old @charge is none { @charge is none }
   claim @wheel.last_tooth == at
 
   // A charge either goes on, with the spark timer set to end it, or its coil is fired.
@@ -322,11 +323,21 @@ pub fn Driver.on_timer(edit self, now: Tick) uses Board {
       and @rotor.lead <= (if @wheel.is_in_doubt() { 90 } else { 150 }) * degree
   }
 
-  // No charge that's due is left unstarted, and no coil loses its turn without firing.
-  claim @rotor == old @rotor or Board.fire called
+  // No charge that's due is left unstarted.
   claim @has_charge_timer(ticks.elapsed(@wheel.last_tooth, now))
   claim not @should_charge(ticks.elapsed(@wheel.last_tooth, now))
   claim Board.start_charge called or @charge is none or @charge == old @charge
+
+  // Short of a stall, only a tooth changes the count or the forecast, and no coil loses its turn
+  // without firing.
+  claim if ticks.elapsed(@wheel.last_tooth, now) < wheel.stall_time {
+    identical(@wheel, old @wheel)
+  }
+
+  claim @forecast == old @forecast
+  claim every coil in 0..@setup.coils {
+    @rotor.lead_of(coil) == (old @rotor).lead_of(coil) or Board.fire(coil) called
+  }
 
   // A coil is fired once its time is up, and until then its charge stays as it was.
   claim if old @charge is some(was) {
