@@ -1,7 +1,8 @@
 # Notes
 
 ## Open questions
-None.
+- **How much noise does rule 2 have to stand, by the crank's true angle?** Evenly placed false pulses are just what a crank that's speeding up would give, so no driver that follows one can stand them all. Today a coil can fire twice after as many in a revolution as a quarter of the wheel's slots (9 on a 36-1, and 3 on a 12-1), or after fewer if the crank slows just as they come. Standing more would take a limit on how fast the crank may gain speed, or a later start for the charge.
+- **Should half the dwell give way to rule 6 at high speed?** Today it doesn't, so a coil that has no time for it is skipped. With the stock dwell that takes over 4,000 rpm, even on a weak battery. A V8 at 5,700 rpm on 6 volts gets three sparks in five, and some of them are late.
 
 ## Rules that must always hold
 1. No coil begins charging until the gap has been confirmed by a full tooth count.

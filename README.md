@@ -70,22 +70,33 @@ The guarantees below depend on the board doing its part:
 
 **Mount the gap midway between two top dead centers:** 90 degrees before one on a four, 60 on a six and 45 on a V8. Near compression, a weakly cranked engine changes speed enough to hide the gap. One sensor can't tell which way the crank is turning.
 
-**Keep the sensor's wire away from the plug leads.** One false pulse costs sync and a revolution or two of sparks. At a steady speed with the stock tables, it never brings a spark more than three slots ahead of the table's angle, which is 30 degrees on a 36-1 wheel. Several false pulses together can't always be told from teeth, so they can fire a coil earlier than that.
+**Keep the sensor's wire away from the plug leads.** One false pulse costs sync and a revolution or two of sparks. At a steady speed with the stock tables, it never brings a spark more than three slots ahead of the table's angle, which is 30 degrees on a 36-1 wheel. Several false pulses together can't always be told from teeth, so they can fire a coil earlier than that. They can even fire it twice in one revolution, if there are as many in it as a quarter of the wheel's slots (9 on a 36-1, and 3 on a 12-1), or if the crank slows just as they come.
 
 ## What's proved
-These hold for any timestamps, and any order of calls.
+These hold for any timestamps, and any order of calls. The proofs stop at the Board, and know the crank only by its teeth. So an angle here is the one that the teeth have counted, carried on at the speed of the last interval.
 - **No coil begins charging without sync,** and sync means that the latest gap came exactly a wheel's worth of teeth after the one before it.
 - **Each coil fires at most once per revolution, as the teeth count it.** A spark uses up that coil's turn. It gets another only when the teeth pass its place on the wheel, or at the end of a full count. A count is abandoned if a coil is still charging a third of the way through it, and otherwise good teeth always complete it.
 - **No coil is left charging beyond its limit.** Whenever a handler returns with a coil on, the spark timer is set for no later than the limit less the latency, and `on_timer` fires the coil once that time has come.
+- **One coil charges at a time, and starts as soon as its spark is a dwell away.** It waits only for a tooth within 150 degrees of top dead center (90 if the count is in doubt), for the coil before it, for a tooth that's overdue, or so that its limit won't force a spark ahead of the trusted pace. The charge timer is set to expire by that moment, and `on_timer` starts the charge then.
+- **A charge starts only if it can have half its dwell by 20 degrees after top dead center,** and from one synced tooth to the next a coil is skipped for no other reason. Every charge gets that much, unless a tooth finds it still going at 20 degrees after, and fires it there.
+- **A spark is planned for the table's angle,** to the microsecond. It's put off only for half the dwell, by a slot if a tooth should come first, or so that it's **no more than two slots ahead of the trusted pace.** Only the charge limit, or that tooth at 20 degrees, brings it sooner. A loss of sync leaves the plan as it was.
 - **Wraparound doesn't change an interval** of less than 72 minutes. So that a longer one can't be mistaken, a timer is always set while a tooth is remembered, and `on_timer` forgets a tooth that's half a second old.
 - **Each loss of sync is logged once,** and nothing else is.
 - **The handlers can't panic, loop forever or allocate,** apart from what your Board does.
 
 ## What's only tested
-- That the sparks do come, at the table's angle and with the table's dwell: within half a degree at steady speeds, and within a degree while cranking on a weak battery with a 36-1 or 60-1 wheel. The rig's timers are always as late as `timer_latency` allows, which retards its sparks.
-- That one false pulse brings no spark more than three slots early, and that sync returns after it: with wheels of 12 to 120 slots and one to four coils, at steady speeds from 100 to 6,500 rpm.
-- Interpolation, against a plain version in floating point, and the reason that's logged for a loss.
-- That the whole driver does the same thing wherever the clock wraps.
-- The charge limit and one spark a revolution by the true time and angle, through generated noise, dropped teeth, lurches and stalls.
+The proofs leave these out:
+- Working out the rpm, and interpolation, which is compared with a plain version in floating point.
+- Which tooth gives the trusted pace, when none is needed, and when the count is in doubt.
+- That the first turn after sync goes to the nearest coil.
+- The reason that's logged for a loss.
+
+These are judged by the crank's true time and angle. The rig's timers are always as late as `timer_latency` allows, which retards its sparks.
+- **Steady speeds.** Every charge and spark agrees with a plain model, on every wheel from 60 to 7,000 rpm, with drawn batteries, tables and limits. With the stock tables and 12, 18, 36 or 60 slots, no spark is missed up to 4,000 rpm, or up to 6,500 on 12 volts or more.
+- **Starts.** Sparks are within a degree while cranking on a weak battery with a 36-1 or 60-1 wheel.
+- **One fault.** With the stock tables, on 14 volts and up to 4,000 rpm, a dropped tooth makes no spark early or over a slot late, and a lurch of up to a quarter costs none and moves none by over half a slot. After a fault that costs sync, the sparks return at the end of the next full count.
+- **One false pulse** brings no spark more than three slots early, and costs only those until sync returns: with wheels of 12 to 120 slots and one to four coils, at steady speeds from 100 to 6,500 rpm.
+- **Repeated faults,** which are dropped teeth, lurches, stalls and bursts of false pulses, on every wheel with drawn tables and limits. No coil is overcharged, whatever the noise, and none fires twice in a revolution within the limits on noise above. Each spark is timed as the last good tooth foretold, but isn't judged if a fault has hidden the gap, or has added or dropped a tooth since just before it.
+- **Wraparound.** The whole driver does the same thing wherever the clock wraps.
 
 The simulated board and engine are only tested, and the driver hasn't been run on real hardware.
