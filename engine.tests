@@ -41,6 +41,18 @@ test "a six starts on an 8 volt battery, with its sparks within a degree" {
   expect not slow.is_empty() and slow.all(firing => 3.0 < firing.advance < 5.0)
 }
 
+// These batteries are about the weakest that start each engine. Its crank loses nearly a third of
+// its speed from one tooth to the next.
+test "a crank that barely gets over compression has no early sparks" {
+  (coils, battery_millivolts) = each((1, 10_300), (2, 7800), (3, 5400), (4, 5000))
+  setup = taxi(coils, slots: each(36, 60))
+  var engine = Engine(setup, angle: setup.top_dead_center + 5 * degree)
+  cranking = Controls { starter: true, battery_millivolts: u16(battery_millivolts) }
+  engine.run(3s, Controls { ..cranking, has_fuel: false })
+  expect not engine.firings.is_empty() and engine.losses().is_empty()
+  for firing in engine.firings { expect 2.0 < firing.advance < 5.0 }
+}
+
 // From one tooth of a coarse wheel to the next, this gain in speed is much like a false pulse's.
 test "the sparks of an engine that's catching aren't held back" {
   (slots, coils, degrees, millivolts, load) =
