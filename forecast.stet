@@ -114,6 +114,11 @@ pub spec fn Forecast.has_time(self, lead: Int, start: Int) -> Bool {
   (start + @dwell.ceil_div(2)) * revolution <= (lead + 20 * degree) * (@period * @slots)
 }
 
+// Whether the spark is less than a dwell beyond the next tooth.
+pub spec fn Forecast.is_in_reach(self, lead: Int) -> Bool {
+  (lead - @advance - @next_sweep) * (@period * @slots) < @dwell * revolution
+}
+
 // Whether the spark is at most a dwell away, and the limit wouldn't force it ahead of the trusted
 // pace.
 spec fn Forecast.is_charge_due(self, lead: Int, start: Int, longest: Int) -> Bool {

@@ -323,6 +323,10 @@ pub fn Driver.on_timer(edit self, now: Tick) uses Board {
       and @rotor.lead <= (if @wheel.is_in_doubt() { 90 } else { 150 }) * degree
   }
 
+  // A charge has to end in a spark, wherever the crank has got to. So none starts while its spark
+  // is a dwell or more beyond a tooth that the crank hasn't reached.
+  claim if Board.start_charge called { @forecast.is_in_reach(@rotor.lead) }
+
   // No charge that's due is left unstarted.
   claim @has_charge_timer(ticks.elapsed(@wheel.last_tooth, now))
   claim not @should_charge(ticks.elapsed(@wheel.last_tooth, now))
