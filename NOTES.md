@@ -22,6 +22,7 @@
 - Half a second without a tooth is a stall, and is logged even when the engine was just switched off. Until then `is_synced` and `rpm` keep their last values, but no charge starts once a tooth is overdue.
 - A count that fails before there was sync isn't logged.
 - A charge starts only after a tooth that's within 150 degrees of the coil's top dead center, and after the previous coil has fired or been skipped. At high speed, either can shorten the dwell.
+- A charge that isn't due before the next tooth waits for that tooth, however late it is.
 - An interval of three quarters of the last period or less may be a false pulse, so for the next revolution a charge starts only after a tooth that's within 90 degrees of top dead center.
 - A spark is put off until its coil has had half its dwell, and is skipped if that would be more than 20 degrees after top dead center. The first tooth that finds this passes the turn to the next coil. A coil that's still charging at a tooth 20 or more degrees after it fires there.
 - If a tooth should come before a spark, the spark waits up to one slot for that tooth. The charge limit overrides all waiting.

@@ -77,7 +77,8 @@ These hold for any timestamps, and any order of calls. The proofs stop at the Bo
 - **No coil begins charging without sync,** and sync means that the latest gap came exactly a wheel's worth of teeth after the one before it.
 - **Each coil fires at most once per revolution, as the teeth count it.** A spark uses up that coil's turn. It gets another only when the teeth pass its place on the wheel, or at the end of a full count. A count is abandoned if a coil is still charging a third of the way through it, and otherwise good teeth always complete it.
 - **No coil is left charging beyond its limit.** Whenever a handler returns with a coil on, the spark timer is set for no later than the limit less the latency, and `on_timer` fires the coil once that time has come.
-- **One coil charges at a time, and starts as soon as its spark is a dwell away.** It waits only for a tooth within 150 degrees of top dead center (90 if the count is in doubt), for the coil before it, for a tooth that's overdue, or so that its limit won't force a spark ahead of the trusted pace. The charge timer is set to expire by that moment, and `on_timer` starts the charge then.
+- **One coil charges at a time, and starts as soon as its spark is a dwell away.** It waits only for a tooth within 150 degrees of top dead center (90 if the count is in doubt), for the coil before it, for a tooth that's overdue or should have come first, or so that its limit won't force a spark ahead of the trusted pace. The charge timer is set to expire by that moment, and `on_timer` starts the charge then.
+- **No charge starts while its spark is a dwell or more beyond the next tooth.** So a crank that slows against compression isn't charged for a spark that it's known to be far short of.
 - **A charge starts only if it can have half its dwell by 20 degrees after top dead center,** and from one synced tooth to the next a coil is skipped for no other reason. Every charge gets that much, unless a tooth finds it still going at 20 degrees after, and fires it there.
 - **A spark is planned for the table's angle,** to the microsecond. It's put off only for half the dwell, by a slot if a tooth should come first, or so that it's **no more than two slots ahead of the trusted pace.** Only the charge limit, or that tooth at 20 degrees, brings it sooner. A loss of sync leaves the plan as it was.
 - **Wraparound doesn't change an interval** of less than 72 minutes. So that a longer one can't be mistaken, a timer is always set while a tooth is remembered, and `on_timer` forgets a tooth that's half a second old.

@@ -38,6 +38,10 @@ pub fn Forecast.charge_delay(self, lead: Lead, waited: Waited, longest: Dwell) -
     }
   }
 
+  // A charge that isn't due before the next tooth is left to that tooth. If the tooth is late, the
+  // crank is behind this forecast, and the limit would end the charge in an early spark.
+  if @time_to(lead - @advance - @next_sweep) >= @dwell { return none }
+
   var start = max(@time_to(lead - @advance) - @dwell, waited)
 
   // If a charge began any sooner than this, its limit would force an early spark.
@@ -119,10 +123,12 @@ pub spec fn Forecast.is_in_reach(self, lead: Int) -> Bool {
   (lead - @advance - @next_sweep) * (@period * @slots) < @dwell * revolution
 }
 
-// Whether the spark is at most a dwell away, and the limit wouldn't force it ahead of the trusted
-// pace.
+// Whether the spark is in reach and at most a dwell away, and the limit wouldn't force it ahead of
+// the trusted pace.
 spec fn Forecast.is_charge_due(self, lead: Int, start: Int, longest: Int) -> Bool {
-  @has_turned(lead - @advance, start + @dwell, @period) and @keeps_pace(lead, start + longest)
+  @is_in_reach(lead)
+    and @has_turned(lead - @advance, start + @dwell, @period)
+    and @keeps_pace(lead, start + longest)
 }
 
 pub spec fn Forecast.should_charge(self, lead: Int, start: Int, longest: Int) -> Bool {

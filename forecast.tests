@@ -27,9 +27,14 @@ test "a charge that's due already starts at once" {
   expect steady.charge_delay(40 * degree, waited: 120, longest: 8000) == 120
 }
 
+test "a charge that isn't due before the next tooth is left to that tooth" {
+  expect steady.charge_delay(60 * degree - 1, waited: 0, longest: 8000) == 999
+  expect steady.charge_delay(each(60, 64, 65) * degree, waited: each(0, 1400), longest: 8000)
+    is none
+}
+
 test "no charge starts once the next tooth is overdue" {
-  expect steady.charge_delay(64 * degree, waited: 0, longest: 8000) == 1400
-  expect steady.charge_delay(65 * degree, waited: 0, longest: 8000) is none
+  expect steady.charge_delay(57 * degree, waited: 1499, longest: 8000) == 1499
   expect steady.charge_delay(57 * degree, waited: 1500, longest: 8000) is none
 }
 
