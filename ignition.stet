@@ -140,6 +140,18 @@ pub type Driver {
     }
   }
 
+  // Setting a timer again can put off its interrupt. So one is set for the limit as a charge
+  // starts, and is left alone for as long as that charge lasts.
+  claim every pub method except [is_synced, rpm] {
+    if @charge is some(charge) {
+      Board.stop_timer(timer: :charge) never called
+        and Board.set_timer(timer: :charge).calls.size == Int(Board.start_charge called)
+        and every Board.set_timer(timer, time) returned _ {
+          timer is :spark or ticks.elapsed(charge.began, time) == @longest_charge
+        }
+    }
+  }
+
   // A timer is always set while a tooth is remembered, so the clock can't wrap past it unnoticed.
   claim every pub method except [is_synced, rpm] {
     if @charge is none and @wheel.phase is not :stopped {
