@@ -54,6 +54,7 @@ The guarantees below depend on the board doing its part:
 - Its clock counts microseconds in 32 bits, and `on_timer` is given the present time.
 - A timer that's set for a time that has just passed expires at once.
 - A timer's interrupt switches the coil within `timer_latency`. A processor that hangs leaves the coil on, so use a watchdog.
+- Setting a timer may take back its interrupt if that's still waiting. Then interrupts have to take less time than a tooth does, or sparks will be missed. On a 36-1 at 6,500 rpm, that's 256 microseconds.
 - Teeth are handled in order, and neither handler interrupts the other.
 
 | In the `Setup` | What it is | Default |
@@ -76,7 +77,7 @@ The guarantees below depend on the board doing its part:
 These hold for any timestamps, and any order of calls. The proofs stop at the Board, and know the crank only by its teeth. So an angle here is the one that the teeth have counted, carried on at the speed of the last interval.
 - **No coil begins charging without sync,** and sync means that the latest gap came exactly a wheel's worth of teeth after the one before it.
 - **Each coil fires at most once per revolution, as the teeth count it.** A spark uses up that coil's turn. It gets another only when the teeth pass its place on the wheel, or at the end of a full count. A count is abandoned if a coil is still charging a third of the way through it, and otherwise good teeth always complete it.
-- **No coil is left charging beyond its limit.** Whenever a handler returns with a coil on, the spark timer is set for no later than the limit less the latency, and `on_timer` fires the coil once that time has come.
+- **No coil is left charging beyond its limit.** As a charge starts, a timer is set for the limit less the latency. It isn't revised while that charge lasts, and `on_timer` fires the coil once that time has come.
 - **One coil charges at a time, and starts as soon as its spark is a dwell away.** It waits only for a tooth within 150 degrees of top dead center (90 if the count is in doubt), for the coil before it, for a tooth that's overdue or should have come first, or so that its limit won't force a spark ahead of the trusted pace. The charge timer is set to expire by that moment, and `on_timer` starts the charge then.
 - **No charge starts while its spark is a dwell or more beyond the next tooth.** So a crank that slows against compression isn't charged for a spark that it's known to be far short of.
 - **A charge starts only if it can have half its dwell by 20 degrees after top dead center,** and from one synced tooth to the next a coil is skipped for no other reason. Every charge gets that much, unless a tooth finds it still going at 20 degrees after, and fires it there.

@@ -33,8 +33,8 @@ pub type CoilCount = rotor.CoilCount
 // Angles are in hundredths of a degree.
 pub const degree = angles.degree
 
-// The charge timer starts a charge, and the spark timer ends it. Between charges, the spark timer
-// watches for a stall.
+// The charge timer starts a charge, and the spark timer ends it. During a charge, the charge timer
+// watches its limit, and between charges the spark timer watches for a stall.
 pub type Timer = charge | spark
 
 pub port Board {
@@ -376,7 +376,8 @@ pub fn Driver.on_timer(edit self, now: Tick) uses Board {
     length = @forecast.charge_length(@rotor.lead, i32(waited), @longest_charge)
     @charge = Charge { coil: @rotor.coil, began: now, length }
 
-    // The timer that will end the charge is set before the charge begins.
+    // The timers that can end the charge are set before it begins.
+    Board.set_timer(:charge, ticks.later(now, @longest_charge))
     @set_timers(waited)
     Board.start_charge(@rotor.coil)
   } else {
@@ -418,15 +419,19 @@ fn Driver.fire(edit self) {
 }
 
 fn Driver.set_timers(self, waited: Waited) {
+  // The charge timer stays set for this charge's limit.
+  if @charge is some(charge) {
+    Board.set_timer(:spark, charge.end())
+    return
+  }
+
   if @charge_delay(waited) is some(delay) {
     Board.set_timer(:charge, ticks.later(@wheel.last_tooth, delay))
   } else {
     Board.stop_timer(:charge)
   }
 
-  if @charge is some(charge) {
-    Board.set_timer(:spark, charge.end())
-  } else if @wheel.phase is :stopped {
+  if @wheel.phase is :stopped {
     Board.stop_timer(:spark)
   } else {
     Board.set_timer(:spark, ticks.later(@wheel.last_tooth, wheel.stall_time))

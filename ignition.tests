@@ -23,7 +23,7 @@ fn Driver.teeth(edit self, times: [Tick]) {
   for at in times { @on_tooth(at, 14_000, 0) }
 }
 
-// Sync comes at 100,000 us, and the charge starts 1,400 us later.
+// Sync comes at 100,000 us, and the charge starts 1,400 us later. Its limit is at 110,300.
 fn charging_driver() -> Driver {
   var driver = Driver(six)
   driver.teeth([61_000, 62_000])
@@ -38,7 +38,7 @@ fn charging_driver() -> Driver {
 test "the spark timer is revised as the crank speeds up" {
   var driver = charging_driver()
   driver.teeth([101_900, 102_700, 103_400])
-  expect Board.timers == [none, 103_680]
+  expect Board.timers == [110_300, 103_680]
   driver.on_timer(103_679)
   expect Board.sparks == 0
   driver.on_timer(103_680)
@@ -58,7 +58,7 @@ test "a loss of sync is logged, and leaves a spark where it was planned" {
   expect Board.log_sync_loss.calls.map(call => call.args.loss)
     == [SyncLoss { at: 104_100, reason: :early_tooth, count: 4 }]
 
-  expect Board.timers == [none, 104_400] and Board.charging == 0
+  expect Board.timers == [110_300, 104_400] and Board.charging == 0
 }
 
 // The coil fires at 105,400 us, which is after tooth 11 of the new count, or after tooth 12.
@@ -82,7 +82,7 @@ test "a flood of teeth can't hold a coil on" {
 
 test "when the teeth stop, the coil fires, the stall is logged and the timers stop" {
   var driver = charging_driver()
-  expect Board.timers == [none, 105_400]
+  expect Board.timers == [110_300, 105_400]
   driver.on_timer(105_400)
   expect Board.sparks == 1 and Board.timers == [none, 601_000]
   driver.on_timer(601_000)
