@@ -96,3 +96,10 @@ test "after a break in the sensor's wire, the sparks stop for a revolution and t
   engine.run(500ms, Controls {})
   expect engine.losses().size == 1 and engine.is_synced() and engine.firings.size > before
 }
+
+test "many short runs add up" {
+  var engine = Engine(taxi(3))
+  micros = each(10, 100)
+  for _ in 0..1000 { engine.run(1us * micros, Controls { starter: true }) }
+  expect engine.now() == 1000 * micros
+}
