@@ -103,3 +103,15 @@ test "many short runs add up" {
   for _ in 0..1000 { engine.run(1us * micros, Controls { starter: true }) }
   expect engine.now() == 1000 * micros
 }
+
+type Micros = Int where 0 <= it <= 2000
+
+test "it makes no difference how a run is divided" (parts: List<Micros>) {
+  cranking = Controls { starter: true }
+  var divided = Engine(taxi(3)), whole = Engine(taxi(3))
+  for micros in parts { divided.run(1us * micros, cranking) }
+  total = parts.sum(micros => Int(micros))
+  whole.run(1us * total, cranking)
+  expect divided.now() == whole.now() and divided.rpm == whole.rpm
+  expect total - step < divided.now() <= total
+}
