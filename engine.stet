@@ -32,6 +32,9 @@ pub type Engine {
   angle: F64,
   pub readonly rpm: F64 = 0.0,
   pub readonly firings: List<Firing> = [],
+
+  // The microseconds that were asked for, and haven't been simulated yet.
+  owed: Int = 0,
 }
 
 // The microseconds in one step of the simulation. A tooth is handled at the end of its step, so its
@@ -57,8 +60,11 @@ pub fn Engine.now(self) -> Int uses nothing { @rig.now() }
 pub fn Engine.is_synced(self) -> Bool uses nothing { @rig.driver.is_synced() }
 pub fn Engine.losses(self) -> [SyncLoss] uses nothing { @rig.losses() }
 
+// Time passes in steps of 40 microseconds, and what's left over is added to the next run.
 pub fn Engine.run(edit self, time: Duration, controls: Controls) uses nothing {
-  for _ in 0..time.micros() / step { @take_step(controls) }
+  @owed += max(time.micros(), 0)
+  for _ in 0..@owed / step { @take_step(controls) }
+  @owed %= step
 }
 
 fn Engine.take_step(edit self, controls: Controls) {
