@@ -75,7 +75,7 @@ The guarantees below depend on the board doing its part:
 
 ## What's proved
 These hold for any timestamps, and any order of calls. The proofs stop at the Board, and know the crank only by its teeth. So an angle here is the one that the teeth have counted, carried on at the speed of the last interval.
-- **No coil begins charging without sync,** and sync means that the latest gap came exactly a wheel's worth of teeth after the one before it.
+- **No coil begins charging without sync,** and sync means that the latest gap came exactly a wheel's worth of teeth after the one before it. Without a count under way, the first interval that looks like the gap starts one.
 - **Each coil fires at most once per revolution, as the teeth count it.** A spark uses up that coil's turn. It gets another only when the teeth pass its place on the wheel, or at the end of a full count. A count is abandoned if a coil is still charging a third of the way through it, and otherwise good teeth always complete it.
 - **No coil is left charging beyond its limit.** As a charge starts, a timer is set for the limit less the latency. It isn't revised while that charge lasts, and `on_timer` fires the coil once that time has come.
 - **One coil charges at a time, and starts as soon as its spark is a dwell away.** It waits only for a tooth within 150 degrees of top dead center (90 if the count is in doubt), for the coil before it, for a tooth that's overdue or should have come first, or so that its limit won't force a spark ahead of the trusted pace. The charge timer is set to expire by that moment, and `on_timer` starts the charge then.

@@ -266,6 +266,10 @@ pub fn Driver.on_tooth(edit self, at: Tick, battery_millivolts: u16, load: Load)
 
   claim @has_charge_timer(waited: 0)
 
+  // A search goes on from each tooth, and the first gap that it finds starts a count.
+  claim @wheel.phase is not :stopped
+  claim if (old @wheel).finds_gap(at) { @wheel.phase is :counting and @wheel.count == 0 }
+
   // A tooth that comes when it should keeps sync, or carries a count on. The count is abandoned
   // only if a coil is still charging a third of the way through it.
   claim if (old @wheel).expects(at) {

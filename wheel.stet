@@ -130,6 +130,12 @@ pub spec fn Wheel.expects(self, at: Tick) -> Bool {
   @has_gap() and passed < stall_time and fits
 }
 
+// Whether a wheel that's searching is right to take a pulse at this time for the end of the gap.
+pub spec fn Wheel.finds_gap(self, at: Tick) -> Bool {
+  passed = ticks.elapsed(@last_tooth, at)
+  @phase is :searching and passed < stall_time and 6 * @period <= 4 * passed < 11 * @period
+}
+
 pub fn Wheel.next_sweep(self) -> Sweep {
   if @is_gap_next() { 2 * @pitch } else { @pitch }
 }
@@ -191,6 +197,11 @@ pub fn Wheel.on_tooth(edit self, at: Tick) -> SyncLoss? {
   } else if @is_synced() {
     @angle() == 0
   }
+
+  // A search compares each interval with the one before, and starts a count at the first gap.
+  claim @phase is not :stopped
+  claim if @phase is :searching and not is_first { @period == passed }
+  claim if (old self).finds_gap(at) { @phase is :counting and @count == 0 }
 
   // A wheel that turns steadily is counted, and gains sync at the end of the count and keeps it.
   claim if (old self).has_gap() and not is_first {
