@@ -166,6 +166,11 @@ pub type Driver {
     Board.log_sync_loss.calls.size == Int((old self).is_synced() and not @is_synced())
   }
 
+  // Only a coil that's charging is fired.
+  claim every pub method except [is_synced, rpm] {
+    every Board.fire(coil) returned _ { (old @charge)?.coil == coil }
+  }
+
   // A spark uses up its coil's turn. `on_tooth` claims when a coil gets another.
   claim every pub method except [is_synced, rpm] {
     Board.fire.calls.size <= 1
