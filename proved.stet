@@ -13,13 +13,18 @@ IdleBoard is Board {
   fn log_sync_loss(self, _loss: SyncLoss) {}
 }
 
-pub fn handle_interrupts(edit driver: Driver, at: Tick, millivolts: u16, load: Load, now: Tick) {
+pub fn handle_tooth(edit driver: Driver, at: Tick, millivolts: u16, load: Load) {
   claim never panics
   claim never allocates
   claim terminates
 
-  with Board = IdleBoard {} {
-    driver.on_tooth(at, millivolts, load)
-    driver.on_timer(now)
-  }
+  with Board = IdleBoard {} { driver.on_tooth(at, millivolts, load) }
+}
+
+pub fn handle_timer(edit driver: Driver, now: Tick) {
+  claim never panics
+  claim never allocates
+  claim terminates
+
+  with Board = IdleBoard {} { driver.on_timer(now) }
 }
