@@ -69,20 +69,24 @@ The guarantees below depend on the board doing its part:
 
 `Driver(setup)` fails if a dwell and the latency together are over the limit.
 
-**Mount the gap midway between two top dead centers:** 90 degrees before one on a four, 60 on a six and 45 on a V8. Near compression, a weakly cranked engine changes speed enough to hide the gap. One sensor can't tell which way the crank is turning.
+**Mount the gap midway between two top dead centers:** 90 degrees before one on a four, 60 on a six and 45 on a V8. Near compression, a weakly cranked engine changes speed enough to hide the gap.
+
+**Use a wheel of 36 slots or more.** A crank that changes speed too much from one tooth to the next never gains sync, so it gets no sparks, and nothing is logged. The simulated four turns over on 7.6 volts, but needs 7.8 to start with a 36-1 wheel, and 9.5 with a 12-1. On a 12-1, its cranking sparks can also be 6 degrees early.
+
+**One sensor can't tell which way the crank is turning.** A crank that rocks back off compression may keep sync, and get a spark as it turns backward.
 
 **Keep the sensor's wire away from the plug leads.** One false pulse costs sync and a revolution or two of sparks. At a steady speed with the stock tables, it never brings a spark more than three slots ahead of the table's angle, which is 30 degrees on a 36-1 wheel. Several false pulses together can't always be told from teeth, so they can fire a coil earlier than that. They can even fire it twice in one revolution, if there are as many in it as a quarter of the wheel's slots (9 on a 36-1, and 3 on a 12-1), or if the crank slows just as they come.
 
 ## What's proved
 These hold for any timestamps, and any order of calls. The proofs stop at the Board, and know the crank only by its teeth. So an angle here is the one that the teeth have counted, carried on at the speed of the last interval.
 - **No coil begins charging without sync,** and sync means that the latest gap came exactly a wheel's worth of teeth after the one before it. Without a count under way, the first interval that looks like the gap starts one.
-- **Each coil fires at most once per revolution, as the teeth count it.** A spark uses up that coil's turn. It gets another only when the teeth pass its place on the wheel, or at the end of a full count. A count is abandoned if a coil is still charging a third of the way through it, and otherwise good teeth always complete it.
+- **Each coil fires at most once per revolution, as the teeth count it.** Only a charging coil is fired, and a spark uses up its turn. It gets another only when the teeth pass its place on the wheel, or at the end of a full count. A count is abandoned if a coil is still charging a third of the way through it, and otherwise good teeth always complete it.
 - **No coil is left charging beyond its limit.** As a charge starts, a timer is set for the limit less the latency. It isn't revised while that charge lasts, and `on_timer` fires the coil once that time has come.
 - **One coil charges at a time, and starts as soon as its spark is a dwell away.** It waits only for a tooth within 150 degrees of top dead center (90 if the count is in doubt), for the coil before it, for a tooth that's overdue or should have come first, or so that its limit won't force a spark ahead of the trusted pace. The charge timer is set to expire by that moment, and `on_timer` starts the charge then.
 - **No charge starts while its spark is a dwell or more beyond the next tooth.** So a crank that slows against compression isn't charged for a spark that it's known to be far short of.
 - **A charge starts only if it can have half its dwell by 20 degrees after top dead center,** and from one synced tooth to the next a coil is skipped for no other reason. Every charge gets that much, unless a tooth finds it still going at 20 degrees after, and fires it there.
 - **A spark is planned for the table's angle,** to the microsecond. It's put off only for half the dwell, by a slot if a tooth should come first, or so that it's **no more than two slots ahead of the trusted pace.** Only the charge limit, or that tooth at 20 degrees, brings it sooner. A loss of sync leaves the plan as it was.
-- **Wraparound doesn't change an interval** of less than 72 minutes. So that a longer one can't be mistaken, a timer is always set while a tooth is remembered, and `on_timer` forgets a tooth that's half a second old.
+- **Wraparound doesn't change an interval** of up to 71 minutes. So that a longer one can't be mistaken, a timer is always set while a tooth is remembered, and `on_timer` forgets a tooth that's half a second old.
 - **Each loss of sync is logged once,** and nothing else is.
 - **The handlers can't panic, loop forever or allocate,** apart from what your Board does.
 
@@ -95,10 +99,11 @@ The proofs leave these out:
 
 These are judged by the crank's true time and angle. The rig's timers are always as late as `timer_latency` allows, which retards its sparks.
 - **Steady speeds.** Every charge and spark agrees with a plain model, on every wheel from 60 to 7,000 rpm, with drawn batteries, tables and limits. With the stock tables and 12, 18, 36 or 60 slots, no spark is missed up to 4,000 rpm, or up to 6,500 on 12 volts or more.
-- **Starts.** Sparks are within a degree while cranking on a weak battery with a 36-1 or 60-1 wheel.
+- **Starts.** With a 36-1 or 60-1 wheel and its gap mounted as above, cranking sparks are within a degree on a weak battery. On about the weakest that starts the engine, they can be two degrees late.
 - **One fault.** With the stock tables, on 14 volts and up to 4,000 rpm, a dropped tooth makes no spark early or over a slot late, and a lurch of up to a quarter costs none and moves none by over half a slot. After a fault that costs sync, the sparks return at the end of the next full count.
 - **One false pulse** brings no spark more than three slots early, and costs only those until sync returns: with wheels of 12 to 120 slots and one to four coils, at steady speeds from 100 to 6,500 rpm.
 - **Repeated faults,** which are dropped teeth, lurches, stalls and bursts of false pulses, on every wheel with drawn tables and limits. No coil is overcharged, whatever the noise, and none fires twice in a revolution within the limits on noise above. Each spark is timed as the last good tooth foretold, but isn't judged if a fault has hidden the gap, or has added or dropped a tooth since just before it.
+- **A board that takes back a waiting interrupt** is tried only at the charge limit. The other trials use the rig's, which doesn't.
 - **Wraparound.** The whole driver does the same thing wherever the clock wraps.
 
 The simulated board and engine are only tested, and the driver hasn't been run on real hardware.
