@@ -5,7 +5,7 @@ pub module
 
 import math { pi }
 
-import ./ignition { Coil, DwellOverLimit, Load, Setup, SyncLoss, Tick, degree }
+import ./ignition { Coil, DwellOverLimit, Load, Setup, SyncFailure, SyncLoss, Tick, degree }
 import ./rig { Rig }
 
 pub data Controls {
@@ -59,6 +59,7 @@ pub fn Engine.new(setup: Setup, angle: ignition.Angle = 0, clock: Tick = 0) -> E
 pub fn Engine.now(self) -> Int uses nothing { @rig.now() }
 pub fn Engine.is_synced(self) -> Bool uses nothing { @rig.driver.is_synced() }
 pub fn Engine.losses(self) -> [SyncLoss] uses nothing { @rig.losses() }
+pub fn Engine.sync_failures(self) -> [SyncFailure] uses nothing { @rig.sync_failures() }
 
 // Time passes in steps of 40 microseconds, and what's left over is added to the next run.
 pub fn Engine.run(edit self, time: Duration, controls: Controls) uses nothing {

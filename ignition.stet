@@ -20,6 +20,7 @@ pub type Tick = ticks.Tick
 
 pub type Slots = wheel.Slots
 pub type SyncLoss = wheel.SyncLoss
+pub type SyncFailure = wheel.SyncFailure
 pub type LossReason = wheel.LossReason
 pub type Load = tables.Load
 pub type AdvanceDegrees = tables.AdvanceDegrees
@@ -47,6 +48,9 @@ pub port Board {
   // Cuts a coil's current, which makes the spark.
   fire(coil: Coil)
   log_sync_loss(loss: SyncLoss)
+
+  // Four times `slots` pulses have come with no sync and no stall. The search goes on.
+  log_sync_failure(failure: SyncFailure)
 }
 
 pub data Setup {

@@ -7,6 +7,7 @@ Pins is Board {
   fn stop_timer(edit self, timer: Timer) { @timers[Int(timer)] = none }
   fn start_charge(edit self, coil: Coil) { @charging = coil }
   fn log_sync_loss(self, _loss: SyncLoss) {}
+  fn log_sync_failure(self, _failure: SyncFailure) {}
 
   fn fire(edit self, coil: Coil) {
     expect @charging.take() == coil

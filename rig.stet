@@ -3,7 +3,9 @@
 
 pub module
 
-import ./ignition { Board, Coil, Driver, DwellOverLimit, Load, Setup, SyncLoss, Tick, Timer }
+import ./ignition {
+  Board, Coil, Driver, DwellOverLimit, Load, Setup, SyncFailure, SyncLoss, Tick, Timer,
+}
 
 pub data Spark { coil: Coil, charged_from: Int, at: Int }
 
@@ -17,6 +19,7 @@ pub fn Rig.new(setup: Setup, clock: Tick = 0) -> Rig fails DwellOverLimit uses n
 pub fn Rig.now(self) -> Int uses nothing { @board.now }
 pub fn Rig.sparks(self) -> [Spark] uses nothing { @board.sparks }
 pub fn Rig.losses(self) -> [SyncLoss] uses nothing { @board.losses }
+pub fn Rig.sync_failures(self) -> [SyncFailure] uses nothing { @board.sync_failures }
 pub fn Rig.is_charging(self) -> Bool uses nothing { @board.charging is not none }
 
 // Lets time pass, and handles the timers' interrupts on the way.
@@ -48,6 +51,7 @@ type SimulatedBoard {
   charging: (Coil, Int)? = none,
   sparks: List<Spark> = [],
   losses: List<SyncLoss> = [],
+  sync_failures: List<SyncFailure> = [],
 }
 
 fn SimulatedBoard.tick(self, time: Int) -> Tick { @clock +% u32.wrap(time) }
@@ -93,4 +97,5 @@ SimulatedBoard is Board {
   }
 
   fn log_sync_loss(edit self, loss: SyncLoss) { @losses.push(loss) }
+  fn log_sync_failure(edit self, failure: SyncFailure) { @sync_failures.push(failure) }
 }

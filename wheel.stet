@@ -33,6 +33,22 @@ pub SyncLoss is Shown {
   }
 }
 
+// Pulses kept coming, and gave no sync. `teeth` is how many came between their last two gaps, or
+// none if they had fewer than two. `expected` is how many the setup calls for.
+pub data SyncFailure { at: Tick, teeth: Int?, expected: Int }
+
+pub SyncFailure is Shown {
+  fn text(self) -> Text {
+    found = if @teeth is some(teeth) {
+      "{teeth.with_noun("tooth", "teeth")} came between the last two gaps"
+    } else {
+      "pulses came with fewer than two gaps"
+    }
+
+    "can't sync at {@at} us: {found}, and the setup calls for {@expected} teeth"
+  }
+}
+
 type Span = too_short | tooth | gap | too_long
 
 // A gap's upper limit leaves room for a cranking engine to slow down, but stays under the three

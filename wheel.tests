@@ -105,3 +105,14 @@ test "a tooth that comes a whole wrap of the clock late isn't taken for the next
 
 expect "{SyncLoss { at: 70, reason: :stalled, count: 3 }}"
   == "lost sync at 70 us, after tooth 3: the teeth stopped"
+
+test "a failure to sync says what was counted, and what the setup calls for" {
+  (teeth, found) = each(
+    (some(59), "59 teeth came between the last two gaps"),
+    (some(1), "1 tooth came between the last two gaps"),
+    (none, "pulses came with fewer than two gaps"),
+  )
+
+  expect "{SyncFailure { at: 70, teeth, expected: 35 }}"
+    == "can't sync at 70 us: {found}, and the setup calls for 35 teeth"
+}
