@@ -234,6 +234,8 @@ pub fn Driver.rpm(self) -> Int uses nothing { @wheel.rpm() }
 
 // Call this for each tooth, in order, with the time that the hardware captured.
 pub fn Driver.on_tooth(edit self, at: Tick, battery_millivolts: u16, load: Load) uses Board {
+  spec passed = ticks.elapsed(old @wheel.last_tooth, at)
+
   claim Board.start_charge never called
   claim if old @charge is none { @charge is none }
   claim @wheel.last_tooth == at
@@ -303,6 +305,22 @@ pub fn Driver.on_tooth(edit self, at: Tick, battery_millivolts: u16, load: Load)
     }
   }
 
+  // A stretch without sync begins with the first pulse of all, the first after a stall, or the one
+  // after the pulse that lost sync. Every pulse counts, until one gains sync.
+  claim if old @wheel.phase is :stopped or passed >= wheel.stall_time {
+    @wheel.pulses_without_sync() == 1
+  } else if (old self).is_synced() or @is_synced() {
+    @wheel.pulses_without_sync() == 0
+  } else {
+    @wheel.pulses_without_sync() == (old @wheel).pulses_without_sync() + 1
+  }
+
+  // The pulse that makes four times `slots` is reported, with what was counted, and no other is.
+  claim Board.log_sync_failure.calls.size == Int(@wheel.pulses_without_sync() == 4 * @setup.slots)
+  claim every Board.log_sync_failure(failure) returned _ {
+    failure.at == at and failure.expected == @setup.slots - 1 and @wheel.has_counted(failure.teeth)
+  }
+
   was_synced = @wheel.is_synced()
   sweep = @wheel.next_sweep()
   loss = @wheel.on_tooth(at)
@@ -337,6 +355,7 @@ pub fn Driver.on_tooth(edit self, at: Tick, battery_millivolts: u16, load: Load)
 // Call this when either timer expires, with the time as it is now. It only does what's due, so an
 // extra call, as from a timer that expired just as it was being revised, does no harm.
 pub fn Driver.on_timer(edit self, now: Tick) uses Board {
+  claim Board.log_sync_failure never called
   claim Board.start_charge.calls.size <= 1
   claim every Board.start_charge(coil) returned _ {
     @is_synced() and @charge is some(charge) and charge.coil == coil and charge.began == now

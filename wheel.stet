@@ -97,6 +97,9 @@ pub type Wheel {
 
   // What each interval so far has looked like.
   spans: ProofOnly<List<Span>> = proof_only([]),
+
+  // The same, for each pulse since the wheel last stalled or had sync.
+  unsynced: ProofOnly<List<Span>> = proof_only([]),
 }
   claim @pitch * @slots == revolution and @pitch <= 30 * degree
   claim 0 <= @count <= @slots - 2
@@ -113,6 +116,26 @@ spec fn has_run(spans: [Span], end: Int, teeth: Int) -> Bool {
   0 <= teeth < end <= spans.size
     and spans[end - teeth - 1] is :gap
     and every i in end - teeth..end { spans[i] is :tooth }
+}
+
+pub spec fn Wheel.pulses_without_sync(self) -> Int {
+  if @is_synced() { 0 } else { @unsynced.size }
+}
+
+// Whether this many teeth came between the last two gaps of the stretch without sync, or it has had
+// fewer than two.
+pub spec fn Wheel.has_counted(self, teeth: Int?) -> Bool {
+  if teeth is some(apart) {
+    any last in 0..@unsynced.size {
+      0 < apart <= last and every i in last - apart..@unsynced.size {
+        (@unsynced[i] is :gap) == (i == last - apart or i == last)
+      }
+    }
+  } else {
+    every last in 0..@unsynced.size {
+      every i in 0..last { not (@unsynced[i] is :gap and @unsynced[last] is :gap) }
+    }
+  }
 }
 
 pub fn Wheel.new(slots: Slots) -> Wheel {
@@ -206,6 +229,14 @@ pub fn Wheel.on_tooth(edit self, at: Tick) -> SyncLoss? {
 
   claim @spans == old @spans + [if is_first { :too_long } else { span_of(passed, old @period) }]
   claim (result is not none) == ((old self).is_synced() and not @is_synced())
+  claim @unsynced
+    == if is_first {
+      [:too_long]
+    } else if (old self).is_synced() {
+      []
+    } else {
+      old @unsynced + [span_of(passed, old @period)]
+    }
 
   claim if not (old self).has_gap() { not @is_synced() and (@phase is :searching or @count == 0) }
   claim if @is_synced() and (old self).is_synced() {
@@ -236,12 +267,14 @@ pub fn Wheel.on_tooth(edit self, at: Tick) -> SyncLoss? {
   if @phase is :stopped or interval >= stall_time {
     loss = @loss(at, :stalled)
     @spans = proof_only(@spans + [:too_long])
+    @unsynced = proof_only([:too_long])
     @phase = :searching
     @period = 0
     return loss
   }
 
   span = span_of(interval, @period)
+  @unsynced = proof_only(if @is_synced() { [] } else { @unsynced + [span] })
   if @has_gap() and span == (if @is_gap_next() { Span.gap } else { Span.tooth }) {
     @spans = proof_only(@spans + [span])
     if span is :gap {
