@@ -16,6 +16,8 @@
 6. A turning engine gets its sparks, on the right coil and close to the table's angle, even in a rough start.
 7. A tooth takes a few integer operations, and no signal can crash the driver.
 8. At a steady speed with the stock tables, one false pulse never brings a spark more than three slots ahead of the table's angle. A missed spark is better than an early one, but rules 2 and 3 come first.
+9. Once four times `slots` pulses in a row have come with no sync and no stall, that has been reported as a failure to sync, exactly once. Nothing else is reported in this way.
+10. A sound wheel at a steady speed is never reported, even with one false pulse or one dropped tooth.
 
 ## Other rules
 - One coil charges at a time.
@@ -23,7 +25,8 @@
 - An interval from half the last period up to 1.5 times it is a tooth, and one from 1.5 up to 2.75 times it is the gap. Anything else, or either one at the wrong count, loses sync. A false pulse isn't filtered out, so it costs sync.
 - A gap at the wrong count starts a new count, unless it comes straight after another gap. A count is abandoned if a coil is still charging a third of the way through it.
 - Half a second without a tooth is a stall, and is logged even when the engine was just switched off. Until then `is_synced` and `rpm` keep their last values, but no charge starts once a tooth is overdue.
-- A count that fails before there was sync isn't logged.
+- A count that fails before there was sync isn't a loss of sync, and isn't logged by itself.
+- In a failure to sync, a gap is any interval that looks like one, at whatever count, even straight after another. It belongs to the pulse that ends it. So the gap that lost sync is left out, and one that ends at the stretch's first pulse, or at the reported one, counts.
 - A charge starts only after a tooth that's within 150 degrees of the coil's top dead center, and after the previous coil has fired or been skipped. At high speed, either can shorten the dwell.
 - A charge that isn't due before the next tooth waits for that tooth, however late it is.
 - An interval of three quarters of the last period or less may be a false pulse, so for the next revolution a charge starts only after a tooth that's within 90 degrees of top dead center.

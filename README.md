@@ -72,11 +72,26 @@ The guarantees below depend on the board doing its part:
 
 **Mount the gap midway between two top dead centers:** 90 degrees before one on a four, 60 on a six and 45 on a V8. Near compression, a weakly cranked engine changes speed enough to hide the gap.
 
-**Use a wheel of 36 slots or more.** A crank that changes speed too much from one tooth to the next never gains sync, so it gets no sparks, and nothing is logged. The simulated four turns over on 7.6 volts, but needs 7.8 to start with a 36-1 wheel, and 9.5 with a 12-1. On a 12-1, its cranking sparks can also be 6 degrees early.
+**Use a wheel of 36 slots or more.** A crank that changes speed too much from one tooth to the next never gains sync, so it gets no sparks, and the driver says that it can't sync. The simulated four turns over on 7.6 volts, but needs 7.8 to start with a 36-1 wheel, and 9.5 with a 12-1. On a 12-1, its cranking sparks can also be 6 degrees early.
 
 **One sensor can't tell which way the crank is turning.** A crank that rocks back off compression may keep sync, and get a spark as it turns backward.
 
 **Keep the sensor's wire away from the plug leads.** One false pulse costs sync and a revolution or two of sparks. At a steady speed with the stock tables, it never brings a spark more than three slots ahead of the table's angle, which is 30 degrees on a 36-1 wheel. Several false pulses together can't always be told from teeth, so they can fire a coil earlier than that. They can even fire it twice in one revolution, if there are as many in it as a quarter of the wheel's slots (9 on a 36-1, and 3 on a 12-1), or if the crank slows just as they come.
+
+## If it can't sync
+When pulses keep coming and don't add up, the driver calls `log_sync_failure`. The `Rig` and the `Engine` keep these reports in `sync_failures()`, apart from their `losses()`.
+
+    can't sync at 151000 us: 14 teeth came between the last two gaps, and the setup calls for 35 teeth
+
+A stretch without sync begins with the driver's first pulse, the first after a stall, or the one after the pulse that lost sync. It ends with sync, or with a stall, which is half a second without a pulse. Every pulse counts, true or false, and if the one that makes four times `slots` (144 on a 36-1) still leaves it without sync, that's reported. So crank for five turns or more. A stretch has one report at most, and the driver goes on searching.
+
+| Look for | What the report tends to say |
+|-|-|
+| A wrong `slots` | The same count at every try: the teeth that the wheel really has, such as 59 for a 60-1 |
+| A damaged tooth | Too few teeth, since the hole passes for a second gap. The count runs from the real gap to the hole, or from the hole to the real gap |
+| Noise | A count that changes from one try to the next. It can even be the right one |
+| A badly mounted gap | Fewer than two gaps, since compression hides the gap |
+| A weak battery | Fewer than two gaps, or too few teeth if the crank slows enough to pass for a gap. It's worse with a coarse wheel |
 
 ## What's proved
 These hold for any timestamps, and any order of calls. The proofs stop at the Board, and know the crank only by its teeth. So an angle here is the one that the teeth have counted, carried on at the speed of the last interval.
@@ -89,6 +104,7 @@ These hold for any timestamps, and any order of calls. The proofs stop at the Bo
 - **A spark is planned for the table's angle,** to the microsecond. It's put off only for half the dwell, by a slot if a tooth should come first, or so that it's **no more than two slots ahead of the trusted pace.** Only the charge limit, or that tooth at 20 degrees, brings it sooner. A loss of sync leaves the plan as it was.
 - **Wraparound doesn't change an interval** of up to 71 minutes. So that a longer one can't be mistaken, a timer is always set while a tooth is remembered, and `on_timer` forgets a tooth that's half a second old.
 - **Each loss of sync is logged once,** and nothing else is.
+- **A stretch without sync is reported once, at the pulse that makes four times `slots`,** and nothing else is reported in that way. The report has that pulse's time, the teeth that the setup calls for, and the teeth between the stretch's last two gaps, or none if it had fewer than two.
 - **The handlers can't panic, loop forever or allocate,** apart from what your Board does.
 
 ## What's only tested
@@ -96,7 +112,7 @@ The proofs leave these out:
 - Working out the rpm, and interpolation, which is compared with a plain version in floating point.
 - Which tooth gives the trusted pace, when none is needed, and when the count is in doubt.
 - That the first turn after sync goes to the nearest coil.
-- The reason that's logged for a loss.
+- The reason that's logged for a loss, and the sentences that a loss and a failure print as.
 
 These are judged by the crank's true time and angle. The rig's timers are always as late as `timer_latency` allows, which retards its sparks.
 - **Steady speeds.** Every charge and spark agrees with a plain model, on every wheel from 60 to 7,000 rpm, with drawn batteries, tables and limits. With the stock tables and 12, 18, 36 or 60 slots, no spark is missed up to 4,000 rpm, or up to 6,500 on 12 volts or more.

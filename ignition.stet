@@ -350,6 +350,7 @@ pub fn Driver.on_tooth(edit self, at: Tick, battery_millivolts: u16, load: Load)
   if @is_coil_waiting() and @forecast.is_too_late(@rotor.lead, start: 0) { @rotor.move_on() }
   @set_timers(waited: 0)
   if loss is some(lost) { Board.log_sync_loss(lost) }
+  if @wheel.sync_failure() is some(failure) { Board.log_sync_failure(failure) }
 }
 
 // Call this when either timer expires, with the time as it is now. It only does what's due, so an

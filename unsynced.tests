@@ -80,9 +80,9 @@ fn cranked_four(slots: ignition.Slots, degrees: Int, battery_millivolts: u16) ->
   engine
 }
 
-// The second has its gap at top dead center.
+// The second has its gap badly mounted, 20 degrees after a top dead center.
 test "a four that's cranked too weakly to sync says so" {
-  engine = each(cranked_four(12, 90, 9000), cranked_four(36, 0, 8000))
+  engine = each(cranked_four(12, 90, 9000), cranked_four(36, 160, 8000))
   expect engine.firings.is_empty() and engine.losses().is_empty()
   expect engine.sync_failures().size == 1
 }

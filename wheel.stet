@@ -77,6 +77,19 @@ fn Tooth.foretells(self, slots: u8, later: Tick) -> Bool {
 // crank had kept to it.
 pub data Pace { period: Period, rpm: Int, time_gained: i32 }
 
+// The pulses since the wheel last stalled or had sync, numbered from 0. `last_gap` is the one that
+// ended their latest gap, and `teeth` is how many came between that gap and the one before it.
+data Stretch { pulses: Size = 0, last_gap: Size? = none, teeth: Int? = none }
+
+fn Stretch.add(edit self, span: Span) {
+  if span is :gap {
+    @teeth = @last_gap.map(gap => @pulses - gap)
+    @last_gap = @pulses
+  }
+
+  @pulses += 1
+}
+
 pub type Wheel {
   pub readonly slots: Slots,
   pub readonly pitch: Sweep,
@@ -95,6 +108,9 @@ pub type Wheel {
   // How many more teeth the count is in doubt for.
   doubt: u8 = 0,
 
+  // This stops one pulse after the one that's reported, so it can't overflow or be reported again.
+  stretch: Stretch = Stretch {},
+
   // What each interval so far has looked like.
   spans: ProofOnly<List<Span>> = proof_only([]),
 
@@ -110,6 +126,20 @@ pub type Wheel {
 
   // Sync means that the latest gap came exactly a wheel's worth of teeth after the one before it.
   claim if @is_synced() { has_run(@spans, @spans.size - @count - 1, @slots - 2) }
+
+  // Until it's reported, the stretch agrees with the intervals that came.
+  claim @stretch.pulses == min(@unsynced.size, 4 * @slots + 1)
+  claim if @unsynced.size <= 4 * @slots { @stretch.is_of(@unsynced) }
+
+spec fn Stretch.is_of(self, spans: [Span]) -> Bool {
+  last = @last_gap else return @teeth is none and every span in spans { span is not :gap }
+  earlier = last - (@teeth else 0)
+  0 <= earlier <= last < spans.size
+    and @teeth != 0
+    and every i in (if @teeth is none { 0 } else { earlier })..spans.size {
+      (spans[i] is :gap) == (i == earlier or i == last)
+    }
+}
 
 // Whether the spans before `end` finish with a gap and then just this many ordinary teeth.
 spec fn has_run(spans: [Span], end: Int, teeth: Int) -> Bool {
@@ -268,13 +298,21 @@ pub fn Wheel.on_tooth(edit self, at: Tick) -> SyncLoss? {
     loss = @loss(at, :stalled)
     @spans = proof_only(@spans + [:too_long])
     @unsynced = proof_only([:too_long])
+    @stretch = Stretch { pulses: 1 }
     @phase = :searching
     @period = 0
     return loss
   }
 
   span = span_of(interval, @period)
-  @unsynced = proof_only(if @is_synced() { [] } else { @unsynced + [span] })
+  if @is_synced() {
+    @stretch = Stretch {}
+    @unsynced = proof_only([])
+  } else {
+    if @stretch.pulses <= @pulses_to_fail() { @stretch.add(span) }
+    @unsynced = proof_only(@unsynced + [span])
+  }
+
   if @has_gap() and span == (if @is_gap_next() { Span.gap } else { Span.tooth }) {
     @spans = proof_only(@spans + [span])
     if span is :gap {
@@ -306,6 +344,16 @@ pub fn Wheel.on_tooth(edit self, at: Tick) -> SyncLoss? {
 
   loss
 }
+
+// The report that's due for the last tooth, if that one made a stretch without sync too long.
+pub fn Wheel.sync_failure(self) -> SyncFailure? {
+  if @is_synced() or @stretch.pulses != @pulses_to_fail() { return none }
+  SyncFailure { at: @last_tooth, teeth: @stretch.teeth, expected: @slots - 1 }
+}
+
+// A sound wheel may need nearly this many, if it just misses one gap and a fault hides the second
+// after that.
+fn Wheel.pulses_to_fail(self) -> Int { 4 * @slots }
 
 // Forgets the last tooth once it's too old, so that the clock can't wrap all the way around and
 // make it look recent.
