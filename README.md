@@ -119,6 +119,7 @@ These are judged by the crank's true time and angle. The rig's timers are always
 - **Starts.** With a 36-1 or 60-1 wheel and its gap mounted as above, cranking sparks are within a degree on a weak battery. On about the weakest that starts the engine, they can be two degrees late.
 - **One fault.** With the stock tables, on 14 volts and up to 4,000 rpm, a dropped tooth makes no spark early or over a slot late, and a lurch of up to a quarter costs none and moves none by over half a slot. After a fault that costs sync, the sparks return at the end of the next full count.
 - **One false pulse** brings no spark more than three slots early, and costs only those until sync returns: with wheels of 12 to 120 slots and one to four coils, at steady speeds from 100 to 6,500 rpm.
+- **A sound wheel at a steady speed is never reported** as failing to sync, even with one false pulse or one dropped tooth. That's tried from every starting tooth with 12, 15 and 36 slots, and on every wheel with drawn speeds, tables and limits.
 - **Repeated faults,** which are dropped teeth, lurches, stalls and bursts of false pulses, on every wheel with drawn tables and limits. No coil is overcharged, whatever the noise, and none fires twice in a revolution within the limits on noise above. Each spark is timed as the last good tooth foretold, but isn't judged if a fault has hidden the gap, or has added or dropped a tooth since just before it.
 - **A board that takes back a waiting interrupt** is tried only at the charge limit. The other trials use the rig's, which doesn't.
 - **Wraparound.** The whole driver does the same thing wherever the clock wraps.

@@ -195,6 +195,26 @@ test "after a fault, sync and the sparks return at the end of the next full coun
   }
 }
 
+// Half of the cranks start just too late to see the first gap, which makes the longest wait for
+// sync.
+test "one false pulse or dropped tooth is never reported as a failure to sync" (seed: u32) {
+  var rng = random.new(seed)
+  for _ in 0..40 {
+    setup = draw_setup(edit rng)
+    var crank = draw_spinner(edit rng, setup)
+    crank.spin([setup.slots - 3, rng.below(setup.slots)][rng.below(2)], is_sensed: false)
+    crank.spin(rng.below(4 * setup.slots))
+    if rng.below(2) == 0 {
+      crank.spin(1, is_sensed: false)
+    } else {
+      crank.spin_through([rng.below(crank.period)])
+    }
+
+    crank.spin(5 * setup.slots)
+    expect crank.rig.driver.is_synced() and crank.rig.sync_failures().is_empty()
+  }
+}
+
 // The pulses put the count more than 30 degrees ahead, so a charge used to start before bottom dead
 // center. When the crank stopped there, the coil had to fire in a revolution that had had its
 // spark.

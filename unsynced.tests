@@ -91,3 +91,66 @@ test "on a good battery, a four with a 12-1 starts with nothing to report" {
   engine = cranked_four(12, 90, 12_600)
   expect engine.rpm > 500.0 and engine.sync_failures().is_empty()
 }
+
+// The second gap ends at the 144th pulse, or at the 145th.
+test "the pulse that makes four times `slots` is reported, unless it gains sync" {
+  late_gaps = gapless(0, 108) + gapless(109_000, 35) + [145_000]
+  expect play(late_gaps).driver.is_synced() and play(late_gaps).sync_failures().is_empty()
+
+  later_gaps = gapless(0, 109) + gapless(110_000, 35) + [146_000]
+  expect play(later_gaps).driver.is_synced()
+  expect play(later_gaps).sync_failures() == [failure(144_000, teeth: none)]
+}
+
+test "a report counts from any gap of its stretch, and from none before it" {
+  (pulses, report) = each(
+    // The reported pulse ends the last gap.
+    (gapless(0, 100) + gapless(101_000, 43) + [145_000], failure(145_000, teeth: 43)),
+
+    // One gap comes straight after another.
+    (gapless(0, 10) + [11_000] + gapless(13_000, 140), failure(145_000, teeth: 1)),
+
+    // The gap that loses sync is left out, and one that ends at the next pulse isn't.
+    (
+      turns(0, 3) + gapless(108_000, 5) + gapless(114_000, 9) + gapless(124_000, 140),
+      failure(259_000, teeth: none),
+    ),
+    (
+      turns(0, 3) + gapless(108_000, 5) + [114_000] + gapless(116_000, 9) + gapless(126_000, 140),
+      failure(260_000, teeth: 9),
+    ),
+
+    // Two gaps come before a stall.
+    (turns(0, 2, without: 20) + gapless(600_000, 144), failure(743_000, teeth: none)),
+  )
+
+  expect play(pulses).sync_failures() == [report]
+}
+
+test "a pause of just under half a second doesn't end a stretch" {
+  rig = play(gapless(0, 100) + gapless(598_999, 1000))
+  expect rig.sync_failures() == [failure(641_999, teeth: none)]
+}
+
+// The stall's interrupt comes before the next pulse, or that pulse finds the stall itself.
+test "the first pulse after a stall counts, even if it's the one that loses sync" {
+  setup = Setup { ..six, timer_latency: each(u16(0), 100) }
+  rig = play(turns(0, 3) + gapless(606_000, 144), setup)
+  expect rig.losses().size == 1 and rig.sync_failures() == [failure(749_000, teeth: none)]
+}
+
+// The longest wait for sync is when the first gap is just missed, and the fault spoils the third.
+test "a sound wheel is never reported, wherever it starts and has one fault" {
+  slots = each(12, 15, 36)
+  setup = Setup { ..six, slots }
+  for first in 0..slots - 1 {
+    sound = turns(0, 8, slots)[first..]
+    for number, at in sound[..3 * slots] {
+      expect play(sound[..number] + sound[number + 1..], setup).sync_failures().is_empty()
+      for delay in [-1600, -500, 0, 100, 300, 400, 500, 600, 700, 900] {
+        pulses = (sound + [at + delay]).sorted().map(time => time + 1600)
+        expect play(pulses, setup).sync_failures().is_empty()
+      }
+    }
+  }
+}
