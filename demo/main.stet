@@ -30,8 +30,10 @@ fn stage(title: Str, time: Duration, lines: Int, controls: Controls) -> Stage {
 fn run_and_report(edit engine: Engine, time: Duration, controls: Controls) {
   sparks = engine.firings.size
   losses = engine.losses().size
+  failures = engine.sync_failures().size
   engine.run(time, controls)
   for loss in engine.losses()[losses..] { Console.print("  ! {loss}") }
+  for failure in engine.sync_failures()[failures..] { Console.print("  ! {failure}") }
 
   var line = column(F64(engine.now()) / 1e6, 2, "s") + column(engine.rpm, 0, "rpm")
   line.add(if engine.is_synced() { "  synced " } else { "  no sync" })

@@ -8,3 +8,15 @@ test "the taxi starts, and logs the loose plug and the final stall" {
   expect report.contains("640 rpm  synced")
   expect report.ends_with("The longest charge was 6648 us, of 9000 allowed.\n")
 }
+
+test "an engine that turns without sync says so, once" {
+  var stdout = FakeStdout.new()
+  var engine = Engine(Setup { slots: 12, coils: 2, top_dead_center: 90 * degree })
+  with Console = edit stdout {
+    for _ in 0..5 {
+      run_and_report(edit engine, 1s, Controls { starter: true, battery_millivolts: 9000 })
+    }
+  }
+
+  expect stdout.out.utf8_lossy().count("! can't sync") == 1
+}
