@@ -1,19 +1,12 @@
 # Notes
 
-## Open questions
-- **How much noise does rule 2 have to stand, by the crank's true angle?** Evenly placed false pulses are just what a crank that's speeding up would give, so no driver that follows one can stand them all. Today a coil can fire twice after as many in a revolution as a quarter of the wheel's slots (9 on a 36-1, and 3 on a 12-1), or after fewer if the crank slows just as they come (4 and 2, if it drops to half its speed). Standing more would take a limit on how fast the crank may gain speed, or a later start for the charge.
-- **Should half the dwell give way to rule 6 at high speed?** Today it doesn't, so a coil that has no time for it is skipped. With the stock dwell that takes over 4,000 rpm, even on a weak battery. A V8 with a 36-1 wheel starts to miss at 4,300 rpm on 6 volts, and at 6,000 on 9. At 5,700 rpm on 6 volts it gets three sparks in five, and some of them are late.
-- **Does rule 6 cover a crank that barely turns, and a coarse wheel?** Today compression can pass for the gap, or hide it, and then there's no sync, no spark and nothing in the log. On the simulated four, that's within a quarter of a volt of the starter stalling with a 36-1 wheel, and within 2 volts with a 12-1. A 12-1 also puts cranking sparks up to 8 degrees early, or 12 with its gap at top dead center, since the forecast keeps the last speed. Wider limits on an interval would let a dropped tooth pass for a slow one. The other choice is to refuse wheels of under 36 slots.
-- **Is a spark on a crank that's rocking back acceptable?** Today there can be one, since teeth that pass backward look the same. In a simulation that let the crank turn back when the starter was released, a twin with a 36-1 wheel got one in 12 of 300 tries, at up to 125 degrees before top dead center. A V8 got one in 4 of 300, and a four and a six got none. Ruling it out takes a sensor that tells direction.
-- **Should rule 8 cover an uneven speed?** Today it doesn't. The simulated engines stayed within three slots while cranking and idling. But on a scripted V8 whose speed swung 10% either way, one false pulse brought a spark five slots early on a 36-1. A looser test for a false pulse could hold back the sparks of an engine that's catching.
-
 ## Rules that must always hold
 1. No coil begins charging until the gap has been confirmed by a full tooth count.
-2. Each coil fires at most once per revolution, which runs from that coil's own bottom dead center.
+2. Each coil fires at most once per revolution, which runs from that coil's own bottom dead center. The limit is noise that no driver can tell from a crank that's speeding up: as many false pulses in a revolution as a quarter of the wheel's slots (9 on a 36-1, and 3 on a 12-1), or fewer if the crank slows just as they come (4 and 2, if it drops to half its speed).
 3. No coil charges beyond its limit, even if the engine stops or the sensor fails.
 4. Timer wraparound never changes a calculated interval.
 5. Every loss of synchronization is logged, once.
-6. A turning engine gets its sparks, on the right coil and close to the table's angle, even in a rough start.
+6. A turning engine gets its sparks, or else the driver says that it can't sync.
 7. A tooth takes a few integer operations, and no signal can crash the driver.
 8. At a steady speed with the stock tables, one false pulse never brings a spark more than three slots ahead of the table's angle. A missed spark is better than an early one, but rules 2 and 3 come first.
 9. Once four times `slots` pulses in a row have come with no sync and no stall, that has been reported as a failure to sync, exactly once. Nothing else is reported in this way.

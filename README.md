@@ -72,11 +72,13 @@ The guarantees below depend on the board doing its part:
 
 **Mount the gap midway between two top dead centers:** 90 degrees before one on a four, 60 on a six and 45 on a V8. Near compression, a weakly cranked engine changes speed enough to hide the gap.
 
-**Use a wheel of 36 slots or more.** A crank that changes speed too much from one tooth to the next never gains sync, so it gets no sparks, and the driver says that it can't sync. The simulated four turns over on 7.6 volts, but needs 7.8 to start with a 36-1 wheel, and 9.5 with a 12-1. On a 12-1, its cranking sparks can also be 6 degrees early.
+**Use a wheel of 36 slots or more,** though coarser ones are allowed. A crank that changes speed too much from one tooth to the next never gains sync, so it gets no sparks, and the driver says that it can't sync. The simulated four turns over on 7.6 volts, but needs 7.8 to start with a 36-1 wheel, and 9.5 with a 12-1. On a 12-1, cranking sparks can also be up to 8 degrees early, or 12 with the gap at top dead center.
 
-**One sensor can't tell which way the crank is turning.** A crank that rocks back off compression may keep sync, and get a spark as it turns backward.
+**A V8 on a weak battery misses at high speed,** since a coil that has no time for half its dwell is skipped. With the stock dwell and a 36-1 wheel, it starts to miss at about 4,200 rpm on 6 volts, and 5,800 on 9. With timers that are never late, that's about 4,300 and 6,000. At 5,700 rpm on 6 volts it gets three sparks in five, and some of them are late.
 
-**Keep the sensor's wire away from the plug leads.** One false pulse costs sync and a revolution or two of sparks. At a steady speed with the stock tables, it never brings a spark more than three slots ahead of the table's angle, which is 30 degrees on a 36-1 wheel. Several false pulses together can't always be told from teeth, so they can fire a coil earlier than that. They can even fire it twice in one revolution, if there are as many in it as a quarter of the wheel's slots (9 on a 36-1, and 3 on a 12-1), or if the crank slows just as they come.
+**One sensor can't tell which way the crank is turning.** A crank that rocks back off compression may keep sync, and get a spark as it turns backward. In a simulation that let it, a twin with a 36-1 wheel got one in 12 of 300 abandoned starts, at up to 125 degrees before top dead center.
+
+**Keep the sensor's wire away from the plug leads.** One false pulse costs sync and a revolution or two of sparks. At a steady speed with the stock tables, it never brings a spark more than three slots ahead of the table's angle, which is 30 degrees on a 36-1 wheel. An uneven speed can make that worse: on a scripted V8 whose speed swung 10% either way, it was five slots. Several false pulses together can't always be told from teeth, so they can fire a coil earlier than that. They can even fire it twice in one revolution, if there are as many in it as a quarter of the wheel's slots (9 on a 36-1, and 3 on a 12-1), or fewer if the crank slows just as they come (4 and 2, if it drops to half its speed).
 
 ## If it can't sync
 When pulses keep coming and don't add up, the driver calls `log_sync_failure`. The `Rig` and the `Engine` keep these reports in `sync_failures()`, apart from their `losses()`.
@@ -115,7 +117,7 @@ The proofs leave these out:
 - The reason that's logged for a loss, and the sentences that a loss and a failure print as.
 
 These are judged by the crank's true time and angle. The rig's timers are always as late as `timer_latency` allows, which retards its sparks.
-- **Steady speeds.** Every charge and spark agrees with a plain model, on every wheel from 60 to 7,000 rpm, with drawn batteries, tables and limits. With the stock tables and 12, 18, 36 or 60 slots, no spark is missed up to 4,000 rpm, or up to 6,500 on 12 volts or more.
+- **Steady speeds.** Every charge and spark agrees with a plain model, on every wheel from 60 to 7,000 rpm, with drawn batteries, tables and limits. With the stock tables and 12, 18, 36 or 60 slots, no spark is missed up to 4,000 rpm, or up to 6,500 on 12 volts or more. The speeds at which a V8 starts to miss are tried from either side.
 - **Starts.** With a 36-1 or 60-1 wheel and its gap mounted as above, cranking sparks are within a degree on a weak battery. On about the weakest that starts the engine, they can be two degrees late.
 - **One fault.** With the stock tables, on 14 volts and up to 4,000 rpm, a dropped tooth makes no spark early or over a slot late, and a lurch of up to a quarter costs none and moves none by over half a slot. After a fault that costs sync, the sparks return at the end of the next full count.
 - **One false pulse** brings no spark more than three slots early, and costs only those until sync returns: with wheels of 12 to 120 slots and one to four coils, at steady speeds from 100 to 6,500 rpm.

@@ -40,6 +40,26 @@ test "a V8 with no time for all of its sparks still gets some" {
   expect settled_sparks(setup, rpm: 5700, millivolts: 6000) == 12
 }
 
+// Just over these speeds, each spark is a little later than the last. So the first miss takes many
+// revolutions to come.
+test "a V8 on a weak battery starts to miss at the speeds that README.md gives" {
+  (millivolts, timer_latency, rpm) =
+    each((6000, 100, 4200), (9000, 100, 5800), (6000, 0, 4300), (9000, 0, 6000))
+  setup = Setup {
+    slots: 36,
+    coils: 4,
+    top_dead_center: 45 * degree,
+    timer_latency: u16(timer_latency),
+  }
+
+  (change, is_missing) = each((-100, false), (100, true))
+  period = 60_000_000 / ((rpm + change) * 36)
+  var crank = Spinner { rig: Rig(setup), period, millivolts: u16(millivolts) }
+  crank.spin(56 * 36)
+  sparks = crank.rig.sparks().count(spark => 4.0 <= crank.revolution_of(spark) < 54.0)
+  expect (sparks < 200) == is_missing
+}
+
 test "any engine gets every spark that it has time for" (seed: u32) {
   var rng = random.new(seed)
   for _ in 0..20 {
