@@ -277,6 +277,7 @@ pub fn Wheel.on_tooth(edit self, at: Tick) -> SyncLoss? {
 
   // A search compares each interval with the one before, and starts a count at the first gap.
   claim @phase is not :stopped
+  claim if is_first { @phase is :searching and @period == 0 }
   claim if @phase is :searching and not is_first { @period == passed }
   claim if (old self).finds_gap(at) { @phase is :counting and @count == 0 }
 
