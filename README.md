@@ -85,14 +85,14 @@ When pulses keep coming and don't add up, the driver calls `log_sync_failure`. T
 
     can't sync at 151000 us: 14 teeth came between the last two gaps, and the setup calls for 35 teeth
 
-A stretch without sync begins with the driver's first pulse, the first after a stall, or the one after the pulse that lost sync. It ends with sync, or with a stall, which is half a second without a pulse. Every pulse counts, true or false, and if the one that makes four times `slots` (144 on a 36-1) still leaves it without sync, that's reported. So crank for five turns or more. A stretch has one report at most, and the driver goes on searching.
+A stretch without sync begins with the driver's first pulse, the first after a stall, or the one after the pulse that lost sync. It ends with sync, or with a stall, which is half a second without a pulse. Every pulse counts, true or false, and if the one that makes four times `slots` (144 on a 36-1) still leaves it without sync, that's reported. So crank for five turns or more, and fast enough not to stall. A stretch has one report at most, and the driver goes on searching. The report goes by the gaps alone, so its count can be the right one.
 
 | Look for | What the report tends to say |
 |-|-|
 | A wrong `slots` | The same count at every try: the teeth that the wheel really has, such as 59 for a 60-1 |
-| A damaged tooth | Too few teeth, since the hole passes for a second gap. The count runs from the real gap to the hole, or from the hole to the real gap |
-| Noise | A count that changes from one try to the next. It can even be the right one |
-| A badly mounted gap | Fewer than two gaps, since compression hides the gap |
+| A damaged tooth | Too few teeth, since the hole passes for a second gap. The count runs from the real gap to the hole, or from the hole to the real gap. A hole right beside the gap makes it too long, so there are fewer than two gaps |
+| Noise | A count that changes from one try to the next |
+| A badly mounted gap | Fewer than two gaps, since compression hides the gap, or too few teeth |
 | A weak battery | Fewer than two gaps, or too few teeth if the crank slows enough to pass for a gap. It's worse with a coarse wheel |
 
 ## What's proved

@@ -37,6 +37,11 @@ test "a wheel with a tooth chipped off is reported once, wherever the clock wrap
   expect not has_charged(rig) and rig.losses().is_empty()
 }
 
+test "a tooth that's chipped off beside the gap leaves no gap to count from" {
+  rig = play(turns(0, 10, without: each(0, 34)))
+  expect rig.sync_failures().map(report => report.teeth) == [none]
+}
+
 test "the wrong wheel is reported, with the teeth that it has and should have" {
   rig = play(turns(0, 10, slots: 60))
   expect rig.sync_failures() == [failure(145_000, teeth: 59)]

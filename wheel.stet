@@ -131,6 +131,7 @@ pub type Wheel {
   claim @stretch.pulses == min(@unsynced.size, 4 * @slots + 1)
   claim if @unsynced.size <= 4 * @slots { @stretch.is_of(@unsynced) }
 
+// Whether it has the place of the last gap in these spans, and of the one before that.
 spec fn Stretch.is_of(self, spans: [Span]) -> Bool {
   last = @last_gap else return @teeth is none and every span in spans { span is not :gap }
   earlier = last - (@teeth else 0)
