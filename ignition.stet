@@ -343,7 +343,12 @@ pub fn Driver.on_tooth(edit self, at: Tick, battery_millivolts: u16, load: Load)
   }
 
   // The spark timer would see to this too, unless a flood of false teeth kept its interrupt out.
-  if @charge is some(charge) and ticks.offset(charge.began, at) >= charge.length { @fire() }
+  if @charge is some(charge) and ticks.offset(charge.began, at) >= charge.length {
+    // A spark that was allowed at its planned time is still allowed now.
+    spec lasted = ticks.offset(charge.began, at)
+    prove if @is_synced() { @forecast.may_fire(@rotor.lead, -lasted, lasted, @longest_charge) }
+    @fire()
+  }
 
   // A coil that's too late to charge gives up its turn. If it waited for the turn to end, the next
   // coil could be too late in the same way, and so could every one after that.
