@@ -342,11 +342,17 @@ pub fn Driver.on_tooth(edit self, at: Tick, battery_millivolts: u16, load: Load)
     @wheel.restart_count()
   }
 
+  // Without sync, nothing has revised the plan.
+  prove if not @is_synced() { @charge == old @charge }
+
   // The spark timer would see to this too, unless a flood of false teeth kept its interrupt out.
   if @charge is some(charge) and ticks.offset(charge.began, at) >= charge.length {
     // A spark that was allowed at its planned time is still allowed now.
     spec lasted = ticks.offset(charge.began, at)
-    prove if @is_synced() { @forecast.may_fire(@rotor.lead, -lasted, lasted, @longest_charge) }
+    prove if @is_synced() {
+      @forecast.may_fire(@rotor.lead, -lasted, lasted, @longest_charge)
+    }
+
     @fire()
   }
 
