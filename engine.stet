@@ -5,7 +5,9 @@ pub module
 
 import math { pi }
 
-import ./ignition { Coil, DwellOverLimit, Load, Setup, SyncFailure, SyncLoss, Tick, degree }
+import ./ignition {
+  Coil, DwellOverLimit, Load, Setup, SyncFailure, SyncLoss, Tick, WheelTooCoarse, degree,
+}
 import ./rig { Rig }
 
 pub data Controls {
@@ -51,7 +53,7 @@ const atmosphere = 101_000.0
 
 // The crank starts at rest at `angle`, and the board's clock starts at `clock`.
 pub fn Engine.new(setup: Setup, angle: ignition.Angle = 0, clock: Tick = 0) -> Engine
-    fails DwellOverLimit uses nothing {
+    fails DwellOverLimit | WheelTooCoarse uses nothing {
   cylinders = List.filled(2 * setup.coils, Cylinder {})
   Engine { rig: Rig(setup, clock), cylinders, angle: F64(angle) / F64(degree) }
 }

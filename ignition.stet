@@ -19,6 +19,7 @@ import ./wheel { Wheel }
 pub type Tick = ticks.Tick
 
 pub type Slots = wheel.Slots
+pub type Allowance = wheel.Allowance
 pub type SyncLoss = wheel.SyncLoss
 pub type SyncFailure = wheel.SyncFailure
 pub type LossReason = wheel.LossReason
@@ -68,6 +69,9 @@ pub data Setup {
   // The most microseconds that the board takes from a timer's expiry to switching a coil. Every
   // charge is planned to end this much short of the limit.
   timer_latency: u16 = 100,
+
+  // How many false pulses and dropped teeth may be forgiven in a revolution, at 400 rpm or more.
+  fault_allowance: Allowance = 0,
 }
 
 // The dwell table asks for a charge that the limit, less the timer's latency, doesn't allow.
@@ -76,6 +80,18 @@ pub data DwellOverLimit { dwell: Dwell, longest: Int }
 pub DwellOverLimit is Shown {
   fn text(self) -> Text {
     "a dwell of {@dwell} us is over the {@longest} us that charge_limit and timer_latency allow"
+  }
+}
+
+// On a coarser wheel than this, a spark that waits for a dropped tooth would be too far out.
+const fewest_slots_to_forgive = 36
+
+// The setup has a fault allowance, and too few slots for one.
+pub data WheelTooCoarse { slots: Slots }
+
+pub WheelTooCoarse is Shown {
+  fn text(self) -> Text {
+    "a fault allowance needs a wheel of {fewest_slots_to_forgive} slots or more, and this one has {@slots}"
   }
 }
 
@@ -208,13 +224,19 @@ spec fn Driver.has_charge_timer(self, waited: Int) -> Bool {
 }
 
 // The board should start with its coils off and its timers stopped.
-pub fn Driver.new(setup: Setup) -> Driver fails DwellOverLimit uses nothing {
-  claim fails == setup.dwell.any(dwell => dwell + setup.timer_latency > setup.charge_limit)
+pub fn Driver.new(setup: Setup) -> Driver fails DwellOverLimit | WheelTooCoarse uses nothing {
+  spec is_over_limit = setup.dwell.any(dwell => dwell + setup.timer_latency > setup.charge_limit)
+
+  claim fails == (is_over_limit or (setup.fault_allowance > 0 and setup.slots < 36))
   claim if succeeds { result.wheel.phase is :stopped and result.charge is none }
 
   longest = setup.charge_limit - setup.timer_latency
   for dwell in setup.dwell {
     if dwell > longest { fail DwellOverLimit { dwell, longest } }
+  }
+
+  if setup.fault_allowance > 0 and setup.slots < fewest_slots_to_forgive {
+    fail WheelTooCoarse { slots: setup.slots }
   }
 
   crank = Wheel(setup.slots)

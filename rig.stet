@@ -5,6 +5,7 @@ pub module
 
 import ./ignition {
   Board, Coil, Driver, DwellOverLimit, Load, Setup, SyncFailure, SyncLoss, Tick, Timer,
+  WheelTooCoarse,
 }
 
 pub data Spark { coil: Coil, charged_from: Int, at: Int }
@@ -12,7 +13,8 @@ pub data Spark { coil: Coil, charged_from: Int, at: Int }
 pub type Rig { pub readonly driver: Driver, board: SimulatedBoard }
 
 // The board's clock starts at `clock`. Every timer's interrupt is as late as the setup allows.
-pub fn Rig.new(setup: Setup, clock: Tick = 0) -> Rig fails DwellOverLimit uses nothing {
+pub fn Rig.new(setup: Setup, clock: Tick = 0) -> Rig fails DwellOverLimit | WheelTooCoarse
+    uses nothing {
   Rig { driver: Driver(setup), board: SimulatedBoard { clock, latency: setup.timer_latency } }
 }
 

@@ -8,6 +8,9 @@ import ./ticks { Tick }
 // tooth to the next has to be exact.
 pub type Slots = Int where 12 <= it <= 120 and revolution % it == 0
 
+// How many faults may be forgiven in a revolution.
+pub type Allowance = Int where 0 <= it <= 4
+
 // After this many microseconds without a tooth, the engine has stopped.
 pub const stall_time = 500_000
 
