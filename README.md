@@ -30,7 +30,7 @@ demo/main.stet takes a longer drive, with a tired battery, a loose sensor and a 
 ## Put it on a board
 Provide the `Board` port, and call `on_tooth` and `on_timer` from your interrupts.
 ```stet
-import taxi/ignition { Board, Coil, Driver, Setup, SyncFailure, SyncLoss, Tick, Timer, degree }
+import taxi/ignition { Board, Coil, Driver, Fault, Setup, SyncFailure, SyncLoss, Tick, Timer, degree }
 
 type MyBoard {}
 
@@ -41,6 +41,7 @@ MyBoard is Board {
   fn fire(self, coil: Coil) { Console.print("fire coil {coil}") }
   fn log_sync_loss(self, loss: SyncLoss) { Log.line("{loss}") }
   fn log_sync_failure(self, failure: SyncFailure) { Log.line("{failure}") }
+  fn log_fault(self, fault: Fault) { Log.line("{fault}") }
 }
 
 fn main() {

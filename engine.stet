@@ -6,7 +6,7 @@ pub module
 import math { pi }
 
 import ./ignition {
-  Coil, DwellOverLimit, Load, Setup, SyncFailure, SyncLoss, Tick, WheelTooCoarse, degree,
+  Coil, DwellOverLimit, Fault, Load, Setup, SyncFailure, SyncLoss, Tick, WheelTooCoarse, degree,
 }
 import ./rig { Rig }
 
@@ -62,6 +62,7 @@ pub fn Engine.now(self) -> Int uses nothing { @rig.now() }
 pub fn Engine.is_synced(self) -> Bool uses nothing { @rig.driver.is_synced() }
 pub fn Engine.losses(self) -> [SyncLoss] uses nothing { @rig.losses() }
 pub fn Engine.sync_failures(self) -> [SyncFailure] uses nothing { @rig.sync_failures() }
+pub fn Engine.faults(self) -> [Fault] uses nothing { @rig.faults() }
 
 // Time passes in steps of 40 microseconds, and what's left over is added to the next run.
 pub fn Engine.run(edit self, time: Duration, controls: Controls) uses nothing {

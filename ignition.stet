@@ -22,6 +22,8 @@ pub type Slots = wheel.Slots
 pub type Allowance = wheel.Allowance
 pub type SyncLoss = wheel.SyncLoss
 pub type SyncFailure = wheel.SyncFailure
+pub type Fault = wheel.Fault
+pub type FaultKind = wheel.FaultKind
 pub type LossReason = wheel.LossReason
 pub type Load = tables.Load
 pub type AdvanceDegrees = tables.AdvanceDegrees
@@ -52,6 +54,9 @@ pub port Board {
 
   // Four times `slots` pulses have come with no sync and no stall. The search goes on.
   log_sync_failure(failure: SyncFailure)
+
+  // A fault was forgiven, so sync was kept. It's never called without a fault allowance.
+  log_fault(fault: Fault)
 }
 
 pub data Setup {

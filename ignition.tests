@@ -8,6 +8,7 @@ Pins is Board {
   fn start_charge(edit self, coil: Coil) { @charging = coil }
   fn log_sync_loss(self, _loss: SyncLoss) {}
   fn log_sync_failure(self, _failure: SyncFailure) {}
+  fn log_fault(self, _fault: Fault) {}
 
   fn fire(edit self, coil: Coil) {
     expect @charging.take() == coil

@@ -1,6 +1,6 @@
 // This file is only here for its proofs, and the package's users can't import it.
 
-import ./ignition { Board, Coil, Driver, Load, SyncFailure, SyncLoss, Tick, Timer }
+import ./ignition { Board, Coil, Driver, Fault, Load, SyncFailure, SyncLoss, Tick, Timer }
 
 // With a board that does nothing, the claims below are about the driver's own work.
 type IdleBoard {}
@@ -12,6 +12,7 @@ IdleBoard is Board {
   fn fire(self, _coil: Coil) {}
   fn log_sync_loss(self, _loss: SyncLoss) {}
   fn log_sync_failure(self, _failure: SyncFailure) {}
+  fn log_fault(self, _fault: Fault) {}
 }
 
 pub fn handle_tooth(edit driver: Driver, at: Tick, millivolts: u16, load: Load) {

@@ -1,7 +1,7 @@
 // Setting a timer may take back an interrupt that it has raised and that's still waiting, as on a
 // board that clears the timer's flag. The rig's board never does, so these tests have their own.
 
-import ./ignition { Board, Coil, Driver, Setup, SyncFailure, SyncLoss, Tick, Timer, degree }
+import ./ignition { Board, Coil, Driver, Fault, Setup, SyncFailure, SyncLoss, Tick, Timer, degree }
 
 // Each interrupt is as late as `latency` allows. The clock doesn't get far enough to wrap.
 type RearmingBoard {
@@ -21,6 +21,7 @@ RearmingBoard is Board {
   fn start_charge(edit self, _coil: Coil) { @charged_from = @now }
   fn log_sync_loss(self, _loss: SyncLoss) {}
   fn log_sync_failure(self, _failure: SyncFailure) {}
+  fn log_fault(self, _fault: Fault) {}
 
   fn fire(edit self, _coil: Coil) {
     began = @charged_from.take() else panic("the driver fired with no charge")

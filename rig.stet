@@ -4,7 +4,7 @@
 pub module
 
 import ./ignition {
-  Board, Coil, Driver, DwellOverLimit, Load, Setup, SyncFailure, SyncLoss, Tick, Timer,
+  Board, Coil, Driver, DwellOverLimit, Fault, Load, Setup, SyncFailure, SyncLoss, Tick, Timer,
   WheelTooCoarse,
 }
 
@@ -22,6 +22,7 @@ pub fn Rig.now(self) -> Int uses nothing { @board.now }
 pub fn Rig.sparks(self) -> [Spark] uses nothing { @board.sparks }
 pub fn Rig.losses(self) -> [SyncLoss] uses nothing { @board.losses }
 pub fn Rig.sync_failures(self) -> [SyncFailure] uses nothing { @board.sync_failures }
+pub fn Rig.faults(self) -> [Fault] uses nothing { @board.faults }
 pub fn Rig.is_charging(self) -> Bool uses nothing { @board.charging is not none }
 
 // Lets time pass, and handles the timers' interrupts on the way.
@@ -54,6 +55,7 @@ type SimulatedBoard {
   sparks: List<Spark> = [],
   losses: List<SyncLoss> = [],
   sync_failures: List<SyncFailure> = [],
+  faults: List<Fault> = [],
 }
 
 fn SimulatedBoard.tick(self, time: Int) -> Tick { @clock +% u32.wrap(time) }
@@ -100,4 +102,5 @@ SimulatedBoard is Board {
 
   fn log_sync_loss(edit self, loss: SyncLoss) { @losses.push(loss) }
   fn log_sync_failure(edit self, failure: SyncFailure) { @sync_failures.push(failure) }
+  fn log_fault(edit self, fault: Fault) { @faults.push(fault) }
 }

@@ -52,6 +52,21 @@ pub SyncFailure is Shown {
   }
 }
 
+pub type FaultKind = false_pulse | dropped_tooth
+
+// A fault that was forgiven. `at` is the time of the pulse that showed it. `tooth` is the dropped
+// tooth's own number, or that of the one which the false pulse followed.
+pub data Fault { kind: FaultKind, at: Tick, tooth: Int }
+
+pub Fault is Shown {
+  fn text(self) -> Text {
+    match @kind {
+      :false_pulse => "forgave a fault at {@at} us: a false pulse came after tooth {@tooth}"
+      :dropped_tooth => "forgave a fault at {@at} us: tooth {@tooth} was dropped"
+    }
+  }
+}
+
 type Span = too_short | tooth | gap | too_long
 
 // A gap's upper limit leaves room for a cranking engine to slow down, but stays under the three

@@ -1,7 +1,7 @@
 // Times the driver on ten hours of a six at about 5,000 rpm, in which the clock wraps eight times.
 // It's also a sample of a Board of your own.
 
-import ignition { Board, Coil, Driver, Setup, SyncFailure, SyncLoss, Tick, Timer, degree }
+import ignition { Board, Coil, Driver, Fault, Setup, SyncFailure, SyncLoss, Tick, Timer, degree }
 
 const revolutions = 3_000_000
 
@@ -14,6 +14,7 @@ Registers is Board {
   fn fire(edit self, _coil: Coil) { @sparks += 1 }
   fn log_sync_loss(edit self, _loss: SyncLoss) { @losses += 1 }
   fn log_sync_failure(self, _failure: SyncFailure) {}
+  fn log_fault(self, _fault: Fault) {}
 }
 
 // When a timer next expires, if that's before the next tooth.
