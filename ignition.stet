@@ -244,7 +244,7 @@ pub fn Driver.new(setup: Setup) -> Driver fails DwellOverLimit | WheelTooCoarse 
     fail WheelTooCoarse { slots: setup.slots }
   }
 
-  crank = Wheel(setup.slots)
+  crank = Wheel(setup.slots, setup.fault_allowance)
   Driver {
     setup,
     longest_charge: longest,
@@ -259,7 +259,7 @@ pub fn Driver.is_synced(self) -> Bool uses nothing { @wheel.is_synced() }
 // The speed over the last interval, or 0 without sync.
 pub fn Driver.rpm(self) -> Int uses nothing { @wheel.rpm() }
 
-// Call this for each tooth, in order, with the time that the hardware captured.
+// Call this for each of the sensor's pulses, in order, with the time that the hardware captured.
 pub fn Driver.on_tooth(edit self, at: Tick, battery_millivolts: u16, load: Load) uses Board {
   spec passed = ticks.elapsed(old @wheel.last_tooth, at)
 
@@ -350,17 +350,18 @@ pub fn Driver.on_tooth(edit self, at: Tick, battery_millivolts: u16, load: Load)
 
   was_synced = @wheel.is_synced()
   sweep = @wheel.next_sweep()
-  loss = @wheel.on_tooth(at)
+  count = @wheel.count
+  outcome = @wheel.on_pulse(at)
   if @wheel.is_synced() {
     if not was_synced {
       @rotor = Rotor(@setup.coils, @setup.top_dead_center)
-    } else if @rotor.turn(sweep) and @charge.take() is some(charge) {
+    } else if @wheel.count != count and @rotor.turn(sweep) and @charge.take() is some(charge) {
       Board.fire(charge.coil)
     }
 
     @forecast = make_forecast(@setup, @wheel, battery_millivolts, load)
     if edit @charge is some(charge) {
-      began = ticks.offset(at, charge.began)
+      began = ticks.offset(@wheel.last_tooth, charge.began)
       charge.length = @forecast.charge_length(@rotor.lead, i32(began), @longest_charge)
     }
   } else if @charge is not none and 3 * @wheel.count >= @wheel.slots {
@@ -387,7 +388,8 @@ pub fn Driver.on_tooth(edit self, at: Tick, battery_millivolts: u16, load: Load)
   // coil could be too late in the same way, and so could every one after that.
   if @is_coil_waiting() and @forecast.is_too_late(@rotor.lead, start: 0) { @rotor.move_on() }
   @set_timers(waited: 0)
-  if loss is some(lost) { Board.log_sync_loss(lost) }
+  if outcome is :lost(loss) { Board.log_sync_loss(loss) }
+  if outcome is :forgiven(fault) { Board.log_fault(fault) }
   if @wheel.sync_failure() is some(failure) { Board.log_sync_failure(failure) }
 }
 

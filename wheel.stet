@@ -25,6 +25,7 @@ pub table LossReason | description: Str {
   early_gap          | "a gap came before the count was full"
   missed_gap         | "the count was full and no gap came"
   stalled            | "the teeth stopped"
+  too_many_faults    | "there were too many faults in one revolution"
 }
 
 // `count` is the teeth that had followed the first one after the gap.
@@ -67,6 +68,9 @@ pub Fault is Shown {
   }
 }
 
+// What a pulse gives the board to log.
+pub type Outcome = nothing | forgiven(Fault) | lost(SyncLoss)
+
 type Span = too_short | tooth | gap | too_long
 
 // A gap's upper limit leaves room for a cranking engine to slow down, but stays under the three
@@ -82,6 +86,25 @@ fn span_of(interval: Period, period: Period) -> Span {
 
 fn tooth_limit(period: Period) -> Int { (3 * period + 1) >> 1 }
 fn gap_limit(period: Period) -> Int { (11 * period + 3) >> 2 }
+
+// The microseconds of a revolution at 400 rpm. A slower crank lurches too much to tell a fault by.
+const slowest_to_forgive = 150_000
+
+// While faults are forgiven, these are the hundredths of a period in which a tooth has to come. The
+// first two just take in a period that changes by a tenth at every slot. If they began any sooner,
+// a false pulse that passed for a tooth could move a spark by over two slots of a fine wheel.
+table Window  | from: Int | up_to: Int {
+  one_slot    | 85        | 116
+  two_slots   | 171       | 232
+  three_slots | 275       | 350
+}
+
+fn Window.fits(self, interval: Int, period: Period) -> Bool {
+  @from * period <= 100 * interval < @up_to * period
+}
+
+// A revolution, which began with the first tooth after a gap, and the faults forgiven in it.
+data Lap { began: Tick = 0, faults: Allowance = 0 }
 
 data Tooth { at: Tick = 0, period: Period = 0 }
 
@@ -111,6 +134,7 @@ fn Stretch.add(edit self, span: Span) {
 pub type Wheel {
   pub readonly slots: Slots,
   pub readonly pitch: Sweep,
+  pub readonly allowance: Allowance,
   pub readonly phase: Phase = :stopped,
 
   // The first tooth after the gap is number 0, and the last before it is number `slots - 2`.
@@ -125,6 +149,9 @@ pub type Wheel {
 
   // How many more teeth the count is in doubt for.
   doubt: u8 = 0,
+
+  // The revolution that's under way, and the one before it.
+  laps: [Lap; 2] = [Lap {}; 2],
 
   // This stops one pulse after the one that's reported, so it can't overflow or be reported again.
   stretch: Stretch = Stretch {},
@@ -187,10 +214,10 @@ pub spec fn Wheel.has_counted(self, teeth: Int?) -> Bool {
   }
 }
 
-pub fn Wheel.new(slots: Slots) -> Wheel {
+pub fn Wheel.new(slots: Slots, allowance: Allowance = 0) -> Wheel {
   claim result.phase is :stopped
 
-  Wheel { slots, pitch: revolution / slots }
+  Wheel { slots, pitch: revolution / slots, allowance }
 }
 
 pub fn Wheel.is_synced(self) -> Bool { @phase is :synced }
@@ -266,8 +293,45 @@ pub fn Wheel.trusted_pace(self) -> Pace? {
   Pace { period, rpm: @rpm_at(period), time_gained: i32(time_gained) }
 }
 
-// Takes in a tooth, and says why if it cost the wheel its sync.
-pub fn Wheel.on_tooth(edit self, at: Tick) -> SyncLoss? {
+// Takes in a pulse from the sensor, which may be a tooth or show a fault.
+pub fn Wheel.on_pulse(edit self, at: Tick) -> Outcome {
+  fault = @fault_at(at)
+  if fault is some(found) and @laps[0].faults < @allowance {
+    @laps[0].faults += 1
+    return :forgiven(found)
+  }
+
+  if @on_tooth(at, is_excess: fault is not none) is some(loss) { :lost(loss) } else { :nothing }
+}
+
+fn Wheel.is_forgiving(self) -> Bool {
+  @allowance > 0
+    and @is_synced()
+    and ticks.elapsed(@laps[1].began, @laps[0].began) <= slowest_to_forgive
+    and @period * @slots <= slowest_to_forgive
+}
+
+// The fault that a pulse shows, if it's one that the allowance is for. Any other pulse is a tooth,
+// or loses sync, as it would with no allowance.
+fn Wheel.fault_at(self, at: Tick) -> Fault? {
+  if not @is_forgiving() { return none }
+
+  interval = ticks.elapsed(@last_tooth, at)
+  next: Window = if @is_gap_next() { :two_slots } else { :one_slot }
+  if next.fits(interval, @period) { return none }
+
+  after_next: Window = if @count >= @slots - 3 { :three_slots } else { :two_slots }
+  if 100 * interval >= after_next.from * @period { return none }
+
+  // Only a pulse where the missing tooth would be can show that the count is wrong.
+  to_missing_tooth = (@slots - 1 - @count) * @period
+  if -@period <= 2 * (interval - to_missing_tooth) < @period { return none }
+  Fault { kind: :false_pulse, at, tooth: @count }
+}
+
+// Takes in a tooth, and says why if it cost the wheel its sync. It always does if it shows a fault
+// in excess of the allowance.
+fn Wheel.on_tooth(edit self, at: Tick, is_excess: Bool = false) -> SyncLoss? {
   spec passed = ticks.elapsed(old @last_tooth, at)
   spec is_first = old @phase is :stopped or passed >= stall_time
 
@@ -333,10 +397,12 @@ pub fn Wheel.on_tooth(edit self, at: Tick) -> SyncLoss? {
     @unsynced = proof_only(@unsynced + [span])
   }
 
-  if @has_gap() and span == (if @is_gap_next() { Span.gap } else { Span.tooth }) {
+  expected: Span = if @is_gap_next() { :gap } else { :tooth }
+  if @has_gap() and span == expected and not is_excess {
     @spans = proof_only(@spans + [span])
     if span is :gap {
       @phase = :synced
+      @laps = [Lap { began: at }, @laps[0]]
       @count = 0
       @period = interval >> 1
     } else {
@@ -347,7 +413,7 @@ pub fn Wheel.on_tooth(edit self, at: Tick) -> SyncLoss? {
     return none
   }
 
-  loss = @loss(at, reason_for(span))
+  loss = @loss(at, if is_excess { :too_many_faults } else { reason_for(span) })
 
   // An unexpected gap may be the real one, unless it comes straight after another. Then the period
   // is half of what it should be, and halving it again would make every tooth look like a gap.
@@ -355,6 +421,7 @@ pub fn Wheel.on_tooth(edit self, at: Tick) -> SyncLoss? {
   @spans = proof_only(@spans + [span])
   if span is :gap and not follows_gap {
     @phase = :counting
+    @laps[0] = Lap { began: at }
     @count = 0
     @period = interval >> 1
   } else {

@@ -1,0 +1,104 @@
+// A running engine keeps firing through a few faults. Unless a test says otherwise, a slot passes
+// every 1,000 us and tooth 0 comes at time 0, so sync is gained at 72,000.
+
+import ./ignition { Allowance, Fault, LossReason, Setup, Tick, degree }
+import ./rig { Rig }
+
+const six = Setup { slots: 36, coils: 3, top_dead_center: 60 * degree, fault_allowance: 2 }
+
+// The times of a sound wheel's teeth.
+fn turns(count: Size = 10, period: Int = 1000) -> List<Int> {
+  List
+    .filled_by(36 * count, slot => slot)
+    .filter(slot => slot % 36 != 35)
+    .map(slot => slot * period)
+}
+
+fn play(pulses: [Int], allowance: Allowance = 2, clock: Tick = 0) -> Rig {
+  var rig = Rig(Setup { ..six, fault_allowance: allowance }, clock)
+  for at in pulses.sorted() {
+    rig.run_until(at)
+    rig.tooth(at, 14_000, 50)
+  }
+
+  rig
+}
+
+fn false_pulse(at: Tick, after: Int) -> Fault { Fault { kind: :false_pulse, at, tooth: after } }
+fn losses(rig: Rig) -> List<(Tick, LossReason)> { rig.losses().map(loss => (loss.at, loss.reason)) }
+
+test "a false pulse is reported and changes no spark, wherever the clock wraps" {
+  (clock, at) = each((Tick(0), Tick(190_300)), (u32.wrap(-190_100), Tick(200)))
+  rig = play(turns() + [190_300], clock: clock)
+  expect rig.losses().is_empty() and rig.sparks() == play(turns()).sparks()
+  expect rig.faults() == [false_pulse(at, after: 10)]
+}
+
+test "with no allowance, a false pulse loses sync" {
+  rig = play(turns() + [190_300], allowance: 0)
+  expect losses(rig) == [(190_300, :early_tooth)] and rig.faults().is_empty()
+}
+
+// With no allowance, the last two would pass for a tooth and for the gap.
+test "one false pulse more than the allowance loses sync" {
+  third = each(205_300, 205_700, 215_600)
+  rig = play(turns() + [190_300, 195_300, third])
+  expect rig.faults() == [false_pulse(190_300, after: 10), false_pulse(195_300, after: 15)]
+  expect losses(rig) == [(Tick(third), :too_many_faults)]
+}
+
+test "the allowance is renewed as the gap is passed" {
+  rig = play(turns() + [190_300, 195_300, each(220_300, 216_001)])
+  expect rig.faults().size == 3 and rig.losses().is_empty()
+}
+
+test "the allowance is renewed on gaining sync" {
+  rig = play(turns() + [190_300, 195_300, 205_300, 252_300, 253_300])
+  expect rig.faults().map(fault => fault.at) == [190_300, 195_300, 252_300, 253_300]
+  expect rig.losses().size == 1
+}
+
+test "gaining sync still takes a clean count" {
+  pulses = turns() + [50_300]
+  expect not play(pulses.filter(at => at < 108_000)).driver.is_synced()
+  expect play(pulses).faults().is_empty()
+  expect play(pulses).sparks() == play(pulses, allowance: 0).sparks()
+}
+
+test "a pulse where the missing tooth would be loses sync" {
+  at = each(214_500, 215_000, 215_499)
+  rig = play(turns() + [at])
+  expect losses(rig) == [(Tick(at), :missed_gap)] and rig.faults().is_empty()
+}
+
+test "a pulse elsewhere in the gap is forgiven" {
+  at = each(214_300, 214_499, 215_500, 215_709)
+  rig = play(turns() + [at])
+  expect rig.faults() == [false_pulse(Tick(at), after: 34)] and rig.losses().is_empty()
+}
+
+test "a false pulse doesn't put off a stall" {
+  var rig = play(turns().filter(at => at <= 190_000) + [190_000 + each(300, 849, 1160, 1709)])
+  rig.run_until(1_000_000)
+  expect rig.faults().size == 1 and losses(rig) == [(690_100, :stalled)]
+}
+
+test "faults are forgiven from 400 rpm" {
+  faster = play(turns(period: 4166) + [791_840])
+  expect faster.faults() == [false_pulse(791_840, after: 10)] and faster.losses().is_empty()
+
+  slower = play(turns(period: 4167) + [792_030])
+  expect slower.faults().is_empty() and losses(slower) == [(792_030, :early_tooth)]
+}
+
+// The period changes at tooth 0 of the sixth turn, and the pulse follows tooth 10 of that turn or
+// the next.
+test "the last revolution and the last period both have to show 400 rpm" {
+  (before, after, slots, is_forgiven) =
+    each((4200, 4100, 10, false), (4100, 4200, 10, false), (4200, 4100, 46, true))
+
+  changed = 180 * before
+  pulses = turns(5, before) + turns(5, after).map(at => changed + at)
+  rig = play(pulses + [changed + slots * after + 300])
+  expect rig.faults().size == Int(is_forgiven) and rig.losses().size == Int(not is_forgiven)
+}
