@@ -102,3 +102,32 @@ test "the last revolution and the last period both have to show 400 rpm" {
   rig = play(pulses + [changed + slots * after + 300])
   expect rig.faults().size == Int(is_forgiven) and rig.losses().size == Int(not is_forgiven)
 }
+
+test "of two pulses that could be a tooth, the nearer one is, and the other is one fault" {
+  (pulse, report) = each(
+    (190_850, false_pulse(191_000, after: 10)),
+    (190_999, false_pulse(191_000, after: 10)),
+    (191_000, false_pulse(191_000, after: 11)),
+    (191_100, false_pulse(191_100, after: 11)),
+    (213_900, false_pulse(214_000, after: 33)),
+    (215_710, false_pulse(216_000, after: 34)),
+  )
+
+  rig = play(turns() + [pulse], allowance: 1)
+  expect rig.faults() == [report] and rig.losses().is_empty()
+  expect rig.sparks() == play(turns()).sparks()
+}
+
+test "a stall is timed from the pulse that was the tooth" {
+  var rig = play(turns().filter(at => at <= 191_000) + [190_900])
+  rig.run_until(1_000_000)
+  expect losses(rig) == [(691_100, :stalled)]
+}
+
+test "a false pulse that passes for tooth 0 counts against the revolution that's ending" {
+  spent = play(turns() + [190_300, 215_900], allowance: 1)
+  expect spent.faults().size == 1 and losses(spent) == [(216_000, :too_many_faults)]
+
+  renewed = play(turns() + [215_900, 220_300], allowance: 1)
+  expect renewed.faults().size == 2 and renewed.losses().is_empty()
+}

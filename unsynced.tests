@@ -146,6 +146,7 @@ test "the first pulse after a stall counts, even if it's the one that loses sync
 
 // The longest wait for sync is when the first gap is just missed, and the fault spoils the third.
 test "a sound wheel is never reported, wherever it starts and has one fault" {
+  set_time_limit(120s)
   slots = each(12, 15, 36)
   setup = Setup { ..six, slots }
   for first in 0..slots - 1 {

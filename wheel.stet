@@ -296,8 +296,9 @@ pub fn Wheel.trusted_pace(self) -> Pace? {
 // Takes in a pulse from the sensor, which may be a tooth or show a fault.
 pub fn Wheel.on_pulse(edit self, at: Tick) -> Outcome {
   fault = @fault_at(at)
-  if fault is some(found) and @laps[0].faults < @allowance {
-    @laps[0].faults += 1
+  if fault is some(found) and @laps[@lap_of(found)].faults < @allowance {
+    @laps[@lap_of(found)].faults += 1
+    if @is_nearer(at) { @move_last_tooth(at) }
     return :forgiven(found)
   }
 
@@ -308,8 +309,10 @@ fn Wheel.is_forgiving(self) -> Bool {
   @allowance > 0
     and @is_synced()
     and ticks.elapsed(@laps[1].began, @laps[0].began) <= slowest_to_forgive
-    and @period * @slots <= slowest_to_forgive
+    and @is_fast(@period)
 }
+
+fn Wheel.is_fast(self, period: Period) -> Bool { period * @slots <= slowest_to_forgive }
 
 // The fault that a pulse shows, if it's one that the allowance is for. Any other pulse is a tooth,
 // or loses sync, as it would with no allowance.
@@ -326,7 +329,42 @@ fn Wheel.fault_at(self, at: Tick) -> Fault? {
   // Only a pulse where the missing tooth would be can show that the count is wrong.
   to_missing_tooth = (@slots - 1 - @count) * @period
   if -@period <= 2 * (interval - to_missing_tooth) < @period { return none }
-  Fault { kind: :false_pulse, at, tooth: @count }
+  Fault { kind: :false_pulse, at, tooth: if @is_nearer(at) { @previous_count() } else { @count } }
+}
+
+// Which of `laps` a fault counts against. A false pulse at the end of the gap can pass for tooth 0,
+// and only show once the next revolution has begun.
+fn Wheel.lap_of(self, fault: Fault) -> Int {
+  if fault.tooth > @count { 1 } else { 0 }
+}
+
+fn Wheel.previous_count(self) -> Int {
+  if @count == 0 { @slots - 2 } else { @count - 1 }
+}
+
+// Whether a pulse could be the last tooth, and is nearer to its expected time than the pulse that
+// was taken for it.
+fn Wheel.is_nearer(self, at: Tick) -> Bool {
+  before = @earlier[0]
+  (window, due) = if @count == 0 {
+    (Window.two_slots, 2 * before.period)
+  } else {
+    (Window.one_slot, before.period)
+  }
+
+  first = ticks.elapsed(before.at, @last_tooth)
+  second = ticks.elapsed(before.at, at)
+  @is_fast(before.period) and window.fits(second, before.period) and second - due < due - first
+}
+
+// Takes a pulse for the last tooth, in place of the one that was.
+fn Wheel.move_last_tooth(edit self, at: Tick) {
+  proved require @is_synced() and @is_nearer(at)
+
+  interval = ticks.elapsed(@earlier[0].at, at)
+  @period = if @count == 0 { interval >> 1 } else { interval }
+  @last_tooth = at
+  if @count == 0 { @laps[0].began = at }
 }
 
 // Takes in a tooth, and says why if it cost the wheel its sync. It always does if it shows a fault
