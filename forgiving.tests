@@ -2,7 +2,7 @@
 // every 1,000 us and tooth 0 comes at time 0, so sync is gained at 72,000.
 
 import ./ignition { Allowance, Fault, LossReason, Setup, Tick, degree }
-import ./rig { Rig }
+import ./rig { Rig, Spark }
 
 const six = Setup { slots: 36, coils: 3, top_dead_center: 60 * degree, fault_allowance: 2 }
 
@@ -13,6 +13,8 @@ fn turns(count: Size = 10, period: Int = 1000) -> List<Int> {
     .filter(slot => slot % 36 != 35)
     .map(slot => slot * period)
 }
+
+fn without(teeth: [Int]) -> List<Int> { turns().filter(at => not teeth.has(at)) }
 
 fn play(pulses: [Int], allowance: Allowance = 2, clock: Tick = 0) -> Rig {
   var rig = Rig(Setup { ..six, fault_allowance: allowance }, clock)
@@ -25,6 +27,7 @@ fn play(pulses: [Int], allowance: Allowance = 2, clock: Tick = 0) -> Rig {
 }
 
 fn false_pulse(at: Tick, after: Int) -> Fault { Fault { kind: :false_pulse, at, tooth: after } }
+fn dropped(at: Tick, tooth: Int) -> Fault { Fault { kind: :dropped_tooth, at, tooth } }
 fn losses(rig: Rig) -> List<(Tick, LossReason)> { rig.losses().map(loss => (loss.at, loss.reason)) }
 
 test "a false pulse is reported and changes no spark, wherever the clock wraps" {
@@ -130,4 +133,94 @@ test "a false pulse that passes for tooth 0 counts against the revolution that's
 
   renewed = play(turns() + [215_900, 220_300], allowance: 1)
   expect renewed.faults().size == 2 and renewed.losses().is_empty()
+}
+
+// The run ends at a tooth 34, so if that's the one that's lacking, its last drop never shows.
+test "a tooth that chips is reported in every revolution, and costs no spark" {
+  (tooth, first, reports) = each((20, 201_000, 15), (0, 181_000, 15), (34, 216_000, 14))
+  rig = play(turns(20).filter(at => at < 180_000 or at % 36_000 != 1000 * tooth), allowance: 1)
+  expect rig.losses().is_empty() and rig.sync_failures().is_empty()
+  expect rig.sparks().size == play(turns(20)).sparks().size
+  expect rig.faults()
+    == List.filled_by(reports, turn => dropped(Tick(first + 36_000 * turn), tooth))
+}
+
+test "a chipped tooth keeps an engine from gaining sync, at any allowance" {
+  rig = play(turns().filter(at => at % 36_000 != 20_000), allowance: 4)
+  expect rig.sparks().is_empty() and rig.faults().is_empty() and rig.sync_failures().size == 1
+}
+
+test "two dropped teeth in a row lose sync, even across the gap" {
+  (first, second, lost) = each(
+    (200_000, 201_000, 202_000),
+    (213_000, 214_000, 216_000),
+    (214_000, 216_000, 217_000),
+    (216_000, 217_000, 218_000),
+  )
+
+  rig = play(without([first, second]))
+  expect losses(rig) == [(Tick(lost), :late_tooth)] and rig.faults().is_empty()
+}
+
+test "so do two with only one tooth between them" {
+  (first, second, report, lost) = each(
+    (200_000, 202_000, dropped(201_000, 20), 203_000),
+    (213_000, 216_000, dropped(214_000, 33), 217_000),
+    (214_000, 217_000, dropped(216_000, 34), 218_000),
+  )
+
+  rig = play(without([first, second]))
+  expect rig.faults() == [report] and rig.losses().map(loss => Int(loss.at)) == [lost]
+}
+
+test "two with two teeth between them are forgiven, if the allowance has room" {
+  pulses = without([200_000, 203_000])
+  expect play(pulses).faults() == [dropped(201_000, 20), dropped(204_000, 23)]
+  expect play(pulses).losses().is_empty()
+  expect losses(play(pulses, allowance: 1)) == [(204_000, :too_many_faults)]
+}
+
+test "a dropped tooth beside the gap counts against the revolution that's ending" {
+  (tooth, next) = each((214_000, 216_000), (216_000, 217_000))
+  spent = play(without([tooth]) + [190_300], allowance: 1)
+  expect spent.faults().size == 1 and losses(spent) == [(Tick(next), :too_many_faults)]
+
+  renewed = play(without([tooth]) + [220_300], allowance: 1)
+  expect renewed.faults().size == 2 and renewed.losses().is_empty()
+}
+
+test "a pulse where the missing tooth would be loses sync after a dropped tooth too" {
+  at = each(214_500, 215_000, 215_499)
+  rig = play(without([214_000]) + [at])
+  expect losses(rig) == [(Tick(at), :early_gap)] and rig.faults().is_empty()
+}
+
+// At 200,900 us, the false pulse passes for the tooth after the dropped one.
+test "a false pulse beside a dropped tooth is forgiven with it" {
+  (pulse, shown) = each(
+    (199_300, 201_000),
+    (200_300, 201_000),
+    (200_600, 201_000),
+    (200_900, 200_900),
+    (201_300, 201_000),
+  )
+
+  rig = play(without([200_000]) + [pulse])
+  expect rig.faults().size == 2 and rig.faults().has(dropped(Tick(shown), 20))
+  expect rig.losses().is_empty() and rig.sparks() == play(turns()).sparks()
+}
+
+test "a wheel that slips on its hub loses sync within a revolution, and gains it again" {
+  slipped = turns().filter(at => at >= 205_000).map(at => at - 5000)
+  pulses = turns().filter(at => at < 200_000) + slipped
+  rig = play(pulses, allowance: 4)
+  expect rig.faults() == [dropped(211_000, 30)] and losses(rig) == [(215_000, :missed_gap)]
+  expect not play(pulses.filter(at => at < 283_000), allowance: 4).driver.is_synced()
+  expect play(pulses.filter(at => at <= 283_000), allowance: 4).driver.is_synced()
+}
+
+// Coil 2's spark is due at 208,200 us, and its charge at 205,200.
+test "a spark or a charge still waits for a tooth that turns out to be dropped" {
+  (tooth, charged_from, at) = each((205_000, 206_100, 208_301), (208_000, 205_301, 209_000))
+  expect play(without([tooth])).sparks().has(Spark { coil: 2, charged_from, at })
 }

@@ -349,13 +349,14 @@ pub fn Driver.on_tooth(edit self, at: Tick, battery_millivolts: u16, load: Load)
   }
 
   was_synced = @wheel.is_synced()
-  sweep = @wheel.next_sweep()
   count = @wheel.count
   outcome = @wheel.on_pulse(at)
   if @wheel.is_synced() {
     if not was_synced {
       @rotor = Rotor(@setup.coils, @setup.top_dead_center)
-    } else if @wheel.count != count and @rotor.turn(sweep) and @charge.take() is some(charge) {
+    } else if @wheel.count != count
+        and @rotor.turn(@wheel.sweep_since(count))
+        and @charge.take() is some(charge) {
       Board.fire(charge.coil)
     }
 

@@ -150,6 +150,9 @@ pub type Wheel {
   // How many more teeth the count is in doubt for.
   doubt: u8 = 0,
 
+  // How many teeth have come since one was dropped. It stops at more than any wheel has.
+  teeth_since_drop: u8 = 255,
+
   // The revolution that's under way, and the one before it.
   laps: [Lap; 2] = [Lap {}; 2],
 
@@ -226,8 +229,9 @@ fn Wheel.has_gap(self) -> Bool { @phase is :counting | :synced }
 
 // Whether the count may be well ahead of the crank. At a steady speed, a false pulse can only pass
 // for a tooth by cutting an interval short. Its error can last until the count is full, and then
-// grow by a slot, if a tooth passes for the gap.
-pub fn Wheel.is_in_doubt(self) -> Bool { @doubt > 0 }
+// grow by a slot, if a tooth passes for the gap. So can that of a stumble that passed for a dropped
+// tooth.
+pub fn Wheel.is_in_doubt(self) -> Bool { @doubt > 0 or @teeth_since_drop < @slots }
 
 // Where the last tooth is on the wheel.
 pub spec fn Wheel.angle(self) -> Int { @count * @pitch }
@@ -253,6 +257,11 @@ pub spec fn Wheel.finds_gap(self, at: Tick) -> Bool {
 
 pub fn Wheel.next_sweep(self) -> Sweep {
   if @is_gap_next() { 2 * @pitch } else { @pitch }
+}
+
+// How far the crank has turned since the tooth with this number.
+pub fn Wheel.sweep_since(self, count: Int) -> Int {
+  (@count - count + if @count < count { @slots } else { 0 }) * @pitch
 }
 
 // The shortest interval that would be too long for the next tooth.
@@ -298,7 +307,11 @@ pub fn Wheel.on_pulse(edit self, at: Tick) -> Outcome {
   fault = @fault_at(at)
   if fault is some(found) and @laps[@lap_of(found)].faults < @allowance {
     @laps[@lap_of(found)].faults += 1
-    if @is_nearer(at) { @move_last_tooth(at) }
+    match found.kind {
+      :false_pulse => if @is_nearer(at) { @move_last_tooth(at) }
+      :dropped_tooth => @count_dropped_tooth(at)
+    }
+
     return :forgiven(found)
   }
 
@@ -324,6 +337,10 @@ fn Wheel.fault_at(self, at: Tick) -> Fault? {
   if next.fits(interval, @period) { return none }
 
   after_next: Window = if @count >= @slots - 3 { :three_slots } else { :two_slots }
+  if after_next.fits(interval, @period) and @may_drop_tooth() {
+    return Fault { kind: :dropped_tooth, at, tooth: if @is_gap_next() { 0 } else { @count + 1 } }
+  }
+
   if 100 * interval >= after_next.from * @period { return none }
 
   // Only a pulse where the missing tooth would be can show that the count is wrong.
@@ -332,10 +349,24 @@ fn Wheel.fault_at(self, at: Tick) -> Fault? {
   Fault { kind: :false_pulse, at, tooth: if @is_nearer(at) { @previous_count() } else { @count } }
 }
 
+// If a false pulse has cut the period short, every real tooth looks as though it follows a dropped
+// one. Counting those would put the count further ahead than the rotor leaves room for.
+fn Wheel.may_drop_tooth(self) -> Bool { @teeth_since_drop >= 2 and @doubt == 0 }
+
+// Counts the next tooth as though it had come on time, and then the one after it, which came at
+// `at`.
+fn Wheel.count_dropped_tooth(edit self, at: Tick) {
+  period = ticks.elapsed(@last_tooth, at) / (if @count >= @slots - 3 { 3 } else { 2 })
+  _ = @on_tooth(ticks.later(@last_tooth, if @is_gap_next() { 2 * @period } else { @period }))
+  _ = @on_tooth(at)
+  @period = period
+  @teeth_since_drop = 1
+}
+
 // Which of `laps` a fault counts against. A false pulse at the end of the gap can pass for tooth 0,
 // and only show once the next revolution has begun.
 fn Wheel.lap_of(self, fault: Fault) -> Int {
-  if fault.tooth > @count { 1 } else { 0 }
+  if fault.kind is :false_pulse and fault.tooth > @count { 1 } else { 0 }
 }
 
 fn Wheel.previous_count(self) -> Int {
@@ -415,6 +446,7 @@ fn Wheel.on_tooth(edit self, at: Tick, is_excess: Bool = false) -> SyncLoss? {
   @earlier = [Tooth { at: @last_tooth, period: @period }, @earlier[0], @earlier[1]]
   @last_tooth = at
   if 4 * interval <= 3 * @period { @doubt = u8(@slots - 1) } else if @doubt > 0 { @doubt -= 1 }
+  @teeth_since_drop = @teeth_since_drop.saturating_add(1)
 
   if @phase is :stopped or interval >= stall_time {
     loss = @loss(at, :stalled)

@@ -122,3 +122,64 @@ expect "{Fault { kind: :false_pulse, at: 70, tooth: 3 }}"
 
 expect "{Fault { kind: :dropped_tooth, at: 70, tooth: 3 }}"
   == "forgave a fault at 70 us: tooth 3 was dropped"
+
+fn forgiving_wheel(period: Int) -> Wheel {
+  var wheel = Wheel(36, allowance: 4)
+  _ = wheel.feed((one_turn(36) + one_turn(36)).map(interval => interval * period / 1000))
+  wheel
+}
+
+type Verdict = tooth | noise | drop | loss
+
+fn Wheel.pulse_after(edit self, interval: Int) -> Verdict {
+  match @on_pulse(ticks.later(@last_tooth, interval)) {
+    :nothing => :tooth
+    :forgiven(fault) => if fault.kind is :false_pulse { :noise } else { :drop }
+    :lost(_) => :loss
+  }
+}
+
+// Each edge is the first interval that gets its verdict, after the tooth with this number.
+fn expect_edges(count: Size, edges: [(Int, Verdict)]) {
+  var ready = forgiving_wheel(1000)
+  _ = ready.feed(teeth(count))
+  for interval in 0..5000 {
+    var wheel = copy ready
+    verdict = edges.last_where(edge => edge.0 <= interval)?.1 else :noise
+    expect wheel.pulse_after(interval) == verdict
+  }
+}
+
+test "while faults are forgiven, a tooth has to come as near its time as the notes say" {
+  expect_edges(5, [(850, :tooth), (1160, :noise), (1710, :drop), (2320, :loss)])
+  expect_edges(33, [
+    (850, :tooth),
+    (1160, :noise),
+    (1500, :loss),
+    (2500, :noise),
+    (2750, :drop),
+    (3500, :loss),
+  ])
+  expect_edges(34, [
+    (500, :loss),
+    (1500, :noise),
+    (1710, :tooth),
+    (2320, :noise),
+    (2750, :drop),
+    (3500, :loss),
+  ])
+}
+
+test "a dropped tooth puts the count in doubt for a revolution, and its period is the mean" {
+  var wheel = forgiving_wheel(1000)
+  expect wheel.pulse_after(2100) == :drop and wheel.period == 1050 and wheel.count == 2
+  expect wheel.feed(teeth(32) + [2000, 1000]).is_empty() and wheel.is_in_doubt()
+  expect wheel.feed([1000]).is_empty() and not wheel.is_in_doubt()
+}
+
+// The crank has just slowed to under 400 rpm, so the false pulse passes for a tooth.
+test "a period that a false pulse cut short doesn't make the next tooth a dropped one" {
+  var wheel = forgiving_wheel(4100)
+  for interval in [4200, 2100, 2100] { expect wheel.pulse_after(interval) == :tooth }
+  expect wheel.pulse_after(4200) == :loss
+}
