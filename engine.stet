@@ -18,6 +18,12 @@ pub data Controls {
   // The battery's voltage at rest. The starter pulls it down.
   battery_millivolts: u16 = 12_600,
   is_sensor_connected: Bool = true,
+
+  // The number of a tooth that gives no pulse. The first after the gap is 0.
+  chipped_tooth: Int? = none,
+
+  // Whether the sensor's wire picks up a false pulse just after every spark.
+  has_leaky_leads: Bool = false,
 }
 
 // A spark, as a timing light would show it. Times are in microseconds, and `advance` is in degrees.
@@ -37,11 +43,17 @@ pub type Engine {
 
   // The microseconds that were asked for, and haven't been simulated yet.
   owed: Int = 0,
+
+  // The times of the pulses that the driver hasn't had yet, in order.
+  pulses: List<Int> = [],
 }
 
 // The microseconds in one step of the simulation. A tooth is handled at the end of its step, so its
 // interrupt is up to this late.
 const step = 40
+
+// The microseconds from a spark to its false pulse, which puts that in a later step.
+const leak_delay = 50
 
 // These are for each cylinder, in SI units.
 const inertia = 0.08
@@ -82,26 +94,33 @@ fn Engine.take_step(edit self, controls: Controls) {
   sweep = 6.0 * @rpm * seconds
   @angle += sweep
   @rig.run_until(began + step)
-  if controls.is_sensor_connected and @tooth_since(before) is some(tooth) {
+  if @tooth_since(before, controls.chipped_tooth) is some(tooth) {
     delay = (F64(step) * (tooth - before) / sweep).to_int_clamped(0, step)
-    @rig.tooth(began + delay, millivolts, controls.load)
+    @pulses.push(began + delay)
+    @pulses.sort()
+  }
+
+  while @pulses.first() is some(at) and at <= @now() {
+    @pulses.remove(0)
+    if controls.is_sensor_connected { @rig.tooth(at, millivolts, controls.load) }
   }
 
   @burn(seconds, sweep)
   while @rig.sparks().get(@firings.size) is some(spark) {
     angle = before + sweep * F64(spark.at - began) / F64(step)
     @ignite(spark, angle, millivolts, controls.has_fuel)
+    if controls.has_leaky_leads { @pulses.push(spark.at + leak_delay) }
   }
 }
 
 // The angle of the tooth that has just passed, if one has.
-fn Engine.tooth_since(self, before: F64) -> F64? {
+fn Engine.tooth_since(self, before: F64, chipped: Int?) -> F64? {
   slots = @rig.driver.setup.slots
   pitch = 360.0 / F64(slots)
   slot = (@angle / pitch).floor()
   if slot == (before / pitch).floor() { return none }
   number = slot.to_int() else panic("the crank's angle is finite")
-  if (number + 1) % slots == 0 { none } else { slot * pitch }
+  if (number + 1) % slots == 0 or number % slots == chipped { none } else { slot * pitch }
 }
 
 // The degrees, from -360 to 360, that a cylinder is past the top of its compression stroke.

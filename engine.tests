@@ -115,3 +115,52 @@ test "it makes no difference how a run is divided" (parts: List<Micros>) {
   expect divided.now() == whole.now() and divided.rpm == whole.rpm
   expect total - step < divided.now() <= total
 }
+
+const leaky = Controls { load: 40, has_leaky_leads: true }
+const chipped = Controls { load: 40, chipped_tooth: 20 }
+
+fn cranked_six(fault_allowance: ignition.Allowance) -> Engine {
+  var engine = Engine(Setup { ..taxi(3), fault_allowance })
+  engine.run(2s, Controls { starter: true })
+  engine
+}
+
+test "with an allowance, a six pulls away on leaky leads or a chipped tooth" {
+  var engine = cranked_six(4)
+  engine.run(3s, each(leaky, chipped, Controls { ..leaky, chipped_tooth: 20 }))
+  expect engine.losses().is_empty() and engine.rpm > 1800.0
+  expect engine.firings.all(firing => firing.has_lit)
+}
+
+test "with no allowance, either fault loses sync" {
+  var engine = cranked_six(0)
+  engine.run(3s, each(leaky, chipped))
+  expect not engine.losses().is_empty() and engine.faults().is_empty()
+}
+
+test "leaky leads give a false pulse 50 us after each spark, until they're mended" {
+  var engine = cranked_six(4)
+  sound = engine.firings.size
+  engine.run(1s, leaky)
+  leaked = copy engine.firings[sound..]
+  engine.run(500ms, Controls { load: 40 })
+
+  // A pulse that comes just before a tooth is only shown to be false by that tooth.
+  faults = engine.faults()
+  expect faults.size == leaked.size and faults.all(fault => fault.kind is :false_pulse)
+  delays = List.filled_by(faults.size, i => Int(faults[i].at) - leaked[i].at)
+  expect delays.all(delay => 50 <= delay < 500)
+    and 2 * delays.count(delay => delay == 50) > delays.size
+}
+
+// A twin changes speed the most from one tooth to the next.
+test "an engine that's pulling away has only its chipped tooth reported" {
+  var engine = Engine(Setup { ..taxi(each(1, 3)), fault_allowance: 1 })
+  engine.run(2s, Controls { starter: true })
+  expect engine.faults().is_empty()
+
+  tooth = each(0, 9, 34)
+  engine.run(1s, Controls { load: 100, chipped_tooth: tooth })
+  expect engine.losses().is_empty() and engine.faults().size > 15
+  expect engine.faults().all(fault => fault.kind is :dropped_tooth and fault.tooth == tooth)
+}
