@@ -5,7 +5,13 @@ import ignition { Setup, degree }
 
 import ../engine { Controls, Engine }
 
-const taxi = Setup { slots: 36, coils: 3, top_dead_center: 60 * degree, timer_latency: 10 }
+const taxi = Setup {
+  slots: 36,
+  coils: 3,
+  top_dead_center: 60 * degree,
+  timer_latency: 10,
+  fault_allowance: 4,
+}
 
 const cranking = Controls { starter: true, battery_millivolts: 7500 }
 
@@ -19,6 +25,11 @@ const drive: List<Stage> = [
   stage("Pulling away", 2s, 5, Controls { load: 80 }),
   stage("A pothole shakes the sensor's plug", 20ms, 1, Controls { is_sensor_connected: false }),
   stage("Cruising", 1s, 2, Controls { load: 40 }),
+  stage("Rain gets into the plug leads", 1s, 2, Controls { load: 40, has_leaky_leads: true }),
+  stage("The leads dry, and a stone chips a tooth", 1s, 2, Controls {
+    load: 40,
+    chipped_tooth: 20,
+  }),
   stage("Out of fuel", 6s, 3, Controls { has_fuel: false }),
 ]
 
@@ -26,12 +37,18 @@ fn stage(title: Str, time: Duration, lines: Int, controls: Controls) -> Stage {
   Stage { title, time, lines, controls }
 }
 
-// Runs the engine for a while, and reports its state and the last spark in that time.
+// Runs the engine for a while, and reports its state and the first fault and last spark in that
+// time.
 fn run_and_report(edit engine: Engine, time: Duration, controls: Controls) {
   sparks = engine.firings.size
   losses = engine.losses().size
   failures = engine.sync_failures().size
+  faults = engine.faults().size
   engine.run(time, controls)
+  if engine.faults().get(faults) is some(first) {
+    Console.print("  * {first} (1 of {engine.faults().size - faults})")
+  }
+
   for loss in engine.losses()[losses..] { Console.print("  ! {loss}") }
   for failure in engine.sync_failures()[failures..] { Console.print("  ! {failure}") }
 
