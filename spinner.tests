@@ -157,6 +157,12 @@ pub fn draw_setup(edit rng: random.Rng) -> Setup {
   setup
 }
 
+// The same setup with a fault allowance, on a wheel that's fine enough for one.
+pub fn with_allowance(edit rng: random.Rng, setup: Setup) -> Setup {
+  slots = if setup.slots >= 36 { setup.slots } else { [36, 36, 60, 120][rng.below(4)] }
+  Setup { ..setup, slots, fault_allowance: [1, 2, 3, 4, 4, 4][rng.below(6)] }
+}
+
 // A crank at any speed from 60 to 7,000 rpm, and often a cranking one, with any battery and load.
 pub fn draw_spinner(edit rng: random.Rng, setup: Setup) -> Spinner {
   rpm = 60 + rng.below([400, 6941, 6941][rng.below(3)])
