@@ -40,6 +40,7 @@ Each holds at any fault allowance.
 - Two dropped teeth in a row, or with only one tooth between them, lose sync. So does one fault more than the allowance, whose reason is too many faults.
 - The allowance is renewed on gaining sync, and as the gap is passed. A dropped tooth beside the gap, or a false pulse inside it, counts against the revolution that's ending.
 - A crank that stumbles to half its speed looks like a dropped tooth, and would put the count ahead. So for a revolution after a dropped tooth, a charge starts only after a tooth that's within 90 degrees of top dead center.
+- For a revolution after any forgiven fault, a tooth has to come as near its time as above even if the crank slows to under 400 rpm, or sync is lost. Rules 2 and 11 come first.
 - No dropped tooth is forgiven for a revolution after an interval of three quarters of the last period or less was counted. The period may then be a false pulse's, and rules 2 and 8 come first.
 - With the stock tables, on 14 volts, at a steady speed from 500 to 4,000 rpm, one dropped tooth or one false pulse costs no sync and no spark, and moves no spark by more than two slots, unless the pulse is where the missing tooth would be.
 - A sound wheel whose period changes by at most a tenth from tooth to tooth gets the same charges and sparks at any allowance, with nothing forgiven.

@@ -3,11 +3,12 @@
 
 import random { Rng }
 
-import ./ignition { Setup, degree }
+import ./ignition { Fault, Setup, Tick, degree }
 import ./model
 import ./rig { Rig }
-import ./spinner { Spinner, draw_setup, draw_spinner, draw_stock_setup }
+import ./spinner { Spinner, draw_setup, draw_spinner, draw_stock_setup, with_allowance }
 import ./tables
+import ./wheel { Wheel }
 
 // Anything that can go wrong, apart from a false pulse.
 fn upset(edit crank: Spinner, edit rng: Rng) {
@@ -44,8 +45,9 @@ fn draw_ringing(edit rng: Rng, period: Int) -> List<Int> {
 }
 
 // Gains sync, and then has faults that are often close enough together to meet.
-fn rough_run(edit rng: Rng, fault: fn(edit Spinner, edit Rng)) -> Spinner {
-  setup = draw_setup(edit rng)
+fn rough_run(edit rng: Rng, forgives: Bool, fault: fn(edit Spinner, edit Rng)) -> Spinner {
+  var setup = draw_setup(edit rng)
+  if forgives { setup = with_allowance(edit rng, setup) }
   var crank = draw_spinner(edit rng, setup)
   crank.spin(2 * setup.slots + rng.below(2 * setup.slots))
   for _ in 0..=rng.below(6) {
@@ -64,9 +66,9 @@ fn rough_run(edit rng: Rng, fault: fn(edit Spinner, edit Rng)) -> Spinner {
 // it.
 test "no coil fires twice in a revolution, through faults and bursts of false pulses" (seed: u32) {
   var rng = random.new(seed)
-  for _ in 0..40 {
+  for run in 0..60 {
     var quiet_until = 0
-    spinner = rough_run(edit rng, (edit crank, edit draws) => {
+    spinner = rough_run(edit rng, forgives: run >= 40, (edit crank, edit draws) => {
       slots = crank.rig.driver.setup.slots
       kind = draws.below(4)
       if kind < 2 or crank.passed.size < quiet_until { return upset(edit crank, edit draws) }
@@ -88,8 +90,8 @@ test "no coil fires twice in a revolution, through faults and bursts of false pu
 
 test "no coil is overcharged, whatever the noise" (seed: u32) {
   var rng = random.new(seed)
-  for _ in 0..20 {
-    spinner = rough_run(edit rng, (edit crank, edit draws) => {
+  for run in 0..30 {
+    spinner = rough_run(edit rng, forgives: run >= 20, (edit crank, edit draws) => {
       most = [1, 3, 2 * crank.rig.driver.setup.slots][draws.below(3)]
       if draws.below(2) == 0 { upset(edit crank, edit draws) }
       crank.spin_through(draw_burst(edit draws, crank.period, most))
@@ -102,8 +104,8 @@ test "no coil is overcharged, whatever the noise" (seed: u32) {
 test "each spark is timed by the last good tooth, through any faults" (seed: u32) {
   var rng = random.new(seed)
   var sparks = 0, judged = 0
-  for _ in 0..30 {
-    spinner = rough_run(edit rng, (edit crank, edit draws) => {
+  for run in 0..45 {
+    spinner = rough_run(edit rng, forgives: run >= 30, (edit crank, edit draws) => {
       if draws.below(4) > 0 { return upset(edit crank, edit draws) }
       crank.spin_through(draw_burst(edit draws, crank.period, most: 3))
     })
@@ -199,8 +201,9 @@ test "after a fault, sync and the sparks return at the end of the next full coun
 // sync.
 test "one false pulse or dropped tooth is never reported as a failure to sync" (seed: u32) {
   var rng = random.new(seed)
-  for _ in 0..40 {
-    setup = draw_setup(edit rng)
+  for run in 0..60 {
+    var setup = draw_setup(edit rng)
+    if run >= 40 { setup = with_allowance(edit rng, setup) }
     var crank = draw_spinner(edit rng, setup)
     crank.spin([setup.slots - 3, rng.below(setup.slots)][rng.below(2)], is_sensed: false)
     crank.spin(rng.below(4 * setup.slots))
@@ -240,5 +243,98 @@ test "a coil doesn't fire twice when the crank stops just after false pulses" {
       crank.spin(slots)
       crank.expect_limits_kept()
     }
+  }
+}
+
+// A stumble to half speed passes for a dropped tooth, and puts the count a slot ahead. If the crank
+// stays at half speed, a false pulse between stumbles keeps it in sync and adds another slot.
+test "a coil doesn't fire twice when the crank stops just after stumbles that were forgiven" {
+  is_noisy = each(false, true)
+  for degrees in 0..180 by 5 {
+    for place in 0..36 {
+      setup = Setup { slots: 36, coils: 2, top_dead_center: degrees * degree, fault_allowance: 4 }
+      var crank = Spinner { rig: Rig(setup), period: 400, millivolts: 6000 }
+      crank.spin(3 * 36 + place)
+      for _ in 0..3 {
+        crank.pause(400)
+        if is_noisy { crank.false_pulse(crank.last_slot() + 400) } else { crank.spin(1) }
+        crank.pause(if is_noisy { 400 } else { 0 })
+      }
+
+      crank.pause(400)
+      crank.pause(400_000)
+      crank.spin(36)
+      crank.expect_limits_kept()
+    }
+  }
+}
+
+// Faults are close together, and the wheel may also slip on its hub.
+test "once a sound wheel turns steadily, within a revolution its count is right or lost" (
+  seed: u32,
+) {
+  var rng = random.new(seed)
+  for _ in 0..200 {
+    setup = with_allowance(edit rng, draw_stock_setup(edit rng))
+    var crank = Wheel(setup.slots, setup.fault_allowance)
+    var period = 60_000_000 / ((350 + rng.below([150, 6000][rng.below(2)])) * setup.slots)
+    var slot = 0, now = 0
+    rough_from = 2 * setup.slots + 1 + rng.below(setup.slots)
+    steady_from = rough_from + 1 + rng.below(8)
+    var step = 0, steady_slots = -1
+    while steady_slots < setup.slots {
+      fault = if rough_from <= step < steady_from { rng.below(8) } else { -1 }
+      if fault == 0 { slot += rng.below([3, Int(setup.slots)][rng.below(2)]) }
+      if fault == 1 { period = period * (50 + rng.below(110)) / 100 }
+      if fault == 2 { _ = crank.on_pulse(Tick(now + rng.below(period + 1))) }
+      now += period + if fault == 3 { rng.below(2 * period + 1) } else { 0 }
+      slot = (slot + 1) % setup.slots
+      has_tooth = slot != setup.slots - 1 and fault != 4
+      if has_tooth { _ = crank.on_pulse(Tick(now)) }
+
+      // The revolution runs from the first tooth after the faults.
+      if step >= steady_from and (has_tooth or steady_slots >= 0) {
+        steady_slots += 1
+        if not crank.is_synced() { break }
+      }
+
+      step += 1
+    }
+
+    expect not crank.is_synced() or crank.count == min(slot, setup.slots - 2)
+  }
+}
+
+// Each revolution has up to one fault more than the allowance, at teeth that are well apart.
+test "every forgiven fault is reported once, until one is over the allowance" (seed: u32) {
+  var rng = random.new(seed)
+  for _ in 0..20 {
+    setup = with_allowance(edit rng, draw_stock_setup(edit rng))
+    period = 60_000_000 / ((401 + rng.below(6000)) * setup.slots)
+    clock = u32.wrap(-rng.below(8 * setup.slots * period))
+    var crank = Spinner { rig: Rig(setup, clock), period }
+    var wanted = List<Fault>(), excess: Tick? = none
+    for turn in 2..8 {
+      if excess is not none { break }
+      for number in 0..rng.below(setup.fault_allowance + 2) {
+        tooth = 1 + 6 * number + rng.below(4)
+        crank.spin(turn * setup.slots + tooth - crank.passed.size)
+        fault = if rng.below(2) == 0 {
+          at = crank.last_slot() + rng.below(period * 84 / 100)
+          crank.false_pulse(at)
+          Fault { kind: :false_pulse, at: clock +% Tick(at), tooth: tooth - 1 }
+        } else {
+          crank.spin(1, is_sensed: false)
+          crank.spin(1)
+          Fault { kind: :dropped_tooth, at: clock +% Tick(crank.last_slot()), tooth }
+        }
+
+        if number < setup.fault_allowance { wanted.push(fault) } else { excess = fault.at }
+      }
+    }
+
+    crank.spin(setup.slots)
+    expect crank.rig.faults() == wanted and crank.rig.losses().size == Int(excess is not none)
+    expect crank.rig.losses().all(loss => loss.at == excess and loss.reason is :too_many_faults)
   }
 }

@@ -4,7 +4,7 @@ import random
 
 import ./ignition { CoilCount, Slots, degree }
 import ./model
-import ./spinner { Spinner }
+import ./spinner { Spinner, draw_stock_setup, with_allowance }
 import ./tables
 
 // A charge has to wait for a tooth within 150 degrees of top dead center. On a coarse wheel, the
@@ -63,13 +63,21 @@ data Trial {
   top_dead_center: ignition.Angle,
   advance: ignition.AdvanceTable,
   speed: Percent,
+  allowance: ignition.Allowance,
   steps: List<(Upset, Percent)>,
 }
 
 // Runs each upset and then some good teeth, and ends by stopping the crank.
 fn Trial.run(self, clock: Tick) -> Spinner {
   slots = [24, 36, 60][Int(@wheel)]
-  setup = Setup { slots, coils: @coils, top_dead_center: @top_dead_center, advance: @advance }
+  setup = Setup {
+    slots,
+    coils: @coils,
+    top_dead_center: @top_dead_center,
+    advance: @advance,
+    fault_allowance: if slots < 36 { 0 } else { @allowance },
+  }
+
   var spinner = Spinner { rig: Rig(setup, clock), period: 600_000 / (@speed * slots) }
 
   // The first gap ends at slot `slots`, and the count is full a revolution later.
@@ -121,6 +129,8 @@ test "it makes no difference where the clock wraps" (trial: Trial, when: Percent
   expect wrapped.rig.sparks() == plain.rig.sparks()
   expect wrapped.rig.losses()
     == plain.rig.losses().map(loss => SyncLoss { ..loss, at: loss.at +% clock })
+  expect wrapped.rig.faults()
+    == plain.rig.faults().map(fault => Fault { ..fault, at: fault.at +% clock })
 }
 
 test "a pause of exactly one wrap of the clock is a stall" {
@@ -202,14 +212,18 @@ test "after a false pulse, the sparks return at the end of the next full count" 
   expect rig.sparks().first_where(spark => spark.charged_from > 41_460)?.charged_from == 57_605
 }
 
-fn Cruise.expect_harmless(self, false_pulse: Int) {
-  spinner = @run(false_pulse)
+fn Cruise.expect_nothing_early(self, spinner: Spinner) {
   spinner.expect_limits_kept()
   expect spinner.rig.losses().size <= 1
 
   wanted = tables.advance_at(@setup.advance, 60_000_000 / @revolution, @load)
   earliest = F64(wanted) / 100.0 + 3.0 * 360.0 / F64(@setup.slots)
   for spark in spinner.rig.sparks() { expect spinner.advance_of(spark) <= earliest }
+}
+
+fn Cruise.expect_harmless(self, false_pulse: Int) {
+  spinner = @run(false_pulse)
+  @expect_nothing_early(spinner)
 
   // The wheel needs a few good teeth to see a gap, and then it counts to the next.
   gap = (false_pulse * @setup.slots / @revolution + 5).round_up(@setup.slots)
@@ -277,5 +291,26 @@ test "no false pulse on any engine brings a spark over three slots early" (seed:
     cruise.expect_harmless(rng.below(4 * cruise.revolution))
     gap = (1 + rng.below(4)) * cruise.revolution
     cruise.expect_harmless(gap - cruise.time_of(5) + rng.below(cruise.time_of(6)))
+  }
+}
+
+// At about 400 rpm, one tooth's period can be fast enough for forgiving, and the next too slow.
+test "nor does one at any allowance" (seed: u32) {
+  var rng = random.new(seed)
+  cruise = Cruise {
+    setup: with_allowance(edit rng, draw_stock_setup(edit rng)),
+    revolution: [
+      60_000_000 / (100 + rng.below(6400)),
+      149_900 + rng.below(200),
+      150_000 + rng.below(9000),
+    ][rng.below(3)],
+    millivolts: u16(5000 + rng.below(12_000)),
+    load: rng.below(101),
+  }
+
+  for _ in 0..8 {
+    cruise.expect_nothing_early(cruise.run(rng.below(4 * cruise.revolution)))
+    near_gap = 3 * cruise.revolution - cruise.time_of(5) + rng.below(cruise.time_of(6))
+    cruise.expect_nothing_early(cruise.run(near_gap))
   }
 }

@@ -23,7 +23,7 @@ pub data Spinner {
   synced: Int = 0,
   readings: List<Reading> = [],
 
-  // The last slot that had a false pulse or a dropped tooth.
+  // The last slot that had a false pulse or a dropped tooth, or a lurch that was taken for one.
   spoiled: Int = 0,
 }
 
@@ -36,7 +36,9 @@ fn Spinner.pulse(edit self, at: Int) {
   @rig.run_until(max(at + tooth_latency, @rig.now()))
   was_synced = @rig.driver.is_synced()
   sparks = @rig.sparks().size
+  faults = @rig.faults().size
   @rig.tooth(at, @millivolts, @load)
+  if @rig.faults().size > faults { @spoiled = max(@spoiled, @passed.size - 1) }
   if not @rig.driver.is_synced() { return }
 
   slot = @passed.size - 1

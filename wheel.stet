@@ -150,7 +150,9 @@ pub type Wheel {
   // How many more teeth the count is in doubt for.
   doubt: u8 = 0,
 
-  // How many teeth have come since one was dropped. It stops at more than any wheel has.
+  // How many teeth have come since a fault was forgiven, and since a dropped tooth was. They stop
+  // at more than any wheel has.
+  teeth_since_fault: u8 = 255,
   teeth_since_drop: u8 = 255,
 
   // The revolution that's under way, and the one before it.
@@ -312,10 +314,21 @@ pub fn Wheel.on_pulse(edit self, at: Tick) -> Outcome {
       :dropped_tooth => @count_dropped_tooth(at)
     }
 
+    @teeth_since_fault = 1
     return :forgiven(found)
   }
 
-  if @on_tooth(at, is_excess: fault is not none) is some(loss) { :lost(loss) } else { :nothing }
+  // A forgiven fault was a guess. A crank that then slows to under 400 rpm still has to keep to the
+  // windows, or noise and lurches could add to a wrong count, or put off the gap that shows it.
+  is_misfit = @teeth_since_fault < @slots
+    and @is_synced()
+    and not @next_window().fits(ticks.elapsed(@last_tooth, at), @period)
+  loss = @on_tooth(at, is_refused: fault is not none or is_misfit) else return :nothing
+  :lost(if fault is none { loss } else { SyncLoss { ..loss, reason: :too_many_faults } })
+}
+
+fn Wheel.next_window(self) -> Window {
+  if @is_gap_next() { :two_slots } else { :one_slot }
 }
 
 fn Wheel.is_forgiving(self) -> Bool {
@@ -333,8 +346,7 @@ fn Wheel.fault_at(self, at: Tick) -> Fault? {
   if not @is_forgiving() { return none }
 
   interval = ticks.elapsed(@last_tooth, at)
-  next: Window = if @is_gap_next() { :two_slots } else { :one_slot }
-  if next.fits(interval, @period) { return none }
+  if @next_window().fits(interval, @period) { return none }
 
   after_next: Window = if @count >= @slots - 3 { :three_slots } else { :two_slots }
   if after_next.fits(interval, @period) and @may_drop_tooth() {
@@ -398,9 +410,8 @@ fn Wheel.move_last_tooth(edit self, at: Tick) {
   if @count == 0 { @laps[0].began = at }
 }
 
-// Takes in a tooth, and says why if it cost the wheel its sync. It always does if it shows a fault
-// in excess of the allowance.
-fn Wheel.on_tooth(edit self, at: Tick, is_excess: Bool = false) -> SyncLoss? {
+// Takes in a tooth, and says why if it cost the wheel its sync. One that's refused always does.
+fn Wheel.on_tooth(edit self, at: Tick, is_refused: Bool = false) -> SyncLoss? {
   spec passed = ticks.elapsed(old @last_tooth, at)
   spec is_first = old @phase is :stopped or passed >= stall_time
 
@@ -446,6 +457,7 @@ fn Wheel.on_tooth(edit self, at: Tick, is_excess: Bool = false) -> SyncLoss? {
   @earlier = [Tooth { at: @last_tooth, period: @period }, @earlier[0], @earlier[1]]
   @last_tooth = at
   if 4 * interval <= 3 * @period { @doubt = u8(@slots - 1) } else if @doubt > 0 { @doubt -= 1 }
+  @teeth_since_fault = @teeth_since_fault.saturating_add(1)
   @teeth_since_drop = @teeth_since_drop.saturating_add(1)
 
   if @phase is :stopped or interval >= stall_time {
@@ -468,7 +480,7 @@ fn Wheel.on_tooth(edit self, at: Tick, is_excess: Bool = false) -> SyncLoss? {
   }
 
   expected: Span = if @is_gap_next() { :gap } else { :tooth }
-  if @has_gap() and span == expected and not is_excess {
+  if @has_gap() and span == expected and not is_refused {
     @spans = proof_only(@spans + [span])
     if span is :gap {
       @phase = :synced
@@ -483,7 +495,9 @@ fn Wheel.on_tooth(edit self, at: Tick, is_excess: Bool = false) -> SyncLoss? {
     return none
   }
 
-  loss = @loss(at, if is_excess { :too_many_faults } else { reason_for(span) })
+  is_early = interval < if @is_gap_next() { 2 * @period } else { @period }
+  misfit: Span = if span != expected { span } else if is_early { :too_short } else { :too_long }
+  loss = @loss(at, reason_for(misfit))
 
   // An unexpected gap may be the real one, unless it comes straight after another. Then the period
   // is half of what it should be, and halving it again would make every tooth look like a gap.

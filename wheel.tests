@@ -183,3 +183,40 @@ test "a period that a false pulse cut short doesn't make the next tooth a droppe
   for interval in [4200, 2100, 2100] { expect wheel.pulse_after(interval) == :tooth }
   expect wheel.pulse_after(4200) == :loss
 }
+
+// The crank gains a third of its speed at once, so that three teeth pass for noise and the fourth
+// for tooth 0 at under 400 rpm. The count, which is one behind, used to last for 38 slots.
+test "a lurch can't settle a wrong count that a dropped tooth began" {
+  var wheel = forgiving_wheel(3949)
+  _ = wheel.feed(List.filled(33, 3949))
+  for delay in [2566, 5132, 10_264] { expect wheel.pulse_after(delay) == :noise }
+  expect wheel.pulse_after(12_830) == :drop and wheel.pulse_after(2566) == :loss
+}
+
+// Here it gains two fifths, so that every other tooth passes for noise until the period is too
+// slow.
+test "nor can it settle one that false pulses began" {
+  var wheel = forgiving_wheel(3787)
+  _ = wheel.feed(List.filled(34, 3787))
+  expect [5983, 8179, 2196, 4392, 4392, 2196].map(delay => wheel.pulse_after(delay))
+    == [:noise, :tooth, :noise, :tooth, :tooth, :loss]
+}
+
+test "for a revolution after a forgiven fault, a slow crank has to keep to the windows" {
+  (teeth_between, interval, reason) = each(
+    (1, 3570, none),
+    (1, 3569, some(LossReason.early_tooth)),
+    (1, 4872, some(LossReason.late_tooth)),
+    (1, 8400, some(LossReason.early_gap)),
+    (35, 2500, none),
+  )
+
+  var wheel = forgiving_wheel(4100)
+  expect wheel.pulse_after(each(300, 8200)) is :noise | :drop
+  for _ in 0..teeth_between {
+    expect wheel.pulse_after(if wheel.is_gap_next() { 8400 } else { 4200 }) == :tooth
+  }
+
+  outcome = wheel.on_pulse(ticks.later(wheel.last_tooth, interval))
+  expect (if outcome is :lost(loss) { some(loss.reason) } else { none }) == reason
+}
