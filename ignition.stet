@@ -114,7 +114,8 @@ pub type Driver {
   forecast: Forecast,
   charge: Charge? = none,
 }
-  claim @wheel.slots == @setup.slots
+  claim @wheel.slots == @setup.slots and @wheel.allowance == @setup.fault_allowance
+  claim @setup.fault_allowance == 0 or @setup.slots >= 36
   claim @rotor.coils == @setup.coils and @rotor.top_dead_center == @setup.top_dead_center
   claim if @wheel.is_synced() { @rotor.is_at(@wheel.angle()) }
   claim if @charge is some(charge) and @wheel.is_synced() {
@@ -265,7 +266,26 @@ pub fn Driver.on_tooth(edit self, at: Tick, battery_millivolts: u16, load: Load)
 
   claim Board.start_charge never called
   claim if old @charge is none { @charge is none }
-  claim @wheel.last_tooth == at
+
+  // A pulse that keeps sync is the next tooth, or else it shows a fault, which is reported once.
+  claim Board.log_fault.calls.size
+    == Int((old self).is_synced() and @is_synced() and not (old @wheel).expects(at))
+  claim if Board.log_fault never called { @wheel.last_tooth == at }
+  claim if Board.log_fault never called and (old self).is_synced() and @is_synced() {
+    @wheel.angle_since(old @wheel) == (old @wheel).next_sweep()
+  }
+
+  claim every Board.log_fault(fault) returned _ {
+    fault.at == at and (old @wheel).may_forgive() and @wheel.has_forgiven(old @wheel, fault)
+  }
+
+  // Each report counts against a revolution, and none has more than the allowance.
+  claim max(@wheel.faults_now(), @wheel.faults_before()) <= @setup.fault_allowance
+  claim if @is_synced() and Board.log_fault never called { @wheel.has_tallied(old @wheel, none) }
+  claim every Board.log_fault(fault) returned _ { @wheel.has_tallied(old @wheel, fault) }
+
+  // A wrong count puts a real tooth where the missing one would be, and that's never forgiven.
+  claim if (old self).is_synced() and (old @wheel).is_missing_tooth(at) { not @is_synced() }
 
   // A charge either goes on, with the spark timer set to end it, or its coil is fired.
   claim if old @charge is some(was) and not Board.fire(was.coil) called {
@@ -283,21 +303,22 @@ pub fn Driver.on_tooth(edit self, at: Tick, battery_millivolts: u16, load: Load)
   // With sync, a coil fires here if this tooth is 20 degrees after its top dead center, and
   // otherwise only if its spark is due. Without sync, it fires when it was already planned to.
   claim if old @charge is some(was) {
-    lead = old @rotor.lead - (old @wheel).next_sweep()
+    lead = old @rotor.lead - @wheel.angle_since(old @wheel)
+    began = ticks.offset(@wheel.last_tooth, was.began)
     charged = ticks.offset(was.began, at)
     if not @is_synced() {
       @charge == if charged >= was.length { none } else { was }
     } else if lead <= -20 * degree {
       @charge is none
     } else {
-      @charge is not none or @forecast.may_fire(lead, -charged, charged, @longest_charge)
+      @charge is not none or @forecast.may_fire(lead, began, charged, @longest_charge)
     }
   }
 
   // With sync, a coil only loses its turn by firing, or by being too late for half its dwell.
   claim if (old self).is_synced() and @is_synced() {
     every coil in 0..@setup.coils {
-      lead = (old @rotor).lead_of(coil) - (old @wheel).next_sweep()
+      lead = (old @rotor).lead_of(coil) - @wheel.angle_since(old @wheel)
       @rotor.lead_of(coil) == lead or Board.fire(coil) called or not @forecast.has_time(lead, 0)
     }
   }
@@ -325,7 +346,7 @@ pub fn Driver.on_tooth(edit self, at: Tick, battery_millivolts: u16, load: Load)
   claim every coil in 0..@setup.coils {
     if @may_fire(coil) and not (old self).may_fire(coil) {
       if (old self).is_synced() {
-        (old @rotor).passes_turn_of(coil, (old @wheel).angle(), (old @wheel).next_sweep())
+        (old @rotor).passes_turn_of(coil, (old @wheel).angle(), @wheel.angle_since(old @wheel))
       } else {
         old @wheel.phase is :counting
       }
@@ -349,14 +370,14 @@ pub fn Driver.on_tooth(edit self, at: Tick, battery_millivolts: u16, load: Load)
   }
 
   was_synced = @wheel.is_synced()
-  count = @wheel.count
+  angle = @wheel.angle()
   outcome = @wheel.on_pulse(at)
   if @wheel.is_synced() {
+    // A false pulse leaves the crank where it was, and a dropped tooth adds its own sweep.
+    sweep = @wheel.sweep_since(angle)
     if not was_synced {
       @rotor = Rotor(@setup.coils, @setup.top_dead_center)
-    } else if @wheel.count != count
-        and @rotor.turn(@wheel.sweep_since(count))
-        and @charge.take() is some(charge) {
+    } else if sweep > 0 and @rotor.turn(sweep) and @charge.take() is some(charge) {
       Board.fire(charge.coil)
     }
 
@@ -379,7 +400,12 @@ pub fn Driver.on_tooth(edit self, at: Tick, battery_millivolts: u16, load: Load)
     // A spark that was allowed at its planned time is still allowed now.
     spec lasted = ticks.offset(charge.began, at)
     prove if @is_synced() {
-      @forecast.may_fire(@rotor.lead, -lasted, lasted, @longest_charge)
+      @forecast.may_fire(
+        @rotor.lead,
+        ticks.offset(@wheel.last_tooth, charge.began),
+        lasted,
+        @longest_charge,
+      )
     }
 
     @fire()
@@ -397,7 +423,7 @@ pub fn Driver.on_tooth(edit self, at: Tick, battery_millivolts: u16, load: Load)
 // Call this when either timer expires, with the time as it is now. It only does what's due, so an
 // extra call, as from a timer that expired just as it was being revised, does no harm.
 pub fn Driver.on_timer(edit self, now: Tick) uses Board {
-  claim Board.log_sync_failure never called
+  claim Board.log_sync_failure never called and Board.log_fault never called
   claim Board.start_charge.calls.size <= 1
   claim every Board.start_charge(coil) returned _ {
     @is_synced() and @charge is some(charge) and charge.coil == coil and charge.began == now

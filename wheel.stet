@@ -1,7 +1,7 @@
 // Finds the crank's position from the times of its wheel's teeth, by comparing each interval with
 // the one before it.
 
-import ./angles { Sweep, degree, revolution }
+import ./angles { Angle, Sweep, degree, revolution }
 import ./ticks { Tick }
 
 // The teeth that a wheel would have without its gap, so 36 for a 36-1 wheel. The angle from one
@@ -99,7 +99,7 @@ table Window  | from: Int | up_to: Int {
   three_slots | 275       | 350
 }
 
-fn Window.fits(self, interval: Int, period: Period) -> Bool {
+fn Window.fits(self, interval: Size, period: Period) -> Bool {
   @from * period <= 100 * interval < @up_to * period
 }
 
@@ -161,7 +161,7 @@ pub type Wheel {
   // This stops one pulse after the one that's reported, so it can't overflow or be reported again.
   stretch: Stretch = Stretch {},
 
-  // What each interval so far has looked like.
+  // What each interval so far has looked like, with the forgiven faults put right.
   spans: ProofOnly<List<Span>> = proof_only([]),
 
   // The same, for each pulse since the wheel last stalled or had sync.
@@ -173,6 +173,11 @@ pub type Wheel {
   claim every i in 0..3 {
     if @is_synced() or (@has_gap() and i < @count) { @earlier[i].period > 0 }
   }
+
+  // No revolution has more faults than the allowance, and the count that gains sync has none.
+  claim @laps[0].faults <= @allowance and @laps[1].faults <= @allowance
+  claim if @phase is :counting { @laps[0].faults == 0 }
+  claim if @allowance == 0 { @teeth_since_fault == 255 and @teeth_since_drop == 255 }
 
   // Sync means that the latest gap came exactly a wheel's worth of teeth after the one before it.
   claim if @is_synced() { has_run(@spans, @spans.size - @count - 1, @slots - 2) }
@@ -220,7 +225,7 @@ pub spec fn Wheel.has_counted(self, teeth: Int?) -> Bool {
 }
 
 pub fn Wheel.new(slots: Slots, allowance: Allowance = 0) -> Wheel {
-  claim result.phase is :stopped
+  claim result.phase is :stopped and result.allowance == allowance
 
   Wheel { slots, pitch: revolution / slots, allowance }
 }
@@ -236,13 +241,73 @@ fn Wheel.has_gap(self) -> Bool { @phase is :counting | :synced }
 pub fn Wheel.is_in_doubt(self) -> Bool { @doubt > 0 or @teeth_since_drop < @slots }
 
 // Where the last tooth is on the wheel.
-pub spec fn Wheel.angle(self) -> Int { @count * @pitch }
+pub fn Wheel.angle(self) -> Angle { @count * @pitch }
+
+// Whether it has an allowance and sync, and its last revolution and period both show 400 rpm.
+pub spec fn Wheel.may_forgive(self) -> Bool {
+  slowest = max(ticks.elapsed(@laps[1].began, @laps[0].began), @period * @slots)
+  @allowance > 0 and @is_synced() and 400 * slowest <= 60_000_000
+}
+
+// How many faults count against the revolution that's under way, and against the one before it.
+pub spec fn Wheel.faults_now(self) -> Int { @laps[0].faults }
+pub spec fn Wheel.faults_before(self) -> Int { @laps[1].faults }
+
+// Whether a pulse's fault, if it had one, was added to the right revolution since the wheel was
+// `before`. Only the gap and a gain of sync renew the allowance. A dropped tooth beside the gap, or
+// a false pulse inside it, counts against the revolution that's ending.
+pub spec fn Wheel.has_tallied(self, before: Wheel, fault: Fault?) -> Bool {
+  opaque
+  added = Int(fault is not none)
+  if not before.is_synced() {
+    @faults_now() == 0 and @faults_before() == 0
+  } else if @count < before.count {
+    @faults_now() == 0 and @faults_before() == before.faults_now() + added
+  } else if @count == 0 and fault?.tooth == @slots - 2 {
+    @faults_now() == before.faults_now() and @faults_before() == before.faults_before() + added
+  } else {
+    @faults_now() == before.faults_now() + added and @faults_before() == before.faults_before()
+  }
+}
+
+// How far the count has turned since the wheel was `before`.
+pub spec fn Wheel.angle_since(self, before: Wheel) -> Int {
+  @angle() - before.angle() + if @angle() < before.angle() { revolution } else { 0 }
+}
+
+pub spec fn Wheel.tooth_after(self, tooth: Int) -> Int {
+  if tooth == @slots - 2 { 0 } else { tooth + 1 }
+}
+
+// Whether a pulse at this time is within half a period of where the missing tooth would be.
+pub spec fn Wheel.is_missing_tooth(self, at: Tick) -> Bool {
+  halves = 2 * (@slots - 1 - @count)
+  (halves - 1) * @period <= 2 * ticks.elapsed(@last_tooth, at) < (halves + 1) * @period
+}
+
+// Whether a report says what became of the count and the last tooth, since the wheel was `before`.
+pub spec fn Wheel.has_forgiven(self, before: Wheel, fault: Fault) -> Bool {
+  opaque
+  if fault.kind is :dropped_tooth {
+    fault.tooth == @tooth_after(before.count)
+      and @count == @tooth_after(fault.tooth)
+      and @last_tooth == fault.at
+  } else if fault.tooth == @count {
+    @count == before.count and @last_tooth == before.last_tooth and @period == before.period
+  } else {
+    // The earlier of two close pulses was the false one.
+    @count == before.count and @count == @tooth_after(fault.tooth) and @last_tooth == fault.at
+  }
+}
 
 // Whether a wheel that's counting or synced is right to take a pulse at this time for its next
 // tooth.
 pub spec fn Wheel.expects(self, at: Tick) -> Bool {
   passed = ticks.elapsed(@last_tooth, at)
-  fits = if @is_gap_next() {
+  fits = if @may_forgive() or (@allowance > 0 and @is_synced() and @teeth_since_fault < @slots) {
+    (from, up_to) = if @is_gap_next() { (171, 232) } else { (85, 116) }
+    from * @period <= 100 * passed < up_to * @period
+  } else if @is_gap_next() {
     6 * @period <= 4 * passed < 11 * @period
   } else {
     @period <= 2 * passed < 3 * @period
@@ -261,9 +326,9 @@ pub fn Wheel.next_sweep(self) -> Sweep {
   if @is_gap_next() { 2 * @pitch } else { @pitch }
 }
 
-// How far the crank has turned since the tooth with this number.
-pub fn Wheel.sweep_since(self, count: Int) -> Int {
-  (@count - count + if @count < count { @slots } else { 0 }) * @pitch
+// How far the crank has turned since the tooth at this angle.
+pub fn Wheel.sweep_since(self, angle: Angle) -> Int {
+  @angle() - angle + if @angle() < angle { revolution } else { 0 }
 }
 
 // The shortest interval that would be too long for the next tooth.
@@ -306,6 +371,54 @@ pub fn Wheel.trusted_pace(self) -> Pace? {
 
 // Takes in a pulse from the sensor, which may be a tooth or show a fault.
 pub fn Wheel.on_pulse(edit self, at: Tick) -> Outcome {
+  spec passed = ticks.elapsed(old @last_tooth, at)
+  spec is_first = old @phase is :stopped or passed >= stall_time
+
+  claim (result is :lost(_)) == ((old self).is_synced() and not @is_synced())
+  claim (result is :forgiven(_))
+    == ((old self).is_synced() and @is_synced() and not (old self).expects(at))
+  claim if result is :forgiven(fault) {
+    fault.at == at and (old self).may_forgive() and @has_forgiven(old self, fault)
+  } else {
+    @last_tooth == at
+      and @spans == old @spans + [if is_first { :too_long } else { span_of(passed, old @period) }]
+      and (not @has_gap() or @period == if @count == 0 { passed / 2 } else { passed })
+  }
+
+  claim if @is_synced() {
+    @has_tallied(old self, if result is :forgiven(fault) { fault } else { none })
+  }
+
+  claim if (old self).is_missing_tooth(at) { not @is_synced() }
+  claim if (old self).is_synced() and @is_synced() {
+    if result is :forgiven(_) {
+      0 <= @angle_since(old self) <= 3 * @pitch
+    } else {
+      @angle_since(old self) == (old self).next_sweep()
+    }
+  } else if @is_synced() {
+    old @phase is :counting and @angle() == 0
+  }
+
+  // The search, the count and the stretch without sync go on as `on_tooth` says.
+  claim @phase is not :stopped
+  claim if (old self).finds_gap(at) { @phase is :counting and @count == 0 }
+  claim if (old self).expects(at) {
+    if (old self).is_gap_next() {
+      @is_synced()
+    } else {
+      @phase == old @phase and @count == old @count + 1
+    }
+  }
+
+  claim if is_first {
+    @pulses_without_sync() == 1
+  } else if (old self).is_synced() or @is_synced() {
+    @pulses_without_sync() == 0
+  } else {
+    @pulses_without_sync() == (old self).pulses_without_sync() + 1
+  }
+
   fault = @fault_at(at)
   if fault is some(found) and @laps[@lap_of(found)].faults < @allowance {
     @laps[@lap_of(found)].faults += 1
@@ -331,6 +444,10 @@ fn Wheel.next_window(self) -> Window {
   if @is_gap_next() { :two_slots } else { :one_slot }
 }
 
+fn Wheel.window_after_next(self) -> Window {
+  if @count >= @slots - 3 { :three_slots } else { :two_slots }
+}
+
 fn Wheel.is_forgiving(self) -> Bool {
   @allowance > 0
     and @is_synced()
@@ -348,7 +465,7 @@ fn Wheel.fault_at(self, at: Tick) -> Fault? {
   interval = ticks.elapsed(@last_tooth, at)
   if @next_window().fits(interval, @period) { return none }
 
-  after_next: Window = if @count >= @slots - 3 { :three_slots } else { :two_slots }
+  after_next = @window_after_next()
   if after_next.fits(interval, @period) and @may_drop_tooth() {
     return Fault { kind: :dropped_tooth, at, tooth: if @is_gap_next() { 0 } else { @count + 1 } }
   }
@@ -368,6 +485,9 @@ fn Wheel.may_drop_tooth(self) -> Bool { @teeth_since_drop >= 2 and @doubt == 0 }
 // Counts the next tooth as though it had come on time, and then the one after it, which came at
 // `at`.
 fn Wheel.count_dropped_tooth(edit self, at: Tick) {
+  proved require @is_forgiving()
+    and @window_after_next().fits(ticks.elapsed(@last_tooth, at), @period)
+
   period = ticks.elapsed(@last_tooth, at) / (if @count >= @slots - 3 { 3 } else { 2 })
   _ = @on_tooth(ticks.later(@last_tooth, if @is_gap_next() { 2 * @period } else { @period }))
   _ = @on_tooth(at)
@@ -416,6 +536,7 @@ fn Wheel.on_tooth(edit self, at: Tick, is_refused: Bool = false) -> SyncLoss? {
   spec is_first = old @phase is :stopped or passed >= stall_time
 
   claim @last_tooth == at
+  claim if is_refused { not @is_synced() }
   claim if @has_gap() {
     @period == if @count == 0 { passed / 2 } else { passed }
   }
@@ -445,7 +566,7 @@ fn Wheel.on_tooth(edit self, at: Tick, is_refused: Bool = false) -> SyncLoss? {
   claim if (old self).finds_gap(at) { @phase is :counting and @count == 0 }
 
   // A wheel that turns steadily is counted, and gains sync at the end of the count and keeps it.
-  claim if (old self).has_gap() and not is_first {
+  claim if (old self).has_gap() and not is_first and not is_refused {
     if (old self).is_gap_next() {
       @is_synced() == (span_of(passed, old @period) is :gap)
     } else if span_of(passed, old @period) is :tooth {
