@@ -531,7 +531,7 @@ fn Wheel.move_last_tooth(edit self, at: Tick) {
 }
 
 // Takes in a tooth, and says why if it cost the wheel its sync. One that's refused always does.
-fn Wheel.on_tooth(edit self, at: Tick, is_refused: Bool = false) -> SyncLoss? {
+inline fn Wheel.on_tooth(edit self, at: Tick, is_refused: Bool = false) -> SyncLoss? {
   spec passed = ticks.elapsed(old @last_tooth, at)
   spec is_first = old @phase is :stopped or passed >= stall_time
 
