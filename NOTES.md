@@ -1,9 +1,12 @@
 # Notes
 
+## Open questions
+- **Is rule 2's limit on stumbles acceptable?** A crank that drops to half its speed for one slot gives the very signal of a dropped tooth, so no driver can forgive one and refuse the other. For now it's forgiven, and charges wait longer for a revolution. It takes nine stumbles and false pulses together to use up that room on a 36-1.
+
 ## Rules that must always hold
 Each holds at any fault allowance.
 1. No coil begins charging until the gap has been confirmed by a full tooth count.
-2. Each coil fires at most once per revolution, which runs from that coil's own bottom dead center. The limit is noise that no driver can tell from a crank that's speeding up: as many false pulses in a revolution as a quarter of the wheel's slots (9 on a 36-1, and 3 on a 12-1), or fewer if the crank slows just as they come (4 and 2, if it drops to half its speed).
+2. Each coil fires at most once per revolution, which runs from that coil's own bottom dead center. The limit is noise that no driver can tell from a crank that's speeding up: as many false pulses in a revolution as a quarter of the wheel's slots (9 on a 36-1, and 3 on a 12-1), or fewer if the crank slows just as they come (4 and 2, if it drops to half its speed). With an allowance, each stumble that has passed for a dropped tooth since the count was last right counts as one of those pulses.
 3. No coil charges beyond its limit, even if the engine stops or the sensor fails.
 4. Timer wraparound never changes a calculated interval.
 5. Every loss of synchronization is logged, once.
@@ -18,7 +21,7 @@ Each holds at any fault allowance.
 ## Other rules
 - One coil charges at a time.
 - A coil that's charging when sync is lost fires when it was already planned to, and not at once.
-- While faults aren't being forgiven, an interval from half the last period up to 1.5 times it is a tooth, and one from 1.5 up to 2.75 times it is the gap. Anything else, or either one at the wrong count, loses sync. A false pulse isn't filtered out, so it costs sync.
+- While faults aren't being forgiven, an interval from half the last period up to 1.5 times it is a tooth, and one from 1.5 up to 2.75 times it is the gap. Anything else, or either one at the wrong count, loses sync.
 - A gap at the wrong count starts a new count, unless it comes straight after another gap. A count is abandoned if a coil is still charging a third of the way through it.
 - Half a second without a tooth is a stall, and is logged even when the engine was just switched off. Until then `is_synced` and `rpm` keep their last values, but no charge starts once a tooth is overdue.
 - A count that fails before there was sync isn't a loss of sync, and isn't logged by itself.
@@ -35,7 +38,7 @@ Each holds at any fault allowance.
 - The allowance is from 0 to 4 faults a revolution, and has to be 0 on a wheel of under 36 slots. Faults are forgiven only with an allowance, with sync, and while the last full revolution and the last tooth's period both show 400 rpm or more.
 - **How near a tooth must come.** Counting in the last tooth's periods, a tooth that's one slot away has to come from 0.85 up to 1.16, one that's two away from 1.71 up to 2.32, and one that's three away from 2.75 up to 3.5. The first two just take in a period that changes by a tenth at every slot.
 - A pulse that fits the next tooth is that tooth. One that fits the tooth after it shows a dropped tooth, which is counted as though it had come on time. A pulse that's too late for both loses sync, and any other is false.
-- A false pulse isn't counted, and doesn't put off a stall. Of two pulses that both fit a tooth, the one that's nearer to its expected time is the tooth, or the first in a tie. The report has the second one's time.
+- A false pulse isn't counted, and doesn't put off a stall. Of two pulses that both fit a tooth, the one that's nearer to its expected time is the tooth, or the first in a tie. The report has the second one's time, and the number of the tooth that the false one followed.
 - A pulse where the missing tooth would be loses sync. That's from 0.5 up to 1.5 periods into the gap, even if the tooth before the gap was dropped.
 - Two dropped teeth in a row, or with only one tooth between them, lose sync. So does one fault more than the allowance, whose reason is too many faults.
 - The allowance is renewed on gaining sync, and as the gap is passed. A dropped tooth beside the gap, or a false pulse inside it, counts against the revolution that's ending.

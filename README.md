@@ -25,7 +25,7 @@ fn main() {
     coil 1 at 8 degrees, 258 rpm
     coil 2 at 8 degrees, 317 rpm
 
-demo/main.stet takes a longer drive, with a tired battery, a loose sensor and a stall. Build it with `stet build demo/main.stet -o tmp/demo`, and run tmp/demo. The engine is a sketch that lurches as a real one does, so don't tune a real one by it. To play back teeth that you've recorded, use the `Rig` in `taxi/ignition/rig`.
+demo/main.stet takes a longer drive, with a tired battery, a loose sensor, leaky leads, a chipped tooth and a stall. Build it with `stet build demo/main.stet -o tmp/demo`, and run tmp/demo. The engine is a sketch that lurches as a real one does, so don't tune a real one by it. To play back teeth that you've recorded, use the `Rig` in `taxi/ignition/rig`.
 
 ## Put it on a board
 Provide the `Board` port, and call `on_tooth` and `on_timer` from your interrupts.
@@ -68,8 +68,9 @@ The guarantees below depend on the board doing its part:
 | `dwell` | Microseconds of charge at 6, 8, 10, 12, 14 and 16 volts | 7,000 to 2,600 |
 | `charge_limit` | The most microseconds that a coil may charge for | 9,000 |
 | `timer_latency` | The most microseconds that a timer's interrupt may be late | 100 |
+| `fault_allowance` | How many false pulses and dropped teeth may be forgiven in a revolution, from 0 to 4 | 0 |
 
-`Driver(setup)` fails if a dwell and the latency together are over the limit.
+`Driver(setup)` fails if a dwell and the latency together are over the limit, or if there's a fault allowance on a wheel of under 36 slots.
 
 **Mount the gap midway between two top dead centers:** 90 degrees before one on a four, 60 on a six and 45 on a V8. Near compression, a weakly cranked engine changes speed enough to hide the gap.
 
@@ -79,7 +80,35 @@ The guarantees below depend on the board doing its part:
 
 **One sensor can't tell which way the crank is turning.** A crank that rocks back off compression may keep sync, and get a spark as it turns backward. In a simulation that let it, a twin with a 36-1 wheel got one in 12 of 300 abandoned starts, at up to 125 degrees before top dead center.
 
-**Keep the sensor's wire away from the plug leads.** One false pulse costs sync and a revolution or two of sparks. At a steady speed with the stock tables, it never brings a spark more than three slots ahead of the table's angle, which is 30 degrees on a 36-1 wheel. An uneven speed can make that worse: on a scripted V8 whose speed swung 10% either way, it was five slots. Several false pulses together can't always be told from teeth, so they can fire a coil earlier than that. They can even fire it twice in one revolution, if there are as many in it as a quarter of the wheel's slots (9 on a 36-1, and 3 on a 12-1), or fewer if the crank slows just as they come (4 and 2, if it drops to half its speed).
+**Keep the sensor's wire away from the plug leads.** Unless it's forgiven, one false pulse costs sync and a revolution or two of sparks. At a steady speed with the stock tables, it never brings a spark more than three slots ahead of the table's angle, which is 30 degrees on a 36-1 wheel. An uneven speed can make that worse: on a scripted V8 whose speed swung 10% either way, it was five slots. Several false pulses together can't always be told from teeth, so they can fire a coil earlier than that. They can even fire it twice in one revolution, if there are as many in it as a quarter of the wheel's slots (9 on a 36-1, and 3 on a 12-1), or fewer if the crank slows just as they come (4 and 2, if it drops to half its speed).
+
+## Getting home with a fault
+With a `fault_allowance`, a running engine keeps its sync through a few false pulses and dropped teeth in each revolution. With the stock tables and latency, on 14 volts, at a steady 500 to 4,000 rpm, one of them costs no spark and moves none by more than two slots. A sound wheel gets just the same sparks as it does with no allowance. NOTES.md has the exact rules, such as how near its time a tooth must come.
+
+**Choose the least that covers the faults that you expect,** since each one that's forgiven is a guess. A chipped tooth takes 1, and so does an occasional bounce. Leaky leads take one for each coil, so 3 on a six, and a six with both needs 4. One fault more than the allowance loses sync, and the loss says that there were too many.
+
+Each forgiven fault goes to `log_fault`, and isn't a loss. That can be four calls in every revolution, from the tooth's interrupt, so keep it quick. The `Rig` and the `Engine` keep these reports in `faults()`. To try it, set `chipped_tooth: 20` or `has_leaky_leads: true` in the engine's `Controls`. The leads give a false pulse 50 microseconds after every spark, if the sensor is connected.
+
+    forgave a fault at 201000 us: tooth 20 was dropped
+    forgave a fault at 190300 us: a false pulse came after tooth 10
+
+Teeth are numbered from 0, which is the first after the gap. The time is that of the pulse that showed the fault. For a dropped tooth that's the next one, and for a false pulse that came just before a tooth, it's that tooth.
+
+| The reports | Look for |
+|-|-|
+| The same tooth is dropped in every revolution | A chipped or bent tooth |
+| Different teeth are dropped | A loose sensor, or one that's too far from the wheel |
+| False pulses follow a tooth for each coil, and move with the advance | Leaky plug leads, or the sensor's wire beside them |
+| False pulses follow the same tooth at any speed | A burr or a chip of metal there |
+| One tooth is dropped, and sync is lost within a revolution | A wheel that slips on its hub. That "tooth" was the real gap |
+
+Forgiving has limits:
+- **None of it helps an engine to start.** Gaining sync takes a clean count, and nothing is forgiven under 400 rpm. So with a chipped tooth, an engine that stalls, idles under 400 rpm or loses sync won't fire again until the wheel is mended. Don't switch it off on the way home.
+- **Some faults still lose sync:** a pulse where the missing tooth would be, and two dropped teeth in a row or with only one tooth between them. So may a false pulse that comes just when a dropped tooth should have.
+- **A wrong count can last for a revolution,** and the sparks are out by as much until then.
+- **A dropped tooth shortens the dwell at high speed.** For the next revolution, a charge starts only within 90 degrees of top dead center.
+- **The crank has to turn more evenly than with no allowance.** From 400 rpm, a period that changes by more than about 15% from one tooth to the next is taken for a fault, and usually costs sync.
+- **A crank that stumbles to half its speed for one slot passes for a dropped tooth,** and puts the count a slot ahead. Each such stumble since the count was last right counts as one of the false pulses that could fire a coil twice, above.
 
 ## If it can't sync
 When pulses keep coming and don't add up, the driver calls `log_sync_failure`. The `Rig` and the `Engine` keep these reports in `sync_failures()`, apart from their `losses()`.
@@ -97,8 +126,8 @@ A stretch without sync begins with the driver's first pulse, the first after a s
 | A weak battery | Fewer than two gaps, or too few teeth if the crank slows enough to pass for a gap. It's worse with a coarse wheel |
 
 ## What's proved
-These hold for any timestamps, and any order of calls. The proofs stop at the Board, and know the crank only by its teeth. So an angle here is the one that the teeth have counted, carried on at the speed of the last interval.
-- **No coil begins charging without sync,** and sync means that the latest gap came exactly a wheel's worth of teeth after the one before it. Without a count under way, the first interval that looks like the gap starts one.
+These hold for any timestamps, any allowance and any order of calls. The proofs stop at the Board, and know the crank only by its teeth. So an angle here is the one that the teeth have counted, carried on at the speed of the last interval.
+- **No coil begins charging without sync,** and sync means that the latest gap came exactly a wheel's worth of teeth after the one before it. A forgiven tooth is counted in that, and a forgiven pulse isn't, but nothing is forgiven until there's sync. Without a count under way, the first interval that looks like the gap starts one.
 - **Each coil fires at most once per revolution, as the teeth count it.** Only a charging coil is fired, and a spark uses up its turn. It gets another only when the teeth pass its place on the wheel, or at the end of a full count. A count is abandoned if a coil is still charging a third of the way through it, and otherwise good teeth always complete it.
 - **No coil is left charging beyond its limit.** As a charge starts, a timer is set for the limit less the latency. It isn't revised while that charge lasts, and `on_timer` fires the coil once that time has come.
 - **One coil charges at a time, and starts as soon as its spark is a dwell away.** It waits only for a tooth within 150 degrees of top dead center (90 if the count is in doubt), for the coil before it, for a tooth that's overdue or should have come first, or so that its limit won't force a spark ahead of the trusted pace. The charge timer is set to expire by that moment, and `on_timer` starts the charge then.
@@ -108,6 +137,9 @@ These hold for any timestamps, and any order of calls. The proofs stop at the Bo
 - **Wraparound doesn't change an interval** of up to 71 minutes. So that a longer one can't be mistaken, a timer is always set while a tooth is remembered, and `on_timer` forgets a tooth that's half a second old.
 - **Each loss of sync is logged once,** and nothing else is.
 - **A stretch without sync is reported once, at the pulse that makes four times `slots`,** and nothing else is reported in that way. The report has that pulse's time, the teeth that the setup calls for, and the teeth between the stretch's last two gaps, or none if it had fewer than two.
+- **Every forgiven fault is reported once,** and nothing else is. A pulse that keeps sync is either the next tooth, at its expected time, or is reported. The report has the pulse's time, and its kind and tooth agree with what was counted.
+- **No revolution has more faults than the allowance,** which only the gap or a gain of sync renews. None is forgiven without sync, or unless the last period and the recorded time of the last revolution show 400 rpm.
+- **A pulse where the missing tooth would be always loses sync.**
 - **The handlers can't panic, loop forever or allocate,** apart from what your Board does.
 
 ## What's only tested
@@ -115,16 +147,20 @@ The proofs leave these out:
 - Working out the rpm, and interpolation, which is compared with a plain version in floating point.
 - Which tooth gives the trusted pace, when none is needed, and when the count is in doubt.
 - That the first turn after sync goes to the nearest coil.
-- The reason that's logged for a loss, and the sentences that a loss and a failure print as.
+- Which pulses are forgiven and as what kind, which of two close pulses is the tooth, the period after that or after a dropped tooth, timing the last revolution, and how long a tooth has to keep to the narrow limits after a fault.
+- The reason that's logged for a loss, and the sentences that a loss, a failure and a fault print as.
 
-These are judged by the crank's true time and angle. The rig's timers are always as late as `timer_latency` allows, which retards its sparks.
+These are judged by the crank's true time and angle. The rig's timers are always as late as `timer_latency` allows, which retards its sparks. A trial has no allowance unless it says so.
 - **Steady speeds.** Every charge and spark agrees with a plain model, on every wheel from 60 to 7,000 rpm, with drawn batteries, tables and limits. With the stock tables and 12, 18, 36 or 60 slots, no spark is missed up to 4,000 rpm, or up to 6,500 on 12 volts or more. The speeds at which a V8 starts to miss are tried from either side.
 - **Starts.** With a 36-1 or 60-1 wheel and its gap mounted as above, cranking sparks are within a degree on a weak battery. On about the weakest that starts the engine, they can be two degrees late.
 - **One fault.** With the stock tables, on 14 volts and up to 4,000 rpm, a dropped tooth makes no spark early or over a slot late, and a lurch of up to a quarter costs none and moves none by over half a slot. After a fault that costs sync, the sparks return at the end of the next full count.
-- **One false pulse** brings no spark more than three slots early, and costs only those until sync returns: with wheels of 12 to 120 slots and one to four coils, at steady speeds from 100 to 6,500 rpm.
-- **A sound wheel at a steady speed is never reported** as failing to sync, even with one false pulse or one dropped tooth. That's tried from every starting tooth with 12, 15 and 36 slots, and on every wheel with drawn speeds, tables and limits.
-- **Repeated faults,** which are dropped teeth, lurches, stalls and bursts of false pulses, on every wheel with drawn tables and limits. No coil is overcharged, whatever the noise, and none fires twice in a revolution within the limits on noise above. Each spark is timed as the last good tooth foretold, but isn't judged if a fault has hidden the gap, or has added or dropped a tooth since just before it.
+- **One false pulse** brings no spark more than three slots early, and costs only those until sync returns: with wheels of 12 to 120 slots and one to four coils, at steady speeds from 100 to 6,500 rpm. The three slots are tried with every allowance too.
+- **A sound wheel at a steady speed is never reported** as failing to sync, even with one false pulse or one dropped tooth. That's tried from every starting tooth with 12, 15 and 36 slots, and on every wheel with drawn speeds, tables, limits and allowances.
+- **Repeated faults,** which are dropped teeth, lurches, stalls and bursts of false pulses, on every wheel with drawn tables, limits and allowances. No coil is overcharged, whatever the noise, and none fires twice in a revolution within the limits on noise above. Each spark is timed as the last good tooth foretold, but isn't judged if a fault has hidden the gap, or has added or dropped a tooth or been forgiven since just before it.
+- **One forgiven fault** costs no sync and no spark, and moves none by over two slots, on wheels of 36 to 120 slots with one to four coils, in the conditions given above.
+- **A sound wheel whose period changes by up to a tenth** at every slot gets the same charges and sparks with an allowance, and has nothing forgiven.
+- **A wrong count is lost within a revolution** once the wheel turns steadily, after drawn runs of slips, lurches, false pulses and dropped teeth, with an allowance.
 - **A board that takes back a waiting interrupt** is tried only at the charge limit. The other trials use the rig's, which doesn't.
-- **Wraparound.** The whole driver does the same thing wherever the clock wraps.
+- **Wraparound.** The whole driver does the same thing wherever the clock wraps, at any allowance.
 
 The simulated board and engine are only tested, and the driver hasn't been run on real hardware.
