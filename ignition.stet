@@ -370,11 +370,11 @@ pub fn Driver.on_tooth(edit self, at: Tick, battery_millivolts: u16, load: Load)
   }
 
   was_synced = @wheel.is_synced()
-  angle = @wheel.angle()
+  position = @wheel.position()
   outcome = @wheel.on_pulse(at)
   if @wheel.is_synced() {
     // A false pulse leaves the crank where it was, and a dropped tooth adds its own sweep.
-    sweep = @wheel.sweep_since(angle)
+    sweep = @wheel.sweep_since(position)
     if not was_synced {
       @rotor = Rotor(@setup.coils, @setup.top_dead_center)
     } else if sweep > 0 and @rotor.turn(sweep) and @charge.take() is some(charge) {

@@ -241,7 +241,13 @@ fn Wheel.has_gap(self) -> Bool { @phase is :counting | :synced }
 pub fn Wheel.is_in_doubt(self) -> Bool { @doubt > 0 or @teeth_since_drop < @slots }
 
 // Where the last tooth is on the wheel.
-pub fn Wheel.angle(self) -> Angle { @count * @pitch }
+pub spec fn Wheel.angle(self) -> Int { @count * @pitch }
+
+pub fn Wheel.position(self) -> Angle {
+  claim result == @angle()
+
+  @count * @pitch
+}
 
 // Whether it has an allowance and sync, and its last revolution and period both show 400 rpm.
 pub spec fn Wheel.may_forgive(self) -> Bool {
@@ -326,9 +332,9 @@ pub fn Wheel.next_sweep(self) -> Sweep {
   if @is_gap_next() { 2 * @pitch } else { @pitch }
 }
 
-// How far the crank has turned since the tooth at this angle.
-pub fn Wheel.sweep_since(self, angle: Angle) -> Int {
-  @angle() - angle + if @angle() < angle { revolution } else { 0 }
+// How far the crank has turned since the tooth at this position.
+pub fn Wheel.sweep_since(self, position: Angle) -> Int {
+  @position() - position + if @position() < position { revolution } else { 0 }
 }
 
 // The shortest interval that would be too long for the next tooth.
