@@ -83,7 +83,7 @@ The guarantees below depend on the board doing its part:
 **Keep the sensor's wire away from the plug leads.** Unless it's forgiven, one false pulse costs sync and a revolution or two of sparks. At a steady speed with the stock tables, it never brings a spark more than three slots ahead of the table's angle, which is 30 degrees on a 36-1 wheel. An uneven speed can make that worse: on a scripted V8 whose speed swung 10% either way, it was five slots. Several false pulses together can't always be told from teeth, so they can fire a coil earlier than that. They can even fire it twice in one revolution, if there are as many in it as a quarter of the wheel's slots (9 on a 36-1, and 3 on a 12-1), or fewer if the crank slows just as they come (4 and 2, if it drops to half its speed).
 
 ## Getting home with a fault
-With a `fault_allowance`, a running engine keeps its sync through a few false pulses and dropped teeth in each revolution. With the stock tables and latency, on 14 volts, at a steady 500 to 4,000 rpm, one of them costs no spark and moves none by more than two slots. A sound wheel gets just the same sparks as it does with no allowance. NOTES.md has the exact rules, such as how near its time a tooth must come.
+With a `fault_allowance`, a running engine keeps its sync through a few false pulses and dropped teeth in each revolution. With the stock tables and latency, on 14 volts, at a steady 500 to 4,000 rpm, one of them costs no spark and moves none by more than two slots. A sound wheel whose period changes by at most a tenth from tooth to tooth gets just the same sparks as it does with no allowance. NOTES.md has the exact rules, such as how near its time a tooth must come.
 
 **Choose the least that covers the faults that you expect,** since each one that's forgiven is a guess. A chipped tooth takes 1, and so does an occasional bounce. Leaky leads take one for each coil, so 3 on a six, and a six with both needs 4. One fault more than the allowance loses sync, and the loss says that there were too many.
 
