@@ -375,6 +375,17 @@ pub fn Driver.on_tooth(edit self, at: Tick, battery_millivolts: u16, load: Load)
   if @wheel.is_synced() {
     // A false pulse leaves the crank where it was, and a dropped tooth adds its own sweep.
     sweep = @wheel.sweep_since(position)
+
+    // Without these steps, the proofs about a coil's turn take a long search.
+    prove sweep == @wheel.angle_since(old @wheel)
+    prove every coil in 0..@setup.coils {
+      if was_synced and 0 < @rotor.lead_of(coil) - 150 * degree <= sweep {
+        (old @rotor).passes_turn_of(coil, (old @wheel).angle(), @wheel.angle_since(old @wheel))
+      }
+    } by {
+      rotor.turn_begins_at_its_place(@rotor, coil, position, sweep)
+    }
+
     if not was_synced {
       @rotor = Rotor(@setup.coils, @setup.top_dead_center)
     } else if sweep > 0 and @rotor.turn(sweep) and @charge.take() is some(charge) {
@@ -409,6 +420,11 @@ pub fn Driver.on_tooth(edit self, at: Tick, battery_millivolts: u16, load: Load)
     }
 
     @fire()
+  }
+
+  // Without sync, only that has ended a charge.
+  prove if old @charge is some(was) and not @is_synced() {
+    @charge == if ticks.offset(was.began, at) >= was.length { none } else { was }
   }
 
   // A coil that's too late to charge gives up its turn. If it waited for the turn to end, the next

@@ -106,6 +106,16 @@ pub spec fn Rotor.is_at(self, angle: Int) -> Bool {
 
 // Whether a crank that sweeps on from `angle` passes the place where a coil's turn begins.
 pub spec fn Rotor.passes_turn_of(self, coil: Int, angle: Int, sweep: Int) -> Bool {
+  opaque
   begins = @top_dead_center + coil * @spacing - earliest_charge
   0 < (begins - angle).floor_mod(revolution) <= sweep
+}
+
+// A sweep that brings a coil to its turn passes that coil's own place on the wheel.
+pub proof fn turn_begins_at_its_place(rotor: Rotor, coil: Int, angle: Int, sweep: Int) {
+  require 0 <= coil < rotor.coils, sweep < revolution
+
+  claim if rotor.is_at(angle) and 0 < rotor.lead_of(coil) - 150 * degree <= sweep {
+    rotor.passes_turn_of(coil, angle, sweep)
+  }
 }

@@ -251,6 +251,7 @@ pub fn Wheel.position(self) -> Angle {
 
 // Whether it has an allowance and sync, and its last revolution and period both show 400 rpm.
 pub spec fn Wheel.may_forgive(self) -> Bool {
+  opaque
   slowest = max(ticks.elapsed(@laps[1].began, @laps[0].began), @period * @slots)
   @allowance > 0 and @is_synced() and 400 * slowest <= 60_000_000
 }
@@ -287,6 +288,7 @@ pub spec fn Wheel.tooth_after(self, tooth: Int) -> Int {
 
 // Whether a pulse at this time is within half a period of where the missing tooth would be.
 pub spec fn Wheel.is_missing_tooth(self, at: Tick) -> Bool {
+  opaque
   halves = 2 * (@slots - 1 - @count)
   (halves - 1) * @period <= 2 * ticks.elapsed(@last_tooth, at) < (halves + 1) * @period
 }
@@ -309,6 +311,7 @@ pub spec fn Wheel.has_forgiven(self, before: Wheel, fault: Fault) -> Bool {
 // Whether a wheel that's counting or synced is right to take a pulse at this time for its next
 // tooth.
 pub spec fn Wheel.expects(self, at: Tick) -> Bool {
+  opaque
   passed = ticks.elapsed(@last_tooth, at)
   fits = if @may_forgive() or (@allowance > 0 and @is_synced() and @teeth_since_fault < @slots) {
     (from, up_to) = if @is_gap_next() { (171, 232) } else { (85, 116) }
