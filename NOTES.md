@@ -1,22 +1,25 @@
 # Notes
 
 ## Open questions
-- **Is rule 2's limit on stumbles acceptable?** A crank that drops to half its speed for one slot gives the very signal of a dropped tooth, so no driver can forgive one and refuse the other. For now it's forgiven, and charges wait longer for a revolution. It takes nine stumbles and false pulses together to use up that room on a 36-1.
+- **Is it enough that rule 13 goes by the teeth?** A false pulse that passes for the end of the gap gives the very signal of a faster revolution. So just under the limit, it can turn the limiter on until the next teeth show it up, and a charge that's due meanwhile starts late, or not at all if sync is lost. The other choice is to go on charging for a few teeth after every gap that trips the limiter. For now the cut starts at the gap.
 
 ## Rules that must always hold
-Each holds at any fault allowance.
+Each holds at any fault allowance and any rev limit.
 1. No coil begins charging until the gap has been confirmed by a full tooth count.
 2. Each coil fires at most once per revolution, which runs from that coil's own bottom dead center. The limit is noise that no driver can tell from a crank that's speeding up: as many false pulses in a revolution as a quarter of the wheel's slots (9 on a 36-1, and 3 on a 12-1), or fewer if the crank slows just as they come (4 and 2, if it drops to half its speed). With an allowance, each stumble that has passed for a dropped tooth since the count was last right counts as one of those pulses.
 3. No coil charges beyond its limit, even if the engine stops or the sensor fails.
 4. Timer wraparound never changes a calculated interval.
 5. Every loss of synchronization is logged, once.
-6. A turning engine gets its sparks, or else the driver says that it can't sync.
+6. A turning engine gets its sparks, or else the driver says that it can't sync or that the limiter is on.
 7. A tooth takes a few integer operations, and no signal can crash the driver.
 8. At a steady speed with the stock tables, one false pulse never brings a spark more than three slots ahead of the table's angle. A missed spark is better than an early one, but rules 2 and 3 come first.
 9. Once four times `slots` pulses in a row have come with no sync and no stall, that has been reported as a failure to sync, exactly once. Nothing else is reported in this way.
 10. A sound wheel at a steady speed is never reported, even with one false pulse or one dropped tooth.
 11. Forgiving never hides a wrong count. Once a sound wheel turns steadily again, within a revolution the count is right or sync is lost.
 12. Every forgiven fault is reported exactly once, and no revolution has more than the allowance.
+13. An engine that never turns a revolution faster than its limit, as its teeth show it, gets exactly the charges and sparks that it would with no limit.
+14. An engine that stays over its limit doesn't go on getting sparks.
+15. While the limiter is on, the driver keeps its sync, reads the speed and reports faults just as it does with no limit.
 
 ## Other rules
 - One coil charges at a time.
@@ -32,7 +35,7 @@ Each holds at any fault allowance.
 - A spark is put off until its coil has had half its dwell, and is skipped if that would be more than 20 degrees after top dead center. The first tooth that finds this passes the turn to the next coil. A coil that's still charging at a tooth 20 or more degrees after it fires there.
 - If a tooth should come before a spark, the spark waits up to one slot for that tooth. The charge limit overrides all waiting.
 - When a tooth comes early, a spark is planned no more than two slots ahead of where the speed before that tooth would put it. A charge doesn't start so soon that its limit would end it before then.
-- Beyond the end of a table's axis, its last entry holds. There's no rev limiter.
+- Beyond the end of a table's axis, its last entry holds.
 
 ## Forgiving faults
 - The allowance is from 0 to 4 faults a revolution, and has to be 0 on a wheel of under 36 slots. Faults are forgiven only with an allowance, with sync, and while the last full revolution and the last tooth's period both show 400 rpm or more.
@@ -47,3 +50,10 @@ Each holds at any fault allowance.
 - No dropped tooth is forgiven for a revolution after an interval of three quarters of the last period or less was counted. The period may then be a false pulse's, and rules 2 and 8 come first.
 - With the stock tables, on 14 volts, at a steady speed from 500 to 4,000 rpm, one dropped tooth or one false pulse costs no sync and no spark, and moves no spark by more than two slots, unless the pulse is where the missing tooth would be.
 - A sound wheel whose period changes by at most a tenth from tooth to tooth gets the same charges and sparks at any allowance, with nothing forgiven.
+
+## The rev limiter
+- The limit is a whole number of rpm from 1,000 to 10,000, or none.
+- The limiter is on while there's sync and the last full revolution, gap to gap, was faster than the limit by any fraction of an rpm. The count that gains sync is such a revolution. Nothing is logged for it.
+- A dropped tooth 0 ends its revolution at the time when it was due, though the limiter can't change until tooth 1 shows the drop. If a nearer pulse takes the place of tooth 0, the revolution is judged again.
+- No charge starts while the limiter is on. A coil that's already charging can only be stopped by a spark, so it fires at its usual time, and not at once. Rules 3 and 8 come first.
+- When the limiter goes off, a coil whose turn has begun is charged if it still has time for half its dwell.
