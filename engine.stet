@@ -72,6 +72,7 @@ pub fn Engine.new(setup: Setup, angle: ignition.Angle = 0, clock: Tick = 0) -> E
 
 pub fn Engine.now(self) -> Int uses nothing { @rig.now() }
 pub fn Engine.is_synced(self) -> Bool uses nothing { @rig.driver.is_synced() }
+pub fn Engine.is_limiting(self) -> Bool uses nothing { @rig.driver.is_limiting() }
 pub fn Engine.losses(self) -> [SyncLoss] uses nothing { @rig.losses() }
 pub fn Engine.sync_failures(self) -> [SyncFailure] uses nothing { @rig.sync_failures() }
 pub fn Engine.faults(self) -> [Fault] uses nothing { @rig.faults() }

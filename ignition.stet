@@ -34,6 +34,9 @@ pub type Angle = angles.Angle
 pub type Coil = rotor.Coil
 pub type CoilCount = rotor.CoilCount
 
+// A speed in rpm.
+pub type RevLimit = Int where 1000 <= it <= 10_000
+
 // Angles are in hundredths of a degree.
 pub const degree = angles.degree
 
@@ -77,6 +80,9 @@ pub data Setup {
 
   // How many false pulses and dropped teeth may be forgiven in a revolution, at 400 rpm or more.
   fault_allowance: Allowance = 0,
+
+  // A revolution that's faster than this turns the limiter on, until one that isn't.
+  rev_limit: RevLimit? = none,
 }
 
 // The dwell table asks for a charge that the limit, less the timer's latency, doesn't allow.
@@ -148,16 +154,16 @@ pub type Driver {
   claim if @charge is some(charge) { 2 * charge.length >= @forecast.dwell }
 
   // These cover both handlers, and any that's added later.
-  claim every pub method except [is_synced, rpm] {
+  claim every pub method except [is_synced, rpm, is_limiting] {
     before Board.start_charge(_) { (old self).is_synced() }
   }
 
   // One coil charges at a time.
-  claim every pub method except [is_synced, rpm] {
+  claim every pub method except [is_synced, rpm, is_limiting] {
     before Board.start_charge(_) { old @charge is none or Board.fire called }
   }
 
-  claim every pub method except [is_synced, rpm] {
+  claim every pub method except [is_synced, rpm, is_limiting] {
     if @charge is some(charge) {
       last Board.set_timer(timer, time) returned _
         and timer is :spark
@@ -168,7 +174,7 @@ pub type Driver {
 
   // Setting a timer again can put off its interrupt. So one is set for the limit as a charge
   // starts, and is left alone for as long as that charge lasts.
-  claim every pub method except [is_synced, rpm] {
+  claim every pub method except [is_synced, rpm, is_limiting] {
     if @charge is some(charge) {
       Board.stop_timer(timer: :charge) never called
         and Board.set_timer(timer: :charge).calls.size == Int(Board.start_charge called)
@@ -179,7 +185,7 @@ pub type Driver {
   }
 
   // A timer is always set while a tooth is remembered, so the clock can't wrap past it unnoticed.
-  claim every pub method except [is_synced, rpm] {
+  claim every pub method except [is_synced, rpm, is_limiting] {
     if @charge is none and @wheel.phase is not :stopped {
       last Board.set_timer(timer, time) returned _
         and timer is :spark
@@ -188,17 +194,17 @@ pub type Driver {
     }
   }
 
-  claim every pub method except [is_synced, rpm] {
+  claim every pub method except [is_synced, rpm, is_limiting] {
     Board.log_sync_loss.calls.size == Int((old self).is_synced() and not @is_synced())
   }
 
   // Only a coil that's charging is fired.
-  claim every pub method except [is_synced, rpm] {
+  claim every pub method except [is_synced, rpm, is_limiting] {
     every Board.fire(coil) returned _ { (old @charge)?.coil == coil }
   }
 
   // A spark uses up its coil's turn. `on_tooth` claims when a coil gets another.
-  claim every pub method except [is_synced, rpm] {
+  claim every pub method except [is_synced, rpm, is_limiting] {
     Board.fire.calls.size <= 1
       and every Board.fire(coil) returned _ { (old self).may_fire(coil) and not @may_fire(coil) }
   }
@@ -259,6 +265,14 @@ pub fn Driver.is_synced(self) -> Bool uses nothing { @wheel.is_synced() }
 
 // The speed over the last interval, or 0 without sync.
 pub fn Driver.rpm(self) -> Int uses nothing { @wheel.rpm() }
+
+// Whether the rev limiter is on, which it never is without sync.
+pub fn Driver.is_limiting(self) -> Bool uses nothing {
+  limit = @setup.rev_limit else return false
+
+  // Dividing to get the rpm would lose a fraction that's over the limit.
+  @wheel.is_synced() and limit * @wheel.last_revolution() < 60_000_000
+}
 
 // Call this for each of the sensor's pulses, in order, with the time that the hardware captured.
 pub fn Driver.on_tooth(edit self, at: Tick, battery_millivolts: u16, load: Load) uses Board {

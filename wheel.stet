@@ -354,6 +354,9 @@ inline fn Wheel.rpm_at(self, period: Period) -> Int {
   if @is_synced() { 60_000_000 / (period * @slots) } else { 0 }
 }
 
+// The microseconds from gap to gap of the last full revolution. It only means something with sync.
+pub fn Wheel.last_revolution(self) -> Int { ticks.elapsed(@laps[1].began, @laps[0].began) }
+
 // Looks back to a tooth that one false pulse can't have touched. The last tooth may be the pulse.
 // So may the one before, if the two came in the time of one. The tooth after such a pair can still
 // pass for the gap, but sync lasts no longer than that.
@@ -458,10 +461,7 @@ fn Wheel.window_after_next(self) -> Window {
 }
 
 fn Wheel.is_forgiving(self) -> Bool {
-  @allowance > 0
-    and @is_synced()
-    and ticks.elapsed(@laps[1].began, @laps[0].began) <= slowest_to_forgive
-    and @is_fast(@period)
+  @allowance > 0 and @is_synced() and @last_revolution() <= slowest_to_forgive and @is_fast(@period)
 }
 
 fn Wheel.is_fast(self, period: Period) -> Bool { period * @slots <= slowest_to_forgive }

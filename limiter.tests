@@ -1,0 +1,127 @@
+// The rev limiter holds a four to 2,000 rpm, which is a slot every 500 us. Tooth 0 comes at time 0,
+// and the wheel turns ten times.
+
+import ./ignition { Fault, RevLimit, Setup, Tick, degree }
+import ./rig { Rig }
+
+const four = Setup { slots: 60, coils: 2, top_dead_center: 90 * degree, rev_limit: 2000 }
+const forgiving = Setup { ..four, fault_allowance: 1 }
+
+// The times of the teeth, from the period of each slot in each turn. The first turn is number 1.
+fn teeth(period: fn(Int, Int) -> Int, is_lacking: fn(Int, Int) -> Bool) -> List<Int> {
+  var times = List<Int>(), now = 0
+  for turn in 1..=10 {
+    for slot in 0..60 {
+      if slot != 59 and not is_lacking(turn, slot) { times.push(now) }
+      now += period(turn, slot)
+    }
+  }
+
+  times
+}
+
+fn sound(period: fn(Int, Int) -> Int) -> List<Int> { teeth(period, (_, _) => false) }
+fn steady(period: Int) -> List<Int> { sound((_, _) => period) }
+
+fn overrev(turn: Int) -> Int {
+  if turn is 5 | 6 { 480 } else { 500 }
+}
+
+// `switches` has the times at which the limiter came on and went off, by turns.
+data Run { rig: Rig, switches: List<Int> = [] }
+
+fn play(pulses: [Int], setup: Setup = four, clock: Tick = 0) -> Run {
+  var run = Run { rig: Rig(setup, clock) }
+  for at in pulses.sorted() {
+    run.rig.run_until(at)
+    run.rig.tooth(at, 14_000, 30)
+    if run.rig.driver.is_limiting() != (run.switches.size % 2 == 1) { run.switches.push(at) }
+  }
+
+  run
+}
+
+fn Run.has_logged(self) -> Bool {
+  @rig.losses().size + @rig.sync_failures().size + @rig.faults().size > 0
+}
+
+fn expect_unlimited(pulses: [Int], setup: Setup) {
+  run = play(pulses, setup)
+  expect run.switches.is_empty() and run.rig.sparks().size == 16
+  expect run.rig.sparks() == play(pulses, Setup { ..setup, rev_limit: none }).rig.sparks()
+}
+
+expect [999, 1000, 10_000, 10_001].map(rpm => RevLimit.of(rpm) is not none)
+  == [false, true, true, false]
+
+test "exactly at the limit isn't faster" { expect_unlimited(steady(500), four) }
+
+test "the count that gains sync can turn the limiter on, wherever the clock wraps" {
+  setup = Setup { ..four, rev_limit: each(2000, 2004) }
+  run = play(steady(499), setup, clock: each(Tick(0), u32.wrap(-45_000)))
+  expect run.switches == [59_880] and not run.has_logged() and run.rig.driver.rpm() == 2004
+}
+
+test "a higher limit, or none, lets the same engine run" {
+  expect_unlimited(steady(499), Setup { ..four, rev_limit: each(some(RevLimit(2005)), none) })
+}
+
+test "the limiter comes on after a fast revolution, and goes off after one that isn't" {
+  run = play(sound((turn, _) => overrev(turn)))
+  expect run.switches == [148_800, 207_600] and not run.has_logged()
+}
+
+test "one microsecond in a revolution is enough" {
+  run = play(sound((turn, slot) => if turn == 5 and slot == 30 { 499 } else { 500 }))
+  expect run.switches == [149_999, 179_999]
+}
+
+test "a lurch within a revolution can't trip the limiter" {
+  pulses = sound((_, slot) => match slot {
+    10..=19 => 460
+    20..=29 => 540
+    else => 500
+  })
+
+  expect_unlimited(pulses, four)
+}
+
+test "a chipped tooth is still reported while the limiter is on" {
+  run = play(teeth((_, _) => 499, (turn, slot) => turn >= 5 and slot == 20), forgiving)
+  expect run.switches == [59_880] and run.rig.losses().is_empty()
+  expect run.rig.faults() == List.filled_by(6, turn => {
+    Fault { kind: :dropped_tooth, at: Tick(130_239 + 29_940 * turn), tooth: 20 }
+  })
+}
+
+test "the limiter goes off with sync, and is back with it" {
+  run = play(steady(499) + [100_000])
+  expect run.switches == [59_880, 100_000, 149_700]
+  expect run.rig.losses().map(loss => loss.at) == [100_000]
+}
+
+test "a stall turns the limiter off" {
+  var run = play(steady(499))
+  run.rig.run_until(1_000_000)
+  expect not run.rig.driver.is_limiting()
+}
+
+test "a dropped tooth beside the gap counts as though it had come on time" {
+  tooth = each(58, 0, 1)
+  at_limit = play(teeth((_, _) => 500, (turn, slot) => turn >= 5 and slot == tooth), forgiving)
+  expect at_limit.switches.is_empty() and at_limit.rig.losses().is_empty()
+
+  over = play(teeth((_, _) => 499, (turn, slot) => turn >= 5 and slot == tooth), forgiving)
+  expect over.switches == [59_880]
+}
+
+test "if tooth 0 is chipped, the limiter changes at tooth 1" {
+  pulses = teeth((turn, _) => overrev(turn), (turn, slot) => turn >= 4 and slot == 0)
+  expect play(pulses, forgiving).switches == [149_280, 208_100]
+}
+
+// The pulse makes one revolution look faster. If it stood, the next would look slower.
+test "a revolution is judged again when tooth 0 takes the place of a false pulse" {
+  expect play(steady(500) + [149_900], forgiving).switches == [149_900, 150_000]
+  expect play(steady(499) + [149_600], forgiving).switches == [59_880]
+}
