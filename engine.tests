@@ -164,3 +164,27 @@ test "an engine that's pulling away has only its chipped tooth reported" {
   expect engine.losses().is_empty() and engine.faults().size > 15
   expect engine.faults().all(fault => fault.kind is :dropped_tooth and fault.tooth == tooth)
 }
+
+fn cranked_four(rev_limit: ignition.RevLimit?) -> Engine {
+  var engine = Engine(Setup { ..taxi(2, slots: 60), rev_limit })
+  engine.run(2s, Controls { starter: true })
+  engine
+}
+
+test "the limiter holds a four at full throttle to within a tenth of its limit" {
+  var engine = cranked_four(2000), lamp = Set<Bool>()
+  engine.run(2s, Controls { load: 100 })
+  for _ in 0..3000 {
+    engine.run(1ms, Controls { load: 100 })
+    expect 1800.0 < engine.rpm < 2200.0
+    lamp.add(engine.is_limiting())
+  }
+
+  expect lamp.size == 2 and engine.losses().is_empty()
+}
+
+test "with no limit, the same four runs away" {
+  var engine = cranked_four(none)
+  engine.run(5s, Controls { load: 100 })
+  expect engine.rpm > 3600.0 and engine.losses().is_empty() and not engine.is_limiting()
+}

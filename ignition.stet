@@ -81,7 +81,7 @@ pub data Setup {
   // How many false pulses and dropped teeth may be forgiven in a revolution, at 400 rpm or more.
   fault_allowance: Allowance = 0,
 
-  // A revolution that's faster than this turns the limiter on, until one that isn't.
+  // A revolution that's faster than this cuts the sparks, until one that isn't.
   rev_limit: RevLimit? = none,
 }
 
@@ -217,6 +217,7 @@ spec fn Driver.may_fire(self, coil: Int) -> Bool {
 // Whether the next coil should be charging by this long after the last tooth, and isn't.
 spec fn Driver.should_charge(self, delay: Int) -> Bool {
   @wheel.is_synced()
+    and not @is_limiting()
     and @charge is none
     and @rotor.lead <= (if @wheel.is_in_doubt() { 90 } else { 150 }) * degree
     and @forecast.should_charge(@rotor.lead, delay, @longest_charge)
@@ -535,9 +536,10 @@ fn Driver.is_coil_waiting(self) -> Bool {
   @charge is none and @wheel.is_synced() and @rotor.is_ready()
 }
 
-// How long after the last tooth the next charge should start, if one should.
+// How long after the last tooth the next charge should start, if one should. The limiter only stops
+// charges from starting, since one that has started has to end in a spark.
 fn Driver.charge_delay(self, waited: Waited) -> Waited? {
-  if not @is_coil_waiting() { return none }
+  if not @is_coil_waiting() or @is_limiting() { return none }
   if @wheel.is_in_doubt() and @rotor.lead > rotor.earliest_charge_in_doubt { return none }
   @forecast.charge_delay(@rotor.lead, waited, @longest_charge)
 }

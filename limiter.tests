@@ -2,7 +2,7 @@
 // and the wheel turns ten times.
 
 import ./ignition { Fault, RevLimit, Setup, Tick, degree }
-import ./rig { Rig }
+import ./rig { Rig, Spark }
 
 const four = Setup { slots: 60, coils: 2, top_dead_center: 90 * degree, rev_limit: 2000 }
 const forgiving = Setup { ..four, fault_allowance: 1 }
@@ -45,6 +45,8 @@ fn Run.has_logged(self) -> Bool {
   @rig.losses().size + @rig.sync_failures().size + @rig.faults().size > 0
 }
 
+fn Run.has_charged(self) -> Bool { @rig.is_charging() or not @rig.sparks().is_empty() }
+
 fn expect_unlimited(pulses: [Int], setup: Setup) {
   run = play(pulses, setup)
   expect run.switches.is_empty() and run.rig.sparks().size == 16
@@ -60,6 +62,7 @@ test "the count that gains sync can turn the limiter on, wherever the clock wrap
   setup = Setup { ..four, rev_limit: each(2000, 2004) }
   run = play(steady(499), setup, clock: each(Tick(0), u32.wrap(-45_000)))
   expect run.switches == [59_880] and not run.has_logged() and run.rig.driver.rpm() == 2004
+  expect not run.has_charged()
 }
 
 test "a higher limit, or none, lets the same engine run" {
@@ -69,6 +72,10 @@ test "a higher limit, or none, lets the same engine run" {
 test "the limiter comes on after a fast revolution, and goes off after one that isn't" {
   run = play(sound((turn, _) => overrev(turn)))
   expect run.switches == [148_800, 207_600] and not run.has_logged()
+
+  starts = [0, 30_000, 60_000, 90_000, 120_000, 148_800, 177_600, 207_600, 237_600, 267_600]
+  expect run.rig.sparks().map(spark => starts.count(start => start <= spark.at))
+    == [3, 3, 4, 4, 5, 5, 8, 8, 9, 9, 10, 10]
 }
 
 test "one microsecond in a revolution is enough" {
@@ -88,7 +95,7 @@ test "a lurch within a revolution can't trip the limiter" {
 
 test "a chipped tooth is still reported while the limiter is on" {
   run = play(teeth((_, _) => 499, (turn, slot) => turn >= 5 and slot == 20), forgiving)
-  expect run.switches == [59_880] and run.rig.losses().is_empty()
+  expect run.switches == [59_880] and run.rig.losses().is_empty() and not run.has_charged()
   expect run.rig.faults() == List.filled_by(6, turn => {
     Fault { kind: :dropped_tooth, at: Tick(130_239 + 29_940 * turn), tooth: 20 }
   })
@@ -96,7 +103,7 @@ test "a chipped tooth is still reported while the limiter is on" {
 
 test "the limiter goes off with sync, and is back with it" {
   run = play(steady(499) + [100_000])
-  expect run.switches == [59_880, 100_000, 149_700]
+  expect run.switches == [59_880, 100_000, 149_700] and not run.has_charged()
   expect run.rig.losses().map(loss => loss.at) == [100_000]
 }
 
@@ -112,7 +119,7 @@ test "a dropped tooth beside the gap counts as though it had come on time" {
   expect at_limit.switches.is_empty() and at_limit.rig.losses().is_empty()
 
   over = play(teeth((_, _) => 499, (turn, slot) => turn >= 5 and slot == tooth), forgiving)
-  expect over.switches == [59_880]
+  expect over.switches == [59_880] and not over.has_charged()
 }
 
 test "if tooth 0 is chipped, the limiter changes at tooth 1" {
@@ -124,4 +131,35 @@ test "if tooth 0 is chipped, the limiter changes at tooth 1" {
 test "a revolution is judged again when tooth 0 takes the place of a false pulse" {
   expect play(steady(500) + [149_900], forgiving).switches == [149_900, 150_000]
   expect play(steady(499) + [149_600], forgiving).switches == [59_880]
+}
+
+// Coil 0's spark is due about 20 degrees after the gap, so its charge starts before the gap.
+const across_the_gap = Setup { ..four, top_dead_center: 45 * degree }
+
+test "a coil that's charging as the limiter comes on fires at its usual time, and is the last" {
+  pulses = sound((turn, _) => if turn >= 5 { 480 } else { 500 })
+  unlimited = play(pulses, Setup { ..across_the_gap, rev_limit: none }).rig.sparks()
+  sparks = play(pulses, across_the_gap).rig.sparks()
+  expect sparks == unlimited.filter(spark => spark.charged_from < 148_800)
+  expect sparks.any(spark => spark.at > 148_800)
+}
+
+// The gap ends at 207,600 us. Half the dwell takes 18 degrees, and the advance is 25.2.
+test "as the limiter goes off, a coil is charged only if it has time for half its dwell" {
+  (degrees, coil, charged_from, at) =
+    each((45, 0, 207_700, 209_350), (0, 0, 207_700, 209_300), (355, 1, 217_183, 220_100))
+
+  setup = Setup { ..four, top_dead_center: degrees * degree }
+  sparks = play(sound((turn, _) => overrev(turn)), setup).rig.sparks()
+  first = sparks.first_where(spark => spark.at > 177_600)
+  expect first == Spark { coil, charged_from, at }
+}
+
+// The charge is due 50 us before the gap ends, and its interrupt comes 100 us late.
+test "a timer that expires just before the limiter comes on starts no charge" {
+  setup = Setup { ..four, top_dead_center: 6060 }
+  pulses = sound((turn, slot) => if turn >= 5 and slot == 30 { 499 } else { 500 })
+  unlimited = play(pulses, Setup { ..setup, rev_limit: none }).rig.sparks()
+  expect unlimited.any(spark => spark.charged_from == 150_049)
+  expect play(pulses, setup).rig.sparks() == unlimited.filter(spark => spark.at < 149_999)
 }
