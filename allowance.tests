@@ -58,6 +58,19 @@ test "one fault costs no sync and no spark, and moves none by over two slots" (s
   }
 }
 
+// A false pulse that passes for the end of the gap can turn the limiter on until the real tooth.
+test "nor does one beside the gap, when the engine is just within its rev limit" (seed: u32) {
+  var rng = random.new(seed)
+  for _ in 0..20 {
+    var setup = with_allowance(edit rng, draw_stock_setup(edit rng))
+    period = 60_000_000.ceil_div((1010 + rng.below(2991)) * setup.slots)
+    setup.rev_limit = 60_000_000.ceil_div(period * setup.slots)
+    var crank = Spinner { rig: Rig(setup), period, load: rng.below(101) }
+    crank.spin(4 * setup.slots - 1 - rng.below(2) * rng.below(3))
+    expect_each_harmless(crank, [rng.below(period), period * (70 + rng.below(30)) / 100])
+  }
+}
+
 // A false pulse that passes for the end of the gap reads the table at its steepest for the speed.
 test "the earliest pulse that passes for a tooth of the finest wheel moves no spark too far" {
   period = each(196, 197, 200, 234)

@@ -3,7 +3,7 @@
 
 import random { Rng }
 
-import ./ignition { Fault, Setup, Tick, degree }
+import ./ignition { Fault, RevLimit, Setup, Tick, degree }
 import ./model
 import ./rig { Rig }
 import ./spinner { Spinner, draw_setup, draw_spinner, draw_stock_setup, with_allowance }
@@ -45,8 +45,13 @@ fn draw_ringing(edit rng: Rng, period: Int) -> List<Int> {
 }
 
 // Gains sync, and then has faults that are often close enough together to meet.
-fn rough_run(edit rng: Rng, forgives: Bool, fault: fn(edit Spinner, edit Rng)) -> Spinner {
-  var setup = draw_setup(edit rng)
+fn rough_run(
+  edit rng: Rng,
+  forgives: Bool,
+  fault: fn(edit Spinner, edit Rng),
+  rev_limit: RevLimit? = none,
+) -> Spinner {
+  var setup = Setup { ..draw_setup(edit rng), rev_limit }
   if forgives { setup = with_allowance(edit rng, setup) }
   var crank = draw_spinner(edit rng, setup)
   crank.spin(2 * setup.slots + rng.below(2 * setup.slots))
@@ -115,6 +120,53 @@ test "each spark is timed by the last good tooth, through any faults" (seed: u32
   }
 
   expect 4 * judged > 3 * sparks
+}
+
+// One of the faults that rule 2 covers, and sometimes a revolution or two for the limiter to
+// change.
+fn upset_or_pulse(edit crank: Spinner, edit rng: Rng) {
+  if rng.below(3) > 0 { return upset(edit crank, edit rng) }
+  crank.spin(2)
+  crank.spin_through([rng.below(crank.period)])
+  crank.spin(crank.rig.driver.setup.slots)
+}
+
+// The first slot at which a coil was still charging a third of a turn after the last that had sync,
+// or else the end of the run.
+fn overlong_charge(crank: Spinner) -> Int {
+  for number, spark in crank.rig.sparks() {
+    reading = crank.readings[crank.readings.partition_point(each => each.sparks <= number) - 1]
+    slot = reading.slot + crank.rig.driver.setup.slots / 3
+    if crank.passed.get(slot) is some(at) and at <= spark.at { return slot }
+  }
+
+  crank.passed.size
+}
+
+fn synced_slots(crank: Spinner, until: Int) -> List<Int> {
+  crank.readings.map(each => each.slot).filter(slot => slot < until)
+}
+
+test "a rev limit changes no sync or report, and keeps the coils' limits, through faults" (
+  seed: u32,
+) {
+  var rng = random.new(seed)
+  for run in 0..40 {
+    rev_limit = 1000 + rng.below(6000)
+    var same = copy rng
+    free = rough_run(edit same, forgives: run >= 20, upset_or_pulse)
+    limited = rough_run(edit rng, forgives: run >= 20, upset_or_pulse, rev_limit)
+    limited.expect_limits_kept()
+    _ = model.expect_sparks_timed(limited)
+    expect limited.rig.losses().first() == free.rig.losses().first()
+
+    // A count is abandoned for a coil that's still charging, so the two can part after that loss.
+    until = min(overlong_charge(free), overlong_charge(limited))
+    expect synced_slots(limited, until) == synced_slots(free, until)
+    if until == free.passed.size {
+      expect limited.rig.losses() == free.rig.losses() and limited.rig.faults() == free.rig.faults()
+    }
+  }
 }
 
 // The next three tests have one fault each, so they can say how the engine is affected.

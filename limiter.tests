@@ -163,3 +163,13 @@ test "a timer that expires just before the limiter comes on starts no charge" {
   expect unlimited.any(spark => spark.charged_from == 150_049)
   expect play(pulses, setup).rig.sparks() == unlimited.filter(spark => spark.at < 149_999)
 }
+
+// The wheel slips by ten slots, so the real gap loses sync at 43,500 us and starts a new count.
+// With no limit, a coil is still charging a third of the way through that.
+test "an engine that was cut has no charging coil to put off its sync" {
+  setup = Setup { ..four, top_dead_center: 75 * degree, dwell: [7000; 6] }
+  slipped = steady(150).filter(at => 45_000 <= at <= 54_000).map(at => at - 1500)
+  pulses = steady(150).filter(at => at <= 43_200) + slipped
+  expect play(pulses, setup).switches == [18_000, 43_500, 52_500]
+  expect not play(pulses, Setup { ..setup, rev_limit: none }).rig.driver.is_synced()
+}

@@ -28,17 +28,29 @@ fn Course.tooth_from(self, time: Int) -> Int {
 // How late the board may do anything, with a microsecond or two for rounding.
 fn slack(setup: Setup) -> Int { tooth_latency + setup.timer_latency + 2 }
 
-// Judges each top dead center since sync last came. The crank has to have been steady for all that
-// time. A charge has to start on time or as soon as it could, and a spark can only be late or
-// missing for want of half its dwell.
+// Whether the last full revolution before this slot was faster than the rev limit.
+pub fn is_over_limit(spinner: Spinner, slot: Int) -> Bool {
+  setup = spinner.rig.driver.setup
+  limit = setup.rev_limit else return false
+  gap = slot - slot % setup.slots
+  60e6 / F64(spinner.passed[gap] - spinner.passed[gap - setup.slots]) > F64(limit)
+}
+
+// Judges each top dead center since sync last came, or since the limiter last went off. The crank
+// has to have been steady for all that time. A charge has to start on time or as soon as it could,
+// and a spark can only be late or missing for want of half its dwell.
 pub fn expect_every_spark(spinner: Spinner) {
   expect spinner.rig.driver.is_synced()
-  synced = spinner.synced
   setup = spinner.rig.driver.setup
+  var first = spinner.synced
+  for gap in spinner.synced..spinner.passed.size by setup.slots {
+    if is_over_limit(spinner, gap) { first = gap + setup.slots }
+  }
+
   course = Course {
     slots: setup.slots,
-    first: synced,
-    began: spinner.passed[synced],
+    first,
+    began: spinner.passed[first],
     period: spinner.period,
   }
 
@@ -48,8 +60,11 @@ pub fn expect_every_spark(spinner: Spinner) {
   spacing = revolution / setup.coils
   late = slack(setup)
 
+  // Turns go on while the limiter is on, so one may be left from just before the gap.
+  from = course.angle_of(first) - if first == spinner.synced { 0 } else { 20 * degree - 1 }
+
   // `free` is the latest that the turn before this one can have ended.
-  var turn = (course.angle_of(synced) - setup.top_dead_center).ceil_div(spacing)
+  var turn = (from - setup.top_dead_center).ceil_div(spacing)
   var free = course.began
   loop {
     top = setup.top_dead_center + turn * spacing

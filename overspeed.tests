@@ -1,0 +1,102 @@
+// How well the rev limiter works, on any wheel and with any limit.
+
+import random { Rng }
+
+import ./ignition { Setup }
+import ./model
+import ./rig { Rig }
+import ./spinner { Spinner, draw_setup, draw_spinner, with_allowance }
+
+fn draw_limited(edit rng: Rng) -> Spinner {
+  var setup = Setup { ..draw_setup(edit rng), rev_limit: 1000 + rng.below(9001) }
+  if rng.below(2) == 0 { setup = with_allowance(edit rng, setup) }
+  draw_spinner(edit rng, setup)
+}
+
+// The shortest steady period that isn't over the limit.
+fn period_at_limit(setup: Setup) -> Int {
+  limit = setup.rev_limit else panic("the setup has a limit")
+  60_000_000.ceil_div(limit * setup.slots)
+}
+
+fn without_limit(crank: Spinner) -> Spinner {
+  Spinner { ..crank, rig: Rig(Setup { ..crank.rig.driver.setup, rev_limit: none }) }
+}
+
+fn charges(crank: Spinner) -> Int { crank.rig.sparks().size + Int(crank.rig.is_charging()) }
+
+// The slots are uneven, so a revolution is often within a few microseconds of the limit.
+test "the limiter follows the revolutions, starts no charge while on, and changes nothing else" (
+  seed: u32,
+) {
+  var rng = random.new(seed)
+  for _ in 0..20 {
+    var crank = draw_limited(edit rng)
+    var free = without_limit(crank)
+    setup = crank.rig.driver.setup
+    spread = [1, period_at_limit(setup) / 25][rng.below(2)]
+    var has_tripped = false
+    for slot in 1..=10 * setup.slots {
+      crank.period = period_at_limit(setup) - spread + rng.below(2 * spread + 1)
+      free.period = crank.period
+      was_limiting = crank.rig.driver.is_limiting()
+      before = charges(crank)
+      crank.spin(1)
+      free.spin(1)
+      expect not was_limiting or charges(crank) == before
+
+      is_over = slot >= 2 * setup.slots and model.is_over_limit(crank, slot)
+      expect crank.rig.driver.is_limiting() == is_over
+      expect crank.rig.driver.rpm() == free.rig.driver.rpm()
+      has_tripped = has_tripped or is_over
+      expect has_tripped or crank.rig.sparks() == free.rig.sparks()
+    }
+
+    expect crank.rig.losses().is_empty() and crank.rig.faults().is_empty()
+    crank.expect_limits_kept()
+    _ = model.expect_sparks_timed(crank)
+  }
+}
+
+test "once an engine is back within its limit, it gets every spark that it has time for" (
+  seed: u32,
+) {
+  var rng = random.new(seed)
+  for _ in 0..20 {
+    var crank = draw_limited(edit rng)
+    setup = crank.rig.driver.setup
+    crank.period = period_at_limit(setup)
+    crank.spin(rng.below(4 * setup.slots))
+    crank.period -= 1 + rng.below(crank.period / 12)
+    crank.spin(3 * setup.slots + rng.below(setup.slots))
+    expect crank.rig.driver.is_limiting()
+
+    crank.period = period_at_limit(setup)
+    crank.spin(5 * setup.slots)
+    model.expect_every_spark(crank)
+    crank.expect_limits_kept()
+  }
+}
+
+// Half of the faults are beside the gap. Some are forgiven, and others cost sync.
+test "an engine that stays over its limit gets no spark, through false pulses and dropped teeth" (
+  seed: u32,
+) {
+  var rng = random.new(seed)
+  for _ in 0..20 {
+    var crank = draw_limited(edit rng)
+    slots = crank.rig.driver.setup.slots
+    crank.period = period_at_limit(crank.rig.driver.setup) - 1 - rng.below(2) * rng.below(20)
+    for turn in 1..12 {
+      place = [rng.below(slots - 2) - slots / 2, rng.below(4) - 2][rng.below(2)]
+      crank.spin(max(turn * slots + place - crank.passed.size, 0))
+      match rng.below(4) {
+        0 => crank.spin(1, is_sensed: false)
+        1 => crank.spin_through([rng.below(crank.period)])
+        else => {}
+      }
+    }
+
+    expect crank.rig.sparks().is_empty() and not crank.rig.is_charging()
+  }
+}
