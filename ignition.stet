@@ -122,6 +122,7 @@ pub type Driver {
 }
   claim @wheel.slots == @setup.slots and @wheel.allowance == @setup.fault_allowance
   claim @setup.fault_allowance == 0 or @setup.slots >= 36
+  claim @wheel.is_timed_from_tooth_zero()
   claim @rotor.coils == @setup.coils and @rotor.top_dead_center == @setup.top_dead_center
   claim if @wheel.is_synced() { @rotor.is_at(@wheel.angle()) }
   claim if @charge is some(charge) and @wheel.is_synced() {
@@ -156,6 +157,12 @@ pub type Driver {
   // These cover both handlers, and any that's added later.
   claim every pub method except [is_synced, rpm, is_limiting] {
     before Board.start_charge(_) { (old self).is_synced() }
+  }
+
+  // With `on_tooth`'s claim on the gaps, this keeps an engine that's over its limit from any new
+  // charge.
+  claim every pub method except [is_synced, rpm, is_limiting] {
+    before Board.start_charge(_) { not (old self).is_over_limit() }
   }
 
   // One coil charges at a time.
@@ -214,10 +221,14 @@ spec fn Driver.may_fire(self, coil: Int) -> Bool {
   if @wheel.is_synced() { @rotor.has_turn(coil) } else { @charge?.coil == coil }
 }
 
+spec fn Driver.is_over_limit(self) -> Bool {
+  @is_synced() and @setup.rev_limit is some(limit) and @wheel.has_outrun(limit)
+}
+
 // Whether the next coil should be charging by this long after the last tooth, and isn't.
 spec fn Driver.should_charge(self, delay: Int) -> Bool {
   @wheel.is_synced()
-    and not @is_limiting()
+    and not @is_over_limit()
     and @charge is none
     and @rotor.lead <= (if @wheel.is_in_doubt() { 90 } else { 150 }) * degree
     and @forecast.should_charge(@rotor.lead, delay, @longest_charge)
@@ -269,6 +280,8 @@ pub fn Driver.rpm(self) -> Int uses nothing { @wheel.rpm() }
 
 // Whether the rev limiter is on, which it never is without sync.
 pub fn Driver.is_limiting(self) -> Bool uses nothing {
+  claim result == @is_over_limit()
+
   limit = @setup.rev_limit else return false
 
   // Dividing to get the rpm would lose a fraction that's over the limit.
@@ -298,6 +311,9 @@ pub fn Driver.on_tooth(edit self, at: Tick, battery_millivolts: u16, load: Load)
   claim max(@wheel.faults_now(), @wheel.faults_before()) <= @setup.fault_allowance
   claim if @is_synced() and Board.log_fault never called { @wheel.has_tallied(old @wheel, none) }
   claim every Board.log_fault(fault) returned _ { @wheel.has_tallied(old @wheel, fault) }
+
+  // The limiter goes by these times.
+  claim @wheel.has_timed_gaps(old @wheel)
 
   // A wrong count puts a real tooth where the missing one would be, and that's never forgiven.
   claim if (old self).is_synced() and (old @wheel).is_missing_tooth(at) { not @is_synced() }

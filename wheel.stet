@@ -277,6 +277,34 @@ pub spec fn Wheel.has_tallied(self, before: Wheel, fault: Fault?) -> Bool {
   }
 }
 
+// Whether its last full revolution, gap to gap, was at more than this many rpm.
+pub spec fn Wheel.has_outrun(self, rpm: Int) -> Bool {
+  rpm * ticks.elapsed(@laps[1].began, @laps[0].began) < 60 * 1_000_000
+}
+
+// Whether a count that's at tooth 0 times its revolution from that tooth.
+pub spec fn Wheel.is_timed_from_tooth_zero(self) -> Bool {
+  if @has_gap() and @count == 0 { @laps[0].began == @last_tooth }
+}
+
+// Whether it has the times of its last two gaps, after one pulse since the wheel was `before`. A
+// gap ends at the pulse that's taken for tooth 0, or if that was dropped, when it was due. A count
+// only has the gap that it started from.
+pub spec fn Wheel.has_timed_gaps(self, before: Wheel) -> Bool {
+  opaque
+  has_passed_gap = @count < before.count
+  latest = if @count == 0 {
+    @last_tooth
+  } else if has_passed_gap {
+    ticks.later(before.last_tooth, 2 * before.period)
+  } else {
+    before.laps[0].began
+  }
+
+  previous = if has_passed_gap { before.laps[0].began } else { before.laps[1].began }
+  (not @has_gap() or @laps[0].began == latest) and (not @is_synced() or @laps[1].began == previous)
+}
+
 // How far the count has turned since the wheel was `before`.
 pub spec fn Wheel.angle_since(self, before: Wheel) -> Int {
   @angle() - before.angle() + if @angle() < before.angle() { revolution } else { 0 }
@@ -399,6 +427,10 @@ pub fn Wheel.on_pulse(edit self, at: Tick) -> Outcome {
 
   claim if @is_synced() {
     @has_tallied(old self, if result is :forgiven(fault) { fault } else { none })
+  }
+
+  claim if (old self).is_timed_from_tooth_zero() {
+    @is_timed_from_tooth_zero() and @has_timed_gaps(old self)
   }
 
   claim if (old self).is_missing_tooth(at) { not @is_synced() }
