@@ -69,6 +69,7 @@ The guarantees below depend on the board doing its part:
 | `charge_limit` | The most microseconds that a coil may charge for | 9,000 |
 | `timer_latency` | The most microseconds that a timer's interrupt may be late | 100 |
 | `fault_allowance` | How many false pulses and dropped teeth may be forgiven in a revolution, from 0 to 4 | 0 |
+| `rev_limit` | The rpm above which the sparks are cut, from 1,000 to 10,000, or `none` | `none` |
 
 `Driver(setup)` fails if a dwell and the latency together are over the limit, or if there's a fault allowance on a wheel of under 36 slots.
 
@@ -81,6 +82,14 @@ The guarantees below depend on the board doing its part:
 **One sensor can't tell which way the crank is turning.** A crank that rocks back off compression may keep sync, and get a spark as it turns backward. In a simulation that let it, a twin with a 36-1 wheel got one in 12 of 300 abandoned starts, at up to 125 degrees before top dead center.
 
 **Keep the sensor's wire away from the plug leads.** Unless it's forgiven, one false pulse costs sync and a revolution or two of sparks. At a steady speed with the stock tables, it never brings a spark more than three slots ahead of the table's angle, which is 30 degrees on a 36-1 wheel. An uneven speed can make that worse: on a scripted V8 whose speed swung 10% either way, it was five slots. Several false pulses together can't always be told from teeth, so they can fire a coil earlier than that. They can even fire it twice in one revolution, if there are as many in it as a quarter of the wheel's slots (9 on a 36-1, and 3 on a 12-1), or fewer if the crank slows just as they come (4 and 2, if it drops to half its speed).
+
+## Holding the engine back
+With a `rev_limit`, the driver times each full revolution, gap to gap, so one lurch can't trip it. When a gap ends a revolution that was faster than the limit, by any fraction of an rpm, the limiter comes on and the sparks stop. When a gap ends one that wasn't, they come back. The count that gains sync is a revolution too, and without sync the limiter is off. Nothing is logged for it, so to light a lamp, ask `is_limiting()` of the `Driver` or the `Engine`.
+
+- **A cut lasts for whole revolutions, so the engine overshoots a little.** Set the limit below what the engine can stand. At full load, the simulated four stays within 200 rpm of a limit of 2,000. A lower limit is overshot by more, since a revolution takes longer.
+- **The fuel isn't cut,** so it goes into the exhaust unburned while the limiter is on.
+- **A coil that's already charging still fires,** at its usual time. So one spark can come after the limiter does.
+- **The limiter knows the speed only by the teeth.** A forgiven tooth counts as though it had come on time. Just under the limit, a false pulse that passes for the end of the gap can turn the limiter on until the next teeth show it up.
 
 ## Getting home with a fault
 With a `fault_allowance`, a running engine keeps its sync through a few false pulses and dropped teeth in each revolution. With the stock tables and latency, on 14 volts, at a steady 500 to 4,000 rpm, one of them costs no spark and moves none by more than two slots. A sound wheel whose period changes by at most a tenth from tooth to tooth gets just the same sparks as it does with no allowance. NOTES.md has the exact rules, such as how near its time a tooth must come.
@@ -126,11 +135,11 @@ A stretch without sync begins with the driver's first pulse, the first after a s
 | A weak battery | Fewer than two gaps, or too few teeth if the crank slows enough to pass for a gap. It's worse with a coarse wheel |
 
 ## What's proved
-These hold for any timestamps, any allowance and any order of calls. The proofs stop at the Board, and know the crank only by its teeth. So an angle here is the one that the teeth have counted, carried on at the speed of the last interval.
+These hold for any timestamps, any allowance, any rev limit and any order of calls. The proofs stop at the Board, and know the crank only by its teeth. So an angle here is the one that the teeth have counted, carried on at the speed of the last interval.
 - **No coil begins charging without sync,** and sync means that the latest gap came exactly a wheel's worth of teeth after the one before it. A forgiven tooth is counted in that, and a forgiven pulse isn't, but nothing is forgiven until there's sync. Without a count under way, the first interval that looks like the gap starts one.
 - **Each coil fires at most once per revolution, as the teeth count it.** Only a charging coil is fired, and a spark uses up its turn. It gets another only when the teeth pass its place on the wheel, or at the end of a full count. A count is abandoned if a coil is still charging a third of the way through it, and otherwise good teeth always complete it.
 - **No coil is left charging beyond its limit.** As a charge starts, a timer is set for the limit less the latency. It isn't revised while that charge lasts, and `on_timer` fires the coil once that time has come.
-- **One coil charges at a time, and starts as soon as its spark is a dwell away.** It waits only for a tooth within 150 degrees of top dead center (90 if the count is in doubt), for the coil before it, for a tooth that's overdue or should have come first, or so that its limit won't force a spark ahead of the trusted pace. The charge timer is set to expire by that moment, and `on_timer` starts the charge then.
+- **One coil charges at a time, and starts as soon as its spark is a dwell away.** It waits only for the limiter to go off, for a tooth within 150 degrees of top dead center (90 if the count is in doubt), for the coil before it, for a tooth that's overdue or should have come first, or so that its limit won't force a spark ahead of the trusted pace. The charge timer is set to expire by that moment, and `on_timer` starts the charge then.
 - **No charge starts while its spark is a dwell or more beyond the next tooth.** So a crank that slows against compression isn't charged for a spark that it's known to be far short of.
 - **A charge starts only if it can have half its dwell by 20 degrees after top dead center,** and from one synced tooth to the next a coil is skipped for no other reason. Every charge gets that much, unless a tooth finds it still going at 20 degrees after, and fires it there.
 - **A spark is planned for the table's angle,** to the microsecond. It's put off only for half the dwell, by a slot if a tooth should come first, or so that it's **no more than two slots ahead of the trusted pace.** Only the charge limit, or that tooth at 20 degrees, brings it sooner. A loss of sync leaves the plan as it was.
@@ -140,6 +149,8 @@ These hold for any timestamps, any allowance and any order of calls. The proofs 
 - **Every forgiven fault is reported once,** and nothing else is. A pulse that keeps sync is either the next tooth, at its expected time, or is reported. The report has the pulse's time, and its kind and tooth agree with what was counted.
 - **No revolution has more faults than the allowance,** which only the gap or a gain of sync renews. None is forgiven without sync, or unless the last period and the recorded time of the last revolution show 400 rpm.
 - **A pulse where the missing tooth would be always loses sync.**
+- **The limiter is on just when there's sync and the last revolution was faster than the limit,** with no rounding. That revolution is timed between the last two gaps that were counted, even the one that began the count. A gap ends at the pulse that's taken for tooth 0, or if that was dropped, when it was due.
+- **No coil begins charging while the limiter is on.** The rules above on sync, reports and a coil that's already charging hold whether it's on or off.
 - **The handlers can't panic, loop forever or allocate,** apart from what your Board does.
 
 ## What's only tested
@@ -147,10 +158,10 @@ The proofs leave these out:
 - Working out the rpm, and interpolation, which is compared with a plain version in floating point.
 - Which tooth gives the trusted pace, when none is needed, and when the count is in doubt.
 - That the first turn after sync goes to the nearest coil.
-- Which pulses are forgiven and as what kind, which of two close pulses is the tooth, the period after that or after a dropped tooth, timing the last revolution, and how long a tooth has to keep to the narrow limits after a fault.
+- Which pulses are forgiven and as what kind, which of two close pulses is the tooth, the period after that or after a dropped tooth, and how long a tooth has to keep to the narrow limits after a fault.
 - The reason that's logged for a loss, and the sentences that a loss, a failure and a fault print as.
 
-These are judged by the crank's true time and angle. The rig's timers are always as late as `timer_latency` allows, which retards its sparks. A trial has no allowance unless it says so.
+These are judged by the crank's true time and angle. The rig's timers are always as late as `timer_latency` allows, which retards its sparks. A trial has no allowance or rev limit unless it says so.
 - **Steady speeds.** Every charge and spark agrees with a plain model, on every wheel from 60 to 7,000 rpm, with drawn batteries, tables and limits. With the stock tables and 12, 18, 36 or 60 slots, no spark is missed up to 4,000 rpm, or up to 6,500 on 12 volts or more. The speeds at which a V8 starts to miss are tried from either side.
 - **Starts.** With a 36-1 or 60-1 wheel and its gap mounted as above, cranking sparks are within a degree on a weak battery. On about the weakest that starts the engine, they can be two degrees late.
 - **One fault.** With the stock tables, on 14 volts and up to 4,000 rpm, a dropped tooth makes no spark early or over a slot late, and a lurch of up to a quarter costs none and moves none by over half a slot. After a fault that costs sync, the sparks return at the end of the next full count.
@@ -160,6 +171,8 @@ These are judged by the crank's true time and angle. The rig's timers are always
 - **One forgiven fault** costs no sync and no spark, and moves none by over two slots, on wheels of 36 to 120 slots with one to four coils, in the conditions given above.
 - **A sound wheel whose period changes by up to a tenth** at every slot gets the same charges and sparks with an allowance, and has nothing forgiven.
 - **A wrong count is lost within a revolution** once the wheel turns steadily, after drawn runs of slips, lurches, false pulses and dropped teeth, with an allowance.
+- **A rev limit,** on every wheel with drawn tables and allowances, from 1,000 to 10,000 rpm. A sound wheel gets just the charges and sparks that it would with no limit until a revolution is too fast, and the same reading of its speed throughout. Once it's back within the limit, it gets every spark that it has time for. One that's steadily over the limit gets none, even through false pulses and dropped teeth.
+- **Repeated faults with a rev limit** overcharge no coil and fire none twice in a revolution. Sync and the reports are as they are with no limit, unless a coil that's charging at a loss abandons the next count. One forgiven fault beside the gap costs no spark just under the limit, in the conditions given above.
 - **A board that takes back a waiting interrupt** is tried only at the charge limit. The other trials use the rig's, which doesn't.
 - **Wraparound.** The whole driver does the same thing wherever the clock wraps, at any allowance.
 
