@@ -135,33 +135,52 @@ A stretch without sync begins with the driver's first pulse, the first after a s
 | A weak battery | Fewer than two gaps, or too few teeth if the crank slows enough to pass for a gap. It's worse with a coarse wheel |
 
 ## What's proved
-These hold for any timestamps, any allowance, any rev limit and any order of calls. The proofs stop at the Board, and know the crank only by its teeth. So an angle here is the one that the teeth have counted, carried on at the speed of the last interval.
-- **No coil begins charging without sync,** and sync means that the latest gap came exactly a wheel's worth of teeth after the one before it. A forgiven tooth is counted in that, and a forgiven pulse isn't, but nothing is forgiven until there's sync. Without a count under way, the first interval that looks like the gap starts one.
-- **Each coil fires at most once per revolution, as the teeth count it.** Only a charging coil is fired, and a spark uses up its turn. It gets another only when the teeth pass its place on the wheel, or at the end of a full count. A count is abandoned if a coil is still charging a third of the way through it, and otherwise good teeth always complete it.
-- **No coil is left charging beyond its limit.** As a charge starts, a timer is set for the limit less the latency. It isn't revised while that charge lasts, and `on_timer` fires the coil once that time has come.
-- **One coil charges at a time, and starts as soon as its spark is a dwell away.** It waits only for the limiter to go off, for a tooth within 150 degrees of top dead center (90 if the count is in doubt), for the coil before it, for a tooth that's overdue or should have come first, or so that its limit won't force a spark ahead of the trusted pace. The charge timer is set to expire by that moment, and `on_timer` starts the charge then.
-- **No charge starts while its spark is a dwell or more beyond the next tooth.** So a crank that slows against compression isn't charged for a spark that it's known to be far short of.
-- **A charge starts only if it can have half its dwell by 20 degrees after top dead center,** and from one synced tooth to the next a coil is skipped for no other reason. Every charge gets that much, unless a tooth finds it still going at 20 degrees after, and fires it there.
-- **A spark is planned for the table's angle,** to the microsecond. It's put off only for half the dwell, by a slot if a tooth should come first, or so that it's **no more than two slots ahead of the trusted pace.** Only the charge limit, or that tooth at 20 degrees, brings it sooner. A loss of sync leaves the plan as it was.
-- **Wraparound doesn't change an interval** of up to 71 minutes. So that a longer one can't be mistaken, a timer is always set while a tooth is remembered, and `on_timer` forgets a tooth that's half a second old.
-- **Each loss of sync is logged once,** and nothing else is.
-- **A stretch without sync is reported once, at the pulse that makes four times `slots`,** and nothing else is reported in that way. The report has that pulse's time, the teeth that the setup calls for, and the teeth between the stretch's last two gaps, or none if it had fewer than two.
-- **Every forgiven fault is reported once,** and nothing else is. A pulse that keeps sync is either the next tooth, at its expected time, or is reported. The report has the pulse's time, and its kind and tooth agree with what was counted.
-- **No revolution has more faults than the allowance,** which only the gap or a gain of sync renews. None is forgiven without sync, or unless the last period and the recorded time of the last revolution show 400 rpm.
+These hold for any timestamps, any allowance, any rev limit and any order of calls. They share two limits:
+- The proofs stop at the Board, which has to do its part as above.
+- They know the crank only by its pulses. A gap here is any interval that looks like one, and an angle is the one that the teeth have counted, carried on at the speed of the last interval. **That the count matches the real crank isn't proved.** Noise can put it wrong, and with a chipped tooth and an allowance it can stay wrong (REVIEWS.md).
+
+A coil's *turn* is its one chance to fire in a revolution. A recent tooth may have been a false pulse, so the driver also keeps the speed at an earlier one, which is the *trusted pace*. The count is *in doubt* for a revolution after a very short interval or a dropped tooth.
+
+**Sync**
+- **No coil begins charging without sync.** Sync means that the latest gap came exactly a wheel's worth of teeth after the one before it. A dropped tooth that's forgiven is counted, and a false pulse that's forgiven isn't.
+- **Good teeth gain sync, and keep it.** While the driver is searching, the first gap starts a count. Good teeth complete it, unless a coil is still charging a third of the way through it.
 - **A pulse where the missing tooth would be always loses sync.**
-- **The limiter is on just when there's sync and the last revolution was faster than the limit,** with no rounding. That revolution is timed between the last two gaps that were counted, even the one that began the count. A gap ends at the pulse that's taken for tooth 0, or if that was dropped, when it was due.
-- **No coil begins charging while the limiter is on.** The rules above on sync, reports and a coil that's already charging hold whether it's on or off.
-- **The handlers can't panic, loop forever or allocate,** apart from what your Board does.
+- **Wraparound doesn't change an interval** of up to 71 minutes. So that a longer one can't be mistaken, a timer is always set while a tooth is remembered, and `on_timer` forgets a tooth that's half a second old.
+
+**Charges and sparks**
+- **Each coil fires at most once per revolution, as the teeth count it.** Only a charging coil is fired, and a spark uses up its turn. It gets another only when the teeth pass its place on the wheel, or at the end of a full count.
+- **No coil is left charging beyond its limit.** As a charge starts, a timer is set for the limit less the latency. It isn't revised while that charge lasts, and `on_timer` fires the coil once that time has come.
+- **One coil charges at a time, and starts as soon as its spark is a dwell away.** The charge timer is set to expire by that moment, and `on_timer` starts the charge then. It waits only:
+  - for the limiter to go off, or for the coil before it
+  - for a tooth within 150 degrees of top dead center, or 90 if the count is in doubt
+  - for a tooth that's overdue, or that should come before the charge
+  - until the charge limit wouldn't force its spark more than two slots ahead of the trusted pace
+- **No charge starts while its spark is a dwell or more beyond the next tooth.** So a crank that slows against compression isn't charged for a spark that it's known to be far short of.
+- **A charge starts only if it can have half its dwell by 20 degrees after top dead center.** It then gets that much, unless a tooth finds it still going at 20 degrees after, and fires it there.
+- **While sync lasts, a coil is skipped only when it's too late for half its dwell.** Any of the waits above can make it too late, which is how the limiter cuts a spark. So it isn't proved that an engine gets every spark.
+- **A spark is planned for the table's angle,** to the microsecond. It's put off only to get half the dwell, by a slot if a tooth should come first, or so that it's **no more than two slots ahead of the trusted pace.** Only the charge limit, or that tooth at 20 degrees, brings it sooner. A loss of sync leaves the plan as it was.
+
+**Reports**
+- **Each loss of sync is logged once,** and nothing else is logged as a loss.
+- **A stretch without sync is reported once, at the pulse that makes four times `slots`,** and nothing else is reported in that way. The report has that pulse's time, the teeth that the setup calls for, and the teeth between the stretch's last two gaps, or none if it had fewer than two.
+- **Every forgiven fault is reported once,** and nothing else is reported as a fault. A pulse that keeps sync is either near the next tooth's expected time, or is reported. The report has the pulse's time, and its kind and tooth agree with what was counted.
+- **No more faults are forgiven in a revolution than the allowance,** which only the gap or a gain of sync renews. Forgiving needs sync, and the last period and the last revolution both have to show 400 rpm or more.
+
+**The rev limiter**
+- **It's on just when there's sync and the last revolution was timed as faster than the limit,** with no rounding of the rpm. The time runs from gap to gap, and the count that gains sync is timed too. A gap ends at the pulse that's taken for tooth 0. If that tooth was dropped, the end is a guess: two periods after the tooth before it. Close to the limit, that guess can turn the limiter on or off wrongly (REVIEWS.md).
+- **No coil begins charging while it's on.** The other rules here hold whether it's on or off.
+
+Last, **the handlers can't panic, loop forever or allocate,** apart from what your Board does.
 
 ## What's only tested
 The proofs leave these out:
-- Working out the rpm, and interpolation, which is compared with a plain version in floating point.
+- Working out the rpm, and looking up the advance and the dwell in their tables. The lookup is compared with a plain version in floating point.
 - Which tooth gives the trusted pace, when none is needed, and when the count is in doubt.
 - That the first turn after sync goes to the nearest coil.
 - Which pulses are forgiven and as what kind, which of two close pulses is the tooth, the period after that or after a dropped tooth, and how long a tooth has to keep to the narrow limits after a fault.
-- The reason that's logged for a loss, and the sentences that a loss, a failure and a fault print as.
+- The time, tooth and reason that are logged for a loss, and the sentences that a loss, a failure and a fault print as.
 
-These are judged by the crank's true time and angle. The rig's timers are always as late as `timer_latency` allows, which retards its sparks. A trial has no allowance or rev limit unless it says so.
+These are judged by the crank's true time and angle. The rig's timers are always as late as `timer_latency` allows, which retards its sparks. A trial has no allowance or rev limit unless it says so. A scripted wheel's slots each take a whole number of microseconds.
 - **Steady speeds.** Every charge and spark agrees with a plain model, on every wheel from 60 to 7,000 rpm, with drawn batteries, tables and limits. With the stock tables and 12, 18, 36 or 60 slots, no spark is missed up to 4,000 rpm, or up to 6,500 on 12 volts or more. The speeds at which a V8 starts to miss are tried from either side.
 - **Starts.** With a 36-1 or 60-1 wheel and its gap mounted as above, cranking sparks are within a degree on a weak battery. On about the weakest that starts the engine, they can be two degrees late.
 - **One fault.** With the stock tables, on 14 volts and up to 4,000 rpm, a dropped tooth makes no spark early or over a slot late, and a lurch of up to a quarter costs none and moves none by over half a slot. After a fault that costs sync, the sparks return at the end of the next full count.
@@ -170,7 +189,7 @@ These are judged by the crank's true time and angle. The rig's timers are always
 - **Repeated faults,** which are dropped teeth, lurches, stalls and bursts of false pulses, on every wheel with drawn tables, limits and allowances. No coil is overcharged, whatever the noise, and none fires twice in a revolution within the limits on noise above. Each spark is timed as the last good tooth foretold, but isn't judged if a fault has hidden the gap, or has added or dropped a tooth or been forgiven since just before it.
 - **One forgiven fault** costs no sync and no spark, and moves none by over two slots, on wheels of 36 to 120 slots with one to four coils, in the conditions given above.
 - **A sound wheel whose period changes by up to a tenth** at every slot gets the same charges and sparks with an allowance, and has nothing forgiven.
-- **A wrong count is lost within a revolution** once the wheel turns steadily, after drawn runs of slips, lurches, false pulses and dropped teeth, with an allowance.
+- **A wrong count is lost within a revolution** once a sound wheel turns steadily, after drawn runs of slips, lurches, false pulses and dropped teeth, with an allowance.
 - **A rev limit,** on every wheel with drawn tables and allowances, from 1,000 to 10,000 rpm. A sound wheel gets just the charges and sparks that it would with no limit until a revolution is too fast, and the same reading of its speed throughout. Once it's back within the limit, it gets every spark that it has time for. One that's steadily over the limit gets none, even through false pulses and dropped teeth.
 - **Repeated faults with a rev limit** overcharge no coil and fire none twice in a revolution. Sync and the reports are as they are with no limit, unless a coil that's charging at a loss abandons the next count. One forgiven fault beside the gap costs no spark just under the limit, in the conditions given above.
 - **A board that takes back a waiting interrupt** is tried only at the charge limit. The other trials use the rig's, which doesn't.
