@@ -3,8 +3,12 @@
 // at time
 // 0.
 
-import ./ignition { Allowance, Setup, degree }
+import random
+
+import ./ignition { Allowance, Setup, Tick, degree }
 import ./rig { Rig }
+import ./spinner { draw_stock_setup, with_allowance }
+import ./wheel { Wheel }
 
 const four = Setup { slots: 36, coils: 2, top_dead_center: 90 * degree }
 
@@ -47,4 +51,82 @@ test "nor does a stumble" {
 test "any one tooth may chip once sync has held for two revolutions" {
   rig = play(chipped(each(0..35), turns: 20), fault_allowance: 1)
   expect rig.sparks().size == 36 and rig.losses().is_empty()
+}
+
+// A chipped wheel, and the slot that it has really got to.
+data Chipped {
+  wheel: Wheel,
+  chip: Int,
+  chipped_from: Int,
+  period: Int,
+  slot: Int = 0,
+  now: Int = 0,
+}
+
+fn Chipped.spin(edit self, slots: Int, is_sensed: Bool = true) {
+  for _ in 0..slots {
+    @slot += 1
+    @now += @period
+    tooth = @slot % @wheel.slots
+    is_hole = tooth == @wheel.slots - 1 or (tooth == @chip and @slot >= @chipped_from)
+    if is_sensed and not is_hole { @pulse_after(0) }
+  }
+}
+
+fn Chipped.pulse_after(edit self, delay: Int) { _ = @wheel.on_pulse(Tick(@now + delay)) }
+
+// The tooth is chipped from the start, or from the fifth turn. Then the wheel slips on its hub, or
+// else has up to four faults in two revolutions, while false pulses may hide the gap. That stops
+// short of the noise that README.md gives as the limit. Half of the chips are near the gap, where a
+// few faults can make one pass for the other.
+test "once a chipped wheel turns steadily, within a revolution its count is right or lost" (
+  seed: u32,
+) {
+  var rng = random.new(seed)
+  for _ in 0..300 {
+    setup = with_allowance(edit rng, draw_stock_setup(edit rng))
+    slots = setup.slots
+    var crank = Chipped {
+      wheel: Wheel(slots, setup.fault_allowance),
+      chip: [rng.below(slots - 1), (rng.below(6) - 3).floor_mod(slots - 1)][rng.below(2)],
+      chipped_from: [0, 4, 4, 4][rng.below(4)] * slots,
+      period: 60_000_000 / ((400 + rng.below([150, 6000][rng.below(2)])) * slots),
+    }
+
+    crank.spin(5 * slots + rng.below(slots))
+    slips = rng.below(4) == 0
+    if slips { crank.slot += rng.below(slots / 2) - slots / 4 }
+    rough = List.filled_by(if slips { 0 } else { rng.below(5) }, _ => rng.below(2 * slots))
+    var hidden_gaps = if slips {
+      0
+    } else {
+      rng.below(if rough.is_empty() { 3 } else { 2 })
+    }
+
+    is_quiet = not slips and rough.is_empty() and hidden_gaps == 0
+    for step in 0..2 * slots {
+      fault = if rough.has(step) { 1 + rng.below(5) } else { 0 }
+      match fault {
+        1 => crank.period = crank.period * (50 + rng.below(110)) / 100
+        2 => crank.pulse_after(rng.below(crank.period + 1))
+        3 => crank.now += rng.below(2 * crank.period + 1)
+        4 => crank.now += crank.period
+        else => {}
+      }
+
+      crank.spin(1, is_sensed: fault != 5)
+      if hidden_gaps > 0 and crank.slot % slots == slots - 1 {
+        crank.pulse_after(0)
+        hidden_gaps -= 1
+      }
+    }
+
+    // The revolution runs from the first tooth after the faults, and this one ends at a tooth.
+    crank.spin(slots + 3)
+    while crank.wheel.last_tooth != Tick(crank.now) and crank.wheel.is_synced() { crank.spin(1) }
+    expect not crank.wheel.is_synced() or crank.wheel.count == crank.slot % slots
+
+    // Never keeping sync would be one way to keep no wrong count.
+    if is_quiet { expect crank.wheel.is_synced() == (crank.chipped_from > 0) }
+  }
 }
