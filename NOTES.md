@@ -15,7 +15,7 @@ Each holds at any fault allowance and any rev limit.
 8. At a steady speed with the stock tables, one false pulse never brings a spark more than three slots ahead of the table's angle. A missed spark is better than an early one, but rules 2 and 3 come first.
 9. Once four times `slots` pulses in a row have come with no sync and no stall, that has been reported as a failure to sync, exactly once. Nothing else is reported in this way.
 10. A sound wheel at a steady speed is never reported, even with one false pulse or one dropped tooth.
-11. Forgiving never hides a wrong count. Once a sound wheel turns steadily again, within a revolution the count is right or sync is lost.
+11. Forgiving never hides a wrong count. Once a sound wheel turns steadily again, within a revolution the count is right or sync is lost. So it is with a chipped tooth, short of the noise that README.md gives as the limit.
 12. Every forgiven fault is reported exactly once, and no revolution has more than the allowance.
 13. An engine that never turns a revolution faster than its limit, as its teeth show it, gets exactly the charges and sparks that it would with no limit.
 14. An engine that stays over its limit doesn't go on getting sparks.
@@ -43,12 +43,13 @@ Each holds at any fault allowance and any rev limit.
 - A pulse that fits the next tooth is that tooth. One that fits the tooth after it shows a dropped tooth, which is counted as though it had come on time. A pulse that's too late for both loses sync, and any other is false.
 - A false pulse isn't counted, and doesn't put off a stall. Of two pulses that both fit a tooth, the one that's nearer to its expected time is the tooth, or the first in a tie. The report has the second one's time, and the number of the tooth that the false one followed.
 - A pulse where the missing tooth would be loses sync. That's from 0.5 up to 1.5 periods into the gap, even if the tooth before the gap was dropped.
-- Two dropped teeth in a row, or with only one tooth between them, lose sync. So does one fault more than the allowance, whose reason is too many faults.
+- A dropped tooth is forgiven only if it was due two revolutions or more after sync was gained, and after any other tooth was dropped. Otherwise it loses sync, as it would with no allowance.
+- One fault more than the allowance loses sync, and the reason is too many faults.
 - The allowance is renewed on gaining sync, and as the gap is passed. A dropped tooth beside the gap, or a false pulse inside it, counts against the revolution that's ending.
 - A crank that stumbles to half its speed looks like a dropped tooth, and would put the count ahead. So for a revolution after a dropped tooth, a charge starts only after a tooth that's within 90 degrees of top dead center.
 - For a revolution after any forgiven fault, a tooth has to come as near its time as above even if the crank slows to under 400 rpm, or sync is lost. Rules 2 and 11 come first.
 - No dropped tooth is forgiven for a revolution after an interval of three quarters of the last period or less was counted. The period may then be a false pulse's, and rules 2 and 8 come first.
-- With the stock tables, on 14 volts, at a steady speed from 500 to 4,000 rpm, one dropped tooth or one false pulse costs no sync and no spark, and moves no spark by more than two slots, unless the pulse is where the missing tooth would be.
+- With the stock tables, on 14 volts, at a steady speed from 500 to 4,000 rpm, and after two clean revolutions with sync, one dropped tooth or one false pulse costs no sync and no spark, and moves no spark by more than two slots, unless the pulse is where the missing tooth would be.
 - A sound wheel whose period changes by at most a tenth from tooth to tooth gets the same charges and sparks at any allowance, with nothing forgiven.
 
 ## The rev limiter

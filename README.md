@@ -92,7 +92,7 @@ With a `rev_limit`, the driver times each full revolution, gap to gap, so one lu
 - **The limiter knows the speed only by the teeth.** A forgiven tooth counts as though it had come on time. Just under the limit, a false pulse that passes for the end of the gap can turn the limiter on until the next teeth show it up.
 
 ## Getting home with a fault
-With a `fault_allowance`, a running engine keeps its sync through a few false pulses and dropped teeth in each revolution. With the stock tables and latency, on 14 volts, at a steady 500 to 4,000 rpm, one of them costs no spark and moves none by more than two slots. A sound wheel whose period changes by at most a tenth from tooth to tooth gets just the same sparks as it does with no allowance. NOTES.md has the exact rules, such as how near its time a tooth must come.
+With a `fault_allowance`, a running engine keeps its sync through a few false pulses and one dropped tooth in each revolution. With the stock tables and latency, on 14 volts, at a steady 500 to 4,000 rpm, and once sync has held for two clean revolutions, one of them costs no spark and moves none by more than two slots. A sound wheel whose period changes by at most a tenth from tooth to tooth gets just the same sparks as it does with no allowance. NOTES.md has the exact rules, such as how near its time a tooth must come.
 
 **Choose the least that covers the faults that you expect,** since each one that's forgiven is a guess. A chipped tooth takes 1, and so does an occasional bounce. Leaky leads take one for each coil, so 3 on a six, and a six with both needs 4. One fault more than the allowance loses sync, and the loss says that there were too many.
 
@@ -106,15 +106,20 @@ Teeth are numbered from 0, which is the first after the gap. The time is that of
 | The reports | Look for |
 |-|-|
 | The same tooth is dropped in every revolution | A chipped or bent tooth |
-| Different teeth are dropped | A loose sensor, or one that's too far from the wheel |
+| Different teeth are dropped, or sync is lost for early gaps | A loose sensor, or one that's too far from the wheel |
 | False pulses follow a tooth for each coil, and move with the advance | Leaky plug leads, or the sensor's wire beside them |
 | False pulses follow the same tooth at any speed | A burr or a chip of metal there |
 | One tooth is dropped, and sync is lost within a revolution | A wheel that slips on its hub. That "tooth" was the real gap |
 
 Forgiving has limits:
 - **None of it helps an engine to start.** Gaining sync takes a clean count, and nothing is forgiven under 400 rpm. So with a chipped tooth, an engine that stalls, idles under 400 rpm or loses sync won't fire again until the wheel is mended. Don't switch it off on the way home.
-- **Some faults still lose sync:** a pulse where the missing tooth would be, and two dropped teeth in a row or with only one tooth between them. So may a false pulse that comes just when a dropped tooth should have.
+- **Only one tooth may be dropped,** since a second hole may be the real gap. A dropped tooth loses sync if it's within two revolutions of gaining sync, or of a different dropped tooth. So a second chip, or a stumble that passes for one, stops an engine with a chipped tooth.
+- **Some other faults lose sync too.** A pulse where the missing tooth would be always does. So may a false pulse that comes just when a dropped tooth should have, or just before the tooth after it.
 - **A wrong count can last for a revolution,** and the sparks are out by as much until then.
+- **With a chipped tooth, some noise can still put the count wrong for good.** It has to give the very pulses of a wheel with a different tooth chipped, and the reports then name that tooth. It takes one of these:
+  - false pulses that fill the gap in three revolutions running, or in two just after a stumble or another fault has moved the count, or in one just after the wheel has slipped on its hub
+  - a fault that moves the count just as the tooth first chips, and doesn't show as a different dropped tooth. A stumble in the gap, and then a chipped last tooth, looks just like a chipped tooth 0
+  - a slip of half a turn, with the chip opposite the gap
 - **A dropped tooth shortens the dwell at high speed.** For the next revolution, a charge starts only within 90 degrees of top dead center.
 - **The crank has to turn more evenly than with no allowance.** From 400 rpm, a period that changes by more than about 15% from one tooth to the next is taken for a fault, and usually costs sync.
 - **A crank that stumbles to half its speed for one slot passes for a dropped tooth,** and puts the count a slot ahead. Each such stumble since the count was last right counts as one of the false pulses that could fire a coil twice, above.
@@ -137,7 +142,7 @@ A stretch without sync begins with the driver's first pulse, the first after a s
 ## What's proved
 These hold for any timestamps, any allowance, any rev limit and any order of calls. They share two limits:
 - The proofs stop at the Board, which has to do its part as above.
-- They know the crank only by its pulses. A gap here is any interval that looks like one, and an angle is the one that the teeth have counted, carried on at the speed of the last interval. **That the count matches the real crank isn't proved.** Noise can put it wrong, and with a chipped tooth and an allowance it can stay wrong (REVIEWS.md).
+- They know the crank only by its pulses. A gap here is any interval that looks like one, and an angle is the one that the teeth have counted, carried on at the speed of the last interval. **That the count matches the real crank isn't proved.** Noise can put it wrong, and with a chipped tooth and an allowance it can stay wrong, as above.
 
 A coil's *turn* is its one chance to fire in a revolution. A recent tooth may have been a false pulse, so the driver also keeps the speed at an earlier one, which is the *trusted pace*. The count is *in doubt* for a revolution after a very short interval or a dropped tooth.
 
@@ -189,7 +194,7 @@ These are judged by the crank's true time and angle. The rig's timers are always
 - **Repeated faults,** which are dropped teeth, lurches, stalls and bursts of false pulses, on every wheel with drawn tables, limits and allowances. No coil is overcharged, whatever the noise, and none fires twice in a revolution within the limits on noise above. Each spark is timed as the last good tooth foretold, but isn't judged if a fault has hidden the gap, or has added or dropped a tooth or been forgiven since just before it.
 - **One forgiven fault** costs no sync and no spark, and moves none by over two slots, on wheels of 36 to 120 slots with one to four coils, in the conditions given above.
 - **A sound wheel whose period changes by up to a tenth** at every slot gets the same charges and sparks with an allowance, and has nothing forgiven.
-- **A wrong count is lost within a revolution** once a sound wheel turns steadily, after drawn runs of slips, lurches, false pulses and dropped teeth, with an allowance.
+- **A wrong count is lost within a revolution** once a sound wheel turns steadily, after drawn runs of slips, lurches, false pulses and dropped teeth, with an allowance. With any one tooth chipped, that's tried after a slip of up to a quarter turn, after two filled gaps, and after up to four other faults and one filled gap.
 - **A rev limit,** on every wheel with drawn tables and allowances, from 1,000 to 10,000 rpm. A sound wheel gets just the charges and sparks that it would with no limit until a revolution is too fast, and the same reading of its speed throughout. Once it's back within the limit, it gets every spark that it has time for. One that's steadily over the limit gets none, even through false pulses and dropped teeth.
 - **Repeated faults with a rev limit** overcharge no coil and fire none twice in a revolution. Sync and the reports are as they are with no limit, unless a coil that's charging at a loss abandons the next count. One forgiven fault beside the gap costs no spark just under the limit, in the conditions given above.
 - **A board that takes back a waiting interrupt** is tried only at the charge limit. The other trials use the rig's, which doesn't.

@@ -6,9 +6,9 @@ import ./ignition { FaultKind, Setup, degree }
 import ./rig { Rig }
 import ./spinner { Spinner, draw_setup, draw_spinner, draw_stock_setup, with_allowance }
 
-// Spins a crank on to the end of its sixth turn.
+// Spins a crank on to the end of its seventh turn.
 fn finish(take crank: Spinner) -> Rig {
-  crank.spin(6 * crank.rig.driver.setup.slots + 1 - crank.passed.size)
+  crank.spin(7 * crank.rig.driver.setup.slots + 1 - crank.passed.size)
   crank.rig
 }
 
@@ -53,7 +53,7 @@ test "one fault costs no sync and no spark, and moves none by over two slots" (s
     rpm = [500, 4000, 500 + rng.below(3501), 500 + rng.below(3501)][rng.below(4)]
     period = 60_000_000 / (rpm * setup.slots)
     var crank = Spinner { rig: Rig(setup), period, load: rng.below(101) }
-    crank.spin(3 * setup.slots + slot)
+    crank.spin(4 * setup.slots + slot)
     expect_each_harmless(crank, [rng.below(period), period * (70 + rng.below(20)) / 100])
   }
 }
@@ -66,7 +66,7 @@ test "nor does one beside the gap, when the engine is just within its rev limit"
     period = 60_000_000.ceil_div((1010 + rng.below(2991)) * setup.slots)
     setup.rev_limit = 60_000_000.ceil_div(period * setup.slots)
     var crank = Spinner { rig: Rig(setup), period, load: rng.below(101) }
-    crank.spin(4 * setup.slots - 1 - rng.below(2) * rng.below(3))
+    crank.spin(5 * setup.slots - 1 - rng.below(2) * rng.below(3))
     expect_each_harmless(crank, [rng.below(period), period * (70 + rng.below(30)) / 100])
   }
 }
@@ -77,7 +77,7 @@ test "the earliest pulse that passes for a tooth of the finest wheel moves no sp
   for top_dead_center in 30 * degree..38 * degree by 5 {
     setup = Setup { slots: 120, coils: 1, top_dead_center, fault_allowance: 1 }
     var crank = Spinner { rig: Rig(setup), period, load: 0 }
-    crank.spin(3 * 120 - 1)
+    crank.spin(4 * 120 - 1)
     expect_each_harmless(crank, [(71 * period).ceil_div(100)])
   }
 }

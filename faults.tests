@@ -357,21 +357,24 @@ test "once a sound wheel turns steadily, within a revolution its count is right 
   }
 }
 
-// Each revolution has up to one fault more than the allowance, at teeth that are well apart.
+// Each revolution has up to one fault more than the allowance, at teeth that are well apart. Only
+// one tooth is ever dropped, and not in the first two revolutions with sync.
 test "every forgiven fault is reported once, until one is over the allowance" (seed: u32) {
   var rng = random.new(seed)
   for _ in 0..20 {
     setup = with_allowance(edit rng, draw_stock_setup(edit rng))
     period = 60_000_000 / ((401 + rng.below(6000)) * setup.slots)
-    clock = u32.wrap(-rng.below(8 * setup.slots * period))
+    clock = u32.wrap(-rng.below(10 * setup.slots * period))
     var crank = Spinner { rig: Rig(setup, clock), period }
     var wanted = List<Fault>(), excess: Tick? = none
-    for turn in 2..8 {
+    teeth = List.filled_by(5, number => 1 + 6 * number + rng.below(4))
+    weak = teeth[rng.below(setup.fault_allowance + 1)]
+    for turn in 2..10 {
       if excess is not none { break }
       for number in 0..rng.below(setup.fault_allowance + 2) {
-        tooth = 1 + 6 * number + rng.below(4)
+        tooth = teeth[number]
         crank.spin(turn * setup.slots + tooth - crank.passed.size)
-        fault = if rng.below(2) == 0 {
+        fault = if turn < 4 or tooth != weak or rng.below(4) == 0 {
           at = crank.last_slot() + rng.below(period * 84 / 100)
           crank.false_pulse(at)
           Fault { kind: :false_pulse, at: clock +% Tick(at), tooth: tooth - 1 }

@@ -173,11 +173,27 @@ test "so do two with only one tooth between them" {
   expect rig.faults() == [report] and rig.losses().map(loss => Int(loss.at)) == [lost]
 }
 
-test "two with two teeth between them are forgiven, if the allowance has room" {
-  pulses = without([200_000, 203_000])
-  expect play(pulses).faults() == [dropped(201_000, 20), dropped(204_000, 23)]
-  expect play(pulses).losses().is_empty()
-  expect losses(play(pulses, allowance: 1)) == [(204_000, :too_many_faults)]
+test "so do any two different teeth, unless they're two revolutions apart" {
+  second = each(203_000, 235_000, 237_000, 271_000, 273_000)
+  rig = play(without([200_000, second]), allowance: 4)
+  if second < 272_000 {
+    expect rig.faults() == [dropped(201_000, 20)]
+    expect losses(rig) == [(Tick(second + 1000), :early_gap)]
+  } else {
+    expect rig.faults() == [dropped(201_000, 20), dropped(274_000, 21)] and rig.losses().is_empty()
+  }
+}
+
+// The false pulse at 215,000 us loses sync, and it's back at 288,000.
+test "no dropped tooth is forgiven for two revolutions after sync is gained" {
+  for (tooth, lost) in [(73_000, 74_000), (141_000, 142_000), (142_000, 144_000)] {
+    rig = play(without([tooth]))
+    expect rig.faults().is_empty() and rig.losses().map(loss => Int(loss.at)) == [lost]
+  }
+
+  again = play(without([200_000, 308_000]) + [215_000])
+  expect again.faults() == [dropped(201_000, 20)]
+  expect losses(again) == [(215_000, :missed_gap), (309_000, :early_gap)]
 }
 
 test "a dropped tooth beside the gap counts against the revolution that's ending" {

@@ -123,7 +123,7 @@ test "a dropped tooth beside the gap counts as though it had come on time" {
 }
 
 test "if tooth 0 is chipped, the limiter changes at tooth 1" {
-  pulses = teeth((turn, _) => overrev(turn), (turn, slot) => turn >= 4 and slot == 0)
+  pulses = teeth((turn, _) => overrev(turn), (turn, slot) => turn >= 5 and slot == 0)
   expect play(pulses, forgiving).switches == [149_280, 208_100]
 }
 

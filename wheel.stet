@@ -150,10 +150,14 @@ pub type Wheel {
   // How many more teeth the count is in doubt for.
   doubt: u8 = 0,
 
-  // How many teeth have come since a fault was forgiven, and since a dropped tooth was. They stop
-  // at more than any wheel has.
+  // How many teeth have come since sync was gained, since a fault was forgiven, and since a dropped
+  // tooth was. They stop at more than any wheel has in two revolutions.
+  teeth_since_sync: u8 = 0,
   teeth_since_fault: u8 = 255,
   teeth_since_drop: u8 = 255,
+
+  // The number of that dropped tooth.
+  last_dropped: Int = 0,
 
   // The revolution that's under way, and the one before it.
   laps: [Lap; 2] = [Lap {}; 2],
@@ -508,7 +512,7 @@ fn Wheel.fault_at(self, at: Tick) -> Fault? {
 
   after_next = @window_after_next()
   if after_next.fits(interval, @period) and @may_drop_tooth() {
-    return Fault { kind: :dropped_tooth, at, tooth: if @is_gap_next() { 0 } else { @count + 1 } }
+    return Fault { kind: :dropped_tooth, at, tooth: @next_count() }
   }
 
   if 100 * interval >= after_next.from * @period { return none }
@@ -519,9 +523,18 @@ fn Wheel.fault_at(self, at: Tick) -> Fault? {
   Fault { kind: :false_pulse, at, tooth: if @is_nearer(at) { @previous_count() } else { @count } }
 }
 
-// If a false pulse has cut the period short, every real tooth looks as though it follows a dropped
-// one. Counting those would put the count further ahead than the rotor leaves room for.
-fn Wheel.may_drop_tooth(self) -> Bool { @teeth_since_drop >= 2 and @doubt == 0 }
+fn Wheel.may_drop_tooth(self) -> Bool {
+  // If a false pulse has cut the period short, every real tooth looks as though it follows a
+  // dropped one. Counting those would put the count further ahead than the rotor leaves room for.
+  if @doubt > 0 { return false }
+
+  // A count that takes a chipped tooth for the gap takes the gap for a dropped tooth, and forgiving
+  // that would keep it wrong for good. So a hole is only forgiven where the last one was, or once
+  // two revolutions in sync have shown that the wheel has none but the gap.
+  teeth_between = 2 * (@slots - 1) - 1
+  @teeth_since_sync >= teeth_between
+    and (@teeth_since_drop >= teeth_between or @next_count() == @last_dropped)
+}
 
 // Counts the next tooth as though it had come on time, and then the one after it, which came at
 // `at`.
@@ -529,6 +542,7 @@ fn Wheel.count_dropped_tooth(edit self, at: Tick) {
   proved require @is_forgiving()
     and @window_after_next().fits(ticks.elapsed(@last_tooth, at), @period)
 
+  @last_dropped = @next_count()
   period = ticks.elapsed(@last_tooth, at) / (if @count >= @slots - 3 { 3 } else { 2 })
   _ = @on_tooth(ticks.later(@last_tooth, if @is_gap_next() { 2 * @period } else { @period }))
   _ = @on_tooth(at)
@@ -540,6 +554,10 @@ fn Wheel.count_dropped_tooth(edit self, at: Tick) {
 // and only show once the next revolution has begun.
 fn Wheel.lap_of(self, fault: Fault) -> Int {
   if fault.kind is :false_pulse and fault.tooth > @count { 1 } else { 0 }
+}
+
+fn Wheel.next_count(self) -> Int {
+  if @is_gap_next() { 0 } else { @count + 1 }
 }
 
 fn Wheel.previous_count(self) -> Int {
@@ -619,6 +637,7 @@ inline fn Wheel.on_tooth(edit self, at: Tick, is_refused: Bool = false) -> SyncL
   @earlier = [Tooth { at: @last_tooth, period: @period }, @earlier[0], @earlier[1]]
   @last_tooth = at
   if 4 * interval <= 3 * @period { @doubt = u8(@slots - 1) } else if @doubt > 0 { @doubt -= 1 }
+  @teeth_since_sync = if @is_synced() { @teeth_since_sync.saturating_add(1) } else { 0 }
   @teeth_since_fault = @teeth_since_fault.saturating_add(1)
   @teeth_since_drop = @teeth_since_drop.saturating_add(1)
 

@@ -125,7 +125,10 @@ expect "{Fault { kind: :dropped_tooth, at: 70, tooth: 3 }}"
 
 fn forgiving_wheel(period: Int) -> Wheel {
   var wheel = Wheel(36, allowance: 4)
-  _ = wheel.feed((one_turn(36) + one_turn(36)).map(interval => interval * period / 1000))
+  for _ in 0..4 {
+    _ = wheel.feed(one_turn(36).map(interval => interval * period / 1000))
+  }
+
   wheel
 }
 
