@@ -188,3 +188,18 @@ test "with no limit, the same four runs away" {
   engine.run(5s, Controls { load: 100 })
   expect engine.rpm > 3600.0 and engine.losses().is_empty() and not engine.is_limiting()
 }
+
+fn dry_twin(slots: ignition.Slots) -> Engine {
+  var engine = Engine(Setup { slots, coils: 1, top_dead_center: 270 * degree })
+  engine.run(10s, Controls { starter: true, battery_millivolts: 10_500, has_fuel: false })
+  engine
+}
+
+// On a 12-1, the slowing before top dead center passes for the gap, and the rush after it hides the
+// real one.
+test "a twin whose gap is badly mounted doesn't sync at the wrong place" {
+  expect dry_twin(12) fails ignition.WheelTooCoarse { slots: 12 }
+
+  fine = dry_twin(36)
+  expect fine.firings.size == 26 and fine.firings.all(firing => 3.0 < firing.advance < 5.0)
+}
