@@ -203,3 +203,54 @@ test "a twin whose gap is badly mounted doesn't sync at the wrong place" {
   fine = dry_twin(36)
   expect fine.firings.size == 26 and fine.firings.all(firing => 3.0 < firing.advance < 5.0)
 }
+
+// The degrees that a dry engine has turned by the start of each step, with coil 0's top dead center
+// at 360. They don't depend on the wheel.
+fn cranked_angles(coils: CoilCount, battery_millivolts: u16) -> List<F64> {
+  var engine = Engine(Setup { ..taxi(coils), top_dead_center: 0 }, angle: 5 * degree)
+  var angles: List<F64> = [engine.angle]
+  while engine.angle < 5.0 * 360.0 and engine.now() < 10_000_000 {
+    engine.run(1us * step, Controls { starter: true, has_fuel: false, battery_millivolts })
+    angles.push(engine.angle)
+  }
+
+  angles
+}
+
+// Gives a rig the teeth of a crank that turns so, and returns each spark's true advance.
+fn cranked_advances(take rig: Rig, angles: [F64]) -> List<F64> {
+  setup = rig.driver.setup
+  var slot = 0
+  loop {
+    slot += 1
+    angle = F64(slot * 360 * degree / setup.slots - setup.top_dead_center) / F64(degree)
+    steps = angles.partition_point(reached => reached < angle)
+    if steps == angles.size { break }
+    if steps == 0 or (slot + 1) % setup.slots == 0 { continue }
+    rig.run_until(steps * step)
+    rig.tooth(steps * step, 8000, 10)
+  }
+
+  rig.sparks().map(spark => {
+    turns = angles[spark.at / step] / 360.0 - F64(spark.coil) / F64(setup.coils)
+    360.0 * (turns.round() - turns)
+  })
+}
+
+// The batteries start from about the weakest that turns each engine over, where it lurches the
+// most.
+test "no wheel that's accepted gets a cranking spark far from its angle, however it's mounted" {
+  (coils, weakest) = each((1, 10_100), (2, 7600), (3, 5400), (4, 4300))
+  angles = cranked_angles(coils, u16(weakest + each(0, 100, 400, 1000, 2500)))
+  var sparks = 0
+  for slots in List.filled_by(41, slots => slots).filter_map(slots => ignition.Slots.of(slots)) {
+    for top_dead_center in 0..360 * degree / coils by 2 * degree {
+      rig = Rig(Setup { slots, coils, top_dead_center }) catch _ { continue }
+      advances = cranked_advances(rig, angles)
+      for advance in advances { expect (advance - 4.0).abs() <= 12.0 }
+      sparks += advances.size
+    }
+  }
+
+  expect sparks > 0
+}
