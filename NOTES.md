@@ -6,7 +6,7 @@
 ## Rules that must always hold
 Each holds at any fault allowance and any rev limit.
 1. No coil begins charging until the gap has been confirmed by a full tooth count.
-2. Each coil fires at most once per revolution, which runs from that coil's own bottom dead center. The limit is noise that no driver can tell from a crank that's speeding up: as many false pulses in a revolution as a quarter of the wheel's slots (9 on a 36-1, and 3 on a 12-1), or fewer if the crank slows just as they come (4 and 2, if it drops to half its speed). With an allowance, each stumble that has passed for a dropped tooth since the count was last right counts as one of those pulses.
+2. Each coil fires at most once per revolution, which runs from that coil's own bottom dead center. The limit is noise that no driver can tell from a crank that's speeding up: as many false pulses in a revolution as a quarter of the wheel's slots, rounded down (9 on a 36-1, and 4 on an 18-1), or fewer if the crank slows just as they come (4 on a 36-1, if it drops to half its speed). With an allowance, each stumble that has passed for a dropped tooth since the count was last right counts as one of those pulses.
 3. No coil charges beyond its limit, even if the engine stops or the sensor fails.
 4. Timer wraparound never changes a calculated interval.
 5. Every loss of synchronization is logged, once.

@@ -61,7 +61,7 @@ The guarantees below depend on the board doing its part:
 
 | In the `Setup` | What it is | Default |
 |-|-|-|
-| `slots` | The teeth that the wheel would have without its gap: 36 for a 36-1. From 12 to 120, and it has to divide 36,000 | |
+| `slots` | The teeth that the wheel would have without its gap: 36 for a 36-1. From 18 to 120, and it has to divide 36,000 | |
 | `coils` | Half the number of cylinders. Coils are numbered in firing order, and fire at even spacings | |
 | `top_dead_center` | From the first tooth after the gap to coil 0's top dead center, in hundredths of a degree | |
 | `advance` | Degrees before top dead center, from -10 to 50. Five rows for 0 to 100% load, of twelve columns for 500 to 6,000 rpm | 4 to 40 |
@@ -71,17 +71,19 @@ The guarantees below depend on the board doing its part:
 | `fault_allowance` | How many false pulses and dropped teeth may be forgiven in a revolution, from 0 to 4 | 0 |
 | `rev_limit` | The rpm above which the sparks are cut, from 1,000 to 10,000, or `none` | `none` |
 
-`Driver(setup)` fails if a dwell and the latency together are over the limit, or if there's a fault allowance on a wheel of under 36 slots.
+`Driver(setup)` fails if a dwell and the latency together are over the limit, if the wheel has under 18 slots, or if there's a fault allowance on a wheel of under 36 slots.
 
 **Mount the gap midway between two top dead centers:** 90 degrees before one on a four, 60 on a six and 45 on a V8. Near compression, a weakly cranked engine changes speed enough to hide the gap.
 
-**Use a wheel of 36 slots or more,** though coarser ones are allowed. A crank that changes speed too much from one tooth to the next never gains sync, so it gets no sparks, and the driver says that it can't sync. The simulated four turns over on 7.6 volts, but needs 7.8 to start with a 36-1 wheel, and 9.5 with a 12-1. On a 12-1, cranking sparks can also be up to 8 degrees early, or 12 with the gap at top dead center.
+**Use a wheel of 36 slots or more,** though 18 will do. A crank that changes speed too much from one tooth to the next doesn't gain sync, so it gets no sparks, and the driver says that it can't sync. The simulated four turns over on 7.6 volts, but needs 7.8 to start with a 36-1 wheel, and 8.4 with an 18-1. With a weak battery and a badly mounted gap, cranking sparks can also be up to 10 degrees early on an 18-1, and 6 on a 36-1.
+
+**A crank that lurches enough can sync at the wrong place,** with nothing logged. It has to take half as long again over one slot as over the last, and speed up enough to hide the real gap, at the same places in every turn. The simulated engines do that with under 18 slots, so those wheels are refused. In a million dry starts on each finer wheel up to a 36-1, with the teeth timed to 40 microseconds, it happened once with an 18-1 and never with 20 slots or more. An engine with more compression or a lighter flywheel needs a finer wheel.
 
 **A V8 on a weak battery misses at high speed,** since a coil that has no time for half its dwell is skipped. With the stock dwell and a 36-1 wheel, it starts to miss at about 4,200 rpm on 6 volts, and 5,800 on 9. With timers that are never late, that's about 4,300 and 6,000. At 5,700 rpm on 6 volts it gets three sparks in five, and some of them are late.
 
 **One sensor can't tell which way the crank is turning.** A crank that rocks back off compression may keep sync, and get a spark as it turns backward. In a simulation that let it, a twin with a 36-1 wheel got one in 12 of 300 abandoned starts, at up to 125 degrees before top dead center.
 
-**Keep the sensor's wire away from the plug leads.** Unless it's forgiven, one false pulse costs sync and a revolution or two of sparks. At a steady speed with the stock tables, it never brings a spark more than three slots ahead of the table's angle, which is 30 degrees on a 36-1 wheel. An uneven speed can make that worse: on a scripted V8 whose speed swung 10% either way, it was five slots. Several false pulses together can't always be told from teeth, so they can fire a coil earlier than that. They can even fire it twice in one revolution, if there are as many in it as a quarter of the wheel's slots (9 on a 36-1, and 3 on a 12-1), or fewer if the crank slows just as they come (4 and 2, if it drops to half its speed).
+**Keep the sensor's wire away from the plug leads.** Unless it's forgiven, one false pulse costs sync and a revolution or two of sparks. At a steady speed with the stock tables, it never brings a spark more than three slots ahead of the table's angle, which is 30 degrees on a 36-1 wheel. An uneven speed can make that worse: on a scripted V8 whose speed swung 10% either way, it was five slots. Several false pulses together can't always be told from teeth, so they can fire a coil earlier than that. They can even fire it twice in one revolution, if there are as many in it as a quarter of the wheel's slots, rounded down (9 on a 36-1, and 4 on an 18-1), or fewer if the crank slows just as they come (4 on a 36-1, if it drops to half its speed).
 
 ## Holding the engine back
 With a `rev_limit`, the driver times each full revolution, gap to gap, so one lurch can't trip it. When a gap ends a revolution that was faster than the limit, by any fraction of an rpm, the limiter comes on and the sparks stop. When a gap ends one that wasn't, they come back. The count that gains sync is a revolution too, and without sync the limiter is off. Nothing is logged for it, so to light a lamp, ask `is_limiting()` of the `Driver` or the `Engine`.
@@ -186,11 +188,11 @@ The proofs leave these out:
 - The time, tooth and reason that are logged for a loss, and the sentences that a loss, a failure and a fault print as.
 
 These are judged by the crank's true time and angle. The rig's timers are always as late as `timer_latency` allows, which retards its sparks. A trial has no allowance or rev limit unless it says so. A scripted wheel's slots each take a whole number of microseconds.
-- **Steady speeds.** Every charge and spark agrees with a plain model, on every wheel from 60 to 7,000 rpm, with drawn batteries, tables and limits. With the stock tables and 12, 18, 36 or 60 slots, no spark is missed up to 4,000 rpm, or up to 6,500 on 12 volts or more. The speeds at which a V8 starts to miss are tried from either side.
-- **Starts.** With a 36-1 or 60-1 wheel and its gap mounted as above, cranking sparks are within a degree on a weak battery. On about the weakest that starts the engine, they can be two degrees late.
+- **Steady speeds.** Every charge and spark agrees with a plain model, on every wheel from 60 to 7,000 rpm, with drawn batteries, tables and limits. With the stock tables and 18, 24, 36 or 60 slots, no spark is missed up to 4,000 rpm, or up to 6,500 on 12 volts or more. The speeds at which a V8 starts to miss are tried from either side.
+- **Starts.** With a 36-1 or 60-1 wheel and its gap mounted as above, cranking sparks are within a degree on a weak battery. On about the weakest that starts the engine, they can be two degrees late. With any wheel of 18 to 40 slots, however it's mounted, they're within 12 degrees on five batteries from the weakest up.
 - **One fault.** With the stock tables, on 14 volts and up to 4,000 rpm, a dropped tooth makes no spark early or over a slot late, and a lurch of up to a quarter costs none and moves none by over half a slot. After a fault that costs sync, the sparks return at the end of the next full count.
-- **One false pulse** brings no spark more than three slots early, and costs only those until sync returns: with wheels of 12 to 120 slots and one to four coils, at steady speeds from 100 to 6,500 rpm. The three slots are tried with every allowance too.
-- **A sound wheel at a steady speed is never reported** as failing to sync, even with one false pulse or one dropped tooth. That's tried from every starting tooth with 12, 15 and 36 slots, and on every wheel with drawn speeds, tables, limits and allowances.
+- **One false pulse** brings no spark more than three slots early, and costs only those until sync returns: with wheels of 18 to 120 slots and one to four coils, at steady speeds from 100 to 6,500 rpm. The three slots are tried with every allowance too.
+- **A sound wheel at a steady speed is never reported** as failing to sync, even with one false pulse or one dropped tooth. That's tried from every starting tooth with 18, 20 and 36 slots, and on every wheel with drawn speeds, tables, limits and allowances.
 - **Repeated faults,** which are dropped teeth, lurches, stalls and bursts of false pulses, on every wheel with drawn tables, limits and allowances. No coil is overcharged, whatever the noise, and none fires twice in a revolution within the limits on noise above. Each spark is timed as the last good tooth foretold, but isn't judged if a fault has hidden the gap, or has added or dropped a tooth or been forgiven since just before it.
 - **One forgiven fault** costs no sync and no spark, and moves none by over two slots, on wheels of 36 to 120 slots with one to four coils, in the conditions given above.
 - **A sound wheel whose period changes by up to a tenth** at every slot gets the same charges and sparks with an allowance, and has nothing forgiven.

@@ -276,11 +276,10 @@ test "one false pulse or dropped tooth is never reported as a failure to sync" (
 test "a coil doesn't fire twice when the crank stops just after false pulses" {
   // The last two rows have as many pulses as README.md allows.
   (slots, period, first, count) = each(
-    (12, 2000, 1100, 1),
-    (15, 1557, 826, 1),
+    (20, 1170, 620, 1),
     (18, 1300, 700, 1),
     (36, 600, 310, 3),
-    (12, 2000, 1100, 2),
+    (18, 1300, 700, 3),
     (36, 600, 310, 8),
   )
 

@@ -94,15 +94,25 @@ pub DwellOverLimit is Shown {
   }
 }
 
+// On a coarser wheel than this, a cranking engine can slow enough in one slot to pass for the gap,
+// and gain enough speed across the real gap to hide it.
+const fewest_slots = 18
+
 // On a coarser wheel than this, a spark that waits for a dropped tooth would be too far out.
 const fewest_slots_to_forgive = 36
 
-// The setup has a fault allowance, and too few slots for one.
+// The setup has too few slots to find the gap by, or too few for its fault allowance.
 pub data WheelTooCoarse { slots: Slots }
 
 pub WheelTooCoarse is Shown {
   fn text(self) -> Text {
-    "a fault allowance needs a wheel of {fewest_slots_to_forgive} slots or more, and this one has {@slots}"
+    (needer, fewest) = if @slots < fewest_slots {
+      ("the driver", fewest_slots)
+    } else {
+      ("a fault allowance", fewest_slots_to_forgive)
+    }
+
+    "{needer} needs a wheel of {fewest} slots or more, and this one has {@slots}"
   }
 }
 
@@ -121,7 +131,7 @@ pub type Driver {
   charge: Charge? = none,
 }
   claim @wheel.slots == @setup.slots and @wheel.allowance == @setup.fault_allowance
-  claim @setup.fault_allowance == 0 or @setup.slots >= 36
+  claim @setup.slots >= 18 and (@setup.fault_allowance == 0 or @setup.slots >= 36)
   claim @wheel.is_timed_from_tooth_zero()
   claim @rotor.coils == @setup.coils and @rotor.top_dead_center == @setup.top_dead_center
   claim if @wheel.is_synced() { @rotor.is_at(@wheel.angle()) }
@@ -251,7 +261,8 @@ spec fn Driver.has_charge_timer(self, waited: Int) -> Bool {
 pub fn Driver.new(setup: Setup) -> Driver fails DwellOverLimit | WheelTooCoarse uses nothing {
   spec is_over_limit = setup.dwell.any(dwell => dwell + setup.timer_latency > setup.charge_limit)
 
-  claim fails == (is_over_limit or (setup.fault_allowance > 0 and setup.slots < 36))
+  claim fails
+    == (is_over_limit or setup.slots < 18 or (setup.fault_allowance > 0 and setup.slots < 36))
   claim if succeeds { result.wheel.phase is :stopped and result.charge is none }
 
   longest = setup.charge_limit - setup.timer_latency
@@ -259,9 +270,8 @@ pub fn Driver.new(setup: Setup) -> Driver fails DwellOverLimit | WheelTooCoarse 
     if dwell > longest { fail DwellOverLimit { dwell, longest } }
   }
 
-  if setup.fault_allowance > 0 and setup.slots < fewest_slots_to_forgive {
-    fail WheelTooCoarse { slots: setup.slots }
-  }
+  fewest = if setup.fault_allowance > 0 { fewest_slots_to_forgive } else { fewest_slots }
+  if setup.slots < fewest { fail WheelTooCoarse { slots: setup.slots } }
 
   crank = Wheel(setup.slots, setup.fault_allowance)
   Driver {

@@ -100,12 +100,20 @@ expect Driver(Setup { ..six, charge_limit: 7099 }) fails DwellOverLimit {
 expect not Driver(Setup { ..six, charge_limit: 7100 }).is_synced()
 
 test "a fault allowance is refused on a wheel of under 36 slots" {
-  slots: Slots = each(12, 30, 32)
+  slots: Slots = each(18, 30, 32)
   fault_allowance: Allowance = each(1..=4)
   expect Driver(Setup { ..six, slots, fault_allowance }) fails WheelTooCoarse { slots }
   expect Driver(Setup { ..six, slots, fault_allowance: 0 }) succeeds
   expect Driver(Setup { ..six, slots: 36, fault_allowance }) succeeds
 }
+
+test "a wheel of under 18 slots is refused" {
+  slots: Slots = each(12, 15, 16)
+  expect Driver(Setup { ..six, slots, fault_allowance: each(0, 1) }) fails WheelTooCoarse { slots }
+}
+
+expect "{WheelTooCoarse { slots: 16 }}"
+  == "the driver needs a wheel of 18 slots or more, and this one has 16"
 
 expect "{WheelTooCoarse { slots: 30 }}"
   == "a fault allowance needs a wheel of 36 slots or more, and this one has 30"

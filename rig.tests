@@ -16,7 +16,7 @@ fn Spinner.turn_began(self, spark: Spark) -> Int {
 }
 
 test "at a steady speed every coil fires once a revolution, at the table's angle" {
-  slots: Slots = each(12, 36, 60)
+  slots: Slots = each(18, 36, 60)
   coils: CoilCount = each(1..=4)
   top_dead_center = each(0, 15, 65, 359) * degree
   (rpm, advance) = each((100, 4.0), (1250, 13.0), (4000, 34.0))
@@ -235,7 +235,7 @@ fn Cruise.expect_harmless(self, false_pulse: Int) {
   model.expect_every_spark(even.run(false_pulse))
 }
 
-// A turn lasts at least 90 degrees, even if the gap of a 12-1 wheel delays it.
+// A turn lasts at least 90 degrees, even if the gap of a coarse wheel delays it.
 fn Cruise.has_time_for_every_spark(self) -> Bool {
   tables.dwell_at(@setup.dwell, @millivolts) / 2 + 2 * @setup.timer_latency + 50 <= @revolution / 4
 }
@@ -269,7 +269,7 @@ test "no false pulse on a 36-1 wheel brings a spark over three slots early" {
 // the least that the stock dwell allows.
 test "no false pulse on any engine brings a spark over three slots early" (seed: u32) {
   var rng = random.new(seed)
-  slots = [12, 15, 18, 24, 36, 45, 60, 90, 120][rng.below(9)]
+  slots = [18, 20, 24, 36, 45, 60, 90, 120][rng.below(8)]
   timer_latency = u16(100 * rng.below(2))
   setup = Setup {
     slots,

@@ -129,9 +129,7 @@ pub fn Spinner.expect_limits_kept(self) {
 // Any wheel, coils and mounting, with the stock tables. Coarse wheels are drawn more often, since
 // one slot matters more to them.
 pub fn draw_stock_setup(edit rng: random.Rng) -> Setup {
-  wheels = [
-    12, 15, 16, 18, 20, 24, 25, 30, 32, 36, 40, 45, 48, 50, 60, 72, 75, 80, 90, 96, 100, 120,
-  ]
+  wheels = [18, 20, 24, 25, 30, 32, 36, 40, 45, 48, 50, 60, 72, 75, 80, 90, 96, 100, 120]
   Setup {
     slots: wheels[rng.below([3, wheels.size, wheels.size][rng.below(3)])],
     coils: 1 + rng.below(4),

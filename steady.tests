@@ -17,7 +17,7 @@ fn settled_sparks(setup: Setup, rpm: Int, millivolts: Int) -> Int {
 }
 
 test "with the stock tables no spark is missed, up to 4,000 rpm on any battery" {
-  slots: Slots = each(12, 18, 36, 60)
+  slots: Slots = each(18, 24, 36, 60)
   coils: CoilCount = each(1..=4)
   setup = Setup { slots, coils, top_dead_center: each(11, 100, 135) * degree }
   for millivolts in 6000..=16_000 by 2000 {
@@ -29,7 +29,7 @@ test "with the stock tables no spark is missed, up to 4,000 rpm on any battery" 
 // Half the dwell fits between two sparks, but not between the tooth that ends a turn and the end of
 // the next. So one skipped spark used to cost every later one.
 test "a fast V8 gets over a skipped spark" {
-  (slots, degrees, rpm, millivolts) = each((12, 11, 5800, 12_000), (36, 11, 6400, 10_000))
+  (slots, degrees, rpm, millivolts) = each((18, 11, 5800, 12_000), (36, 11, 6400, 10_000))
   setup = Setup { slots, coils: 4, top_dead_center: degrees * degree }
   expect settled_sparks(setup, rpm, millivolts) == 20
 }

@@ -87,13 +87,13 @@ fn cranked_four(slots: ignition.Slots, degrees: Int, battery_millivolts: u16) ->
 
 // The second has its gap badly mounted, 20 degrees after a top dead center.
 test "a four that's cranked too weakly to sync says so" {
-  engine = each(cranked_four(12, 90, 9000), cranked_four(36, 160, 8000))
+  engine = each(cranked_four(18, 90, 8200), cranked_four(36, 160, 8000))
   expect engine.firings.is_empty() and engine.losses().is_empty()
   expect engine.sync_failures().size == 1
 }
 
-test "on a good battery, a four with a 12-1 starts with nothing to report" {
-  engine = cranked_four(12, 90, 12_600)
+test "on a good battery, a four with an 18-1 starts with nothing to report" {
+  engine = cranked_four(18, 90, 12_600)
   expect engine.rpm > 500.0 and engine.sync_failures().is_empty()
 }
 
@@ -147,7 +147,7 @@ test "the first pulse after a stall counts, even if it's the one that loses sync
 // The longest wait for sync is when the first gap is just missed, and the fault spoils the third.
 test "a sound wheel is never reported, wherever it starts and has one fault" {
   set_time_limit(120s)
-  slots = each(12, 15, 36)
+  slots = each(18, 20, 36)
   setup = Setup { ..six, slots }
   for first in 0..slots - 1 {
     sound = turns(0, 8, slots)[first..]

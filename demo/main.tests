@@ -13,10 +13,10 @@ test "the taxi starts, keeps going through faults, and logs the loose plug and t
 
 test "an engine that turns without sync says so, once" {
   var stdout = FakeStdout.new()
-  var engine = Engine(Setup { slots: 12, coils: 2, top_dead_center: 90 * degree })
+  var engine = Engine(Setup { slots: 18, coils: 2, top_dead_center: 90 * degree })
   with Console = edit stdout {
     for _ in 0..5 {
-      run_and_report(edit engine, 1s, Controls { starter: true, battery_millivolts: 9000 })
+      run_and_report(edit engine, 1s, Controls { starter: true, battery_millivolts: 8200 })
     }
   }
 
