@@ -256,3 +256,16 @@ test "no wheel that's accepted gets a cranking spark far from its angle, however
   // On the weakest batteries, an engine may lurch too much to sync at all.
   expect sparks > 0 or spare < 400
 }
+
+// Compression slows it to about 300 rpm, and then it gains up to a fifth of its speed in a slot.
+test "a twin that's floored from idle keeps its sync, at any allowance" {
+  var idling = Engine(Setup { ..taxi(1), fault_allowance: each(0..=4) })
+  idling.run(2s, Controls { starter: true })
+  idling.run(4s, Controls { load: 0 })
+  for _ in 0..60 {
+    var engine = copy idling
+    engine.run(2s, Controls { load: 100 })
+    expect engine.losses().is_empty() and engine.faults().is_empty()
+    idling.run(2ms, Controls { load: 0 })
+  }
+}
