@@ -1,3 +1,5 @@
+import random
+
 import ./ignition { CoilCount }
 
 // The gap is midway between two top dead centers, where the crank's speed changes least.
@@ -268,4 +270,28 @@ test "a twin that's floored from idle keeps its sync, at any allowance" {
     expect engine.losses().is_empty() and engine.faults().is_empty()
     idling.run(2ms, Controls { load: 0 })
   }
+}
+
+// Each stretch of the drive has the throttle shut, wide open or in between.
+test "an allowance changes nothing for a sound engine, however it's driven" (seed: u32) {
+  var rng = random.new(seed)
+  setup = taxi([1, 1, 1, 2, 3, 4][rng.below(6)], slots: [36, 36, 40, 60][rng.below(4)])
+  var strict = Engine(setup)
+  var forgiving = Engine(Setup { ..setup, fault_allowance: 1 + rng.below(4) })
+  var drive: List<(Duration, Controls)> = [
+    (1500ms, Controls { starter: true }),
+    (1ms * rng.below(4000), Controls { load: 0 }),
+  ]
+  for _ in 0..3 {
+    load = [0, 100, 100, rng.below(101)][rng.below(4)]
+    drive.push((1ms * rng.below(300), Controls { load }))
+  }
+
+  for (time, controls) in drive {
+    strict.run(time, controls)
+    forgiving.run(time, controls)
+  }
+
+  expect forgiving.faults().is_empty() and forgiving.losses() == strict.losses()
+  expect forgiving.firings == strict.firings and not forgiving.firings.is_empty()
 }
