@@ -123,7 +123,8 @@ Forgiving has limits:
   - a fault that moves the count just as the tooth first chips, and doesn't show as a different dropped tooth. A stumble in the gap, and then a chipped last tooth, looks just like a chipped tooth 0
   - a slip of half a turn, with the chip opposite the gap
 - **A dropped tooth shortens the dwell at high speed.** For the next revolution, a charge starts only within 90 degrees of top dead center.
-- **The crank has to turn more evenly than with no allowance.** From 400 rpm, a period that changes by more than about 15% from one tooth to the next is taken for a fault, and usually costs sync.
+- **The crank has to turn more evenly than with no allowance.** From 400 rpm, a period that changes by more than about 15% from one tooth to the next is taken for a fault, and usually costs sync. So is one under 400 rpm, for a revolution after a fault. Away from the gap, a period may shrink by 22% if the last one shrank by 5% or showed under 400 rpm. That's enough for the simulated twin with a 36-1 to be floored from idle, unless its gap is mounted to pass just after top dead center.
+- **Flooring a twin from idle can still stop it if the chip is near top dead center.** Compression slows the simulated twin to 300 rpm there, where nothing is forgiven. With a 36-1 and top dead center at 180 degrees, that's teeth 16 to 24. So open the throttle gently.
 - **A crank that stumbles to half its speed for one slot passes for a dropped tooth,** and puts the count a slot ahead. Each such stumble since the count was last right counts as one of the false pulses that could fire a coil twice, above.
 
 ## If it can't sync
@@ -196,6 +197,7 @@ These are judged by the crank's true time and angle. The rig's timers are always
 - **Repeated faults,** which are dropped teeth, lurches, stalls and bursts of false pulses, on every wheel with drawn tables, limits and allowances. No coil is overcharged, whatever the noise, and none fires twice in a revolution within the limits on noise above. Each spark is timed as the last good tooth foretold, but isn't judged if a fault has hidden the gap, or has added or dropped a tooth or been forgiven since just before it.
 - **One forgiven fault** costs no sync and no spark, and moves none by over two slots, on wheels of 36 to 120 slots with one to four coils, in the conditions given above.
 - **A sound wheel whose period changes by up to a tenth** at every slot gets the same charges and sparks with an allowance, and has nothing forgiven.
+- **A sound simulated engine,** with its gap mounted as above, gets the same sparks with an allowance on drawn drives. A twin is floored from idle at 60 moments in its turn, at every allowance and with six chipped wheels.
 - **A wrong count is lost within a revolution** once a sound wheel turns steadily, after drawn runs of slips, lurches, false pulses and dropped teeth, with an allowance. With any one tooth chipped, that's tried after a slip of up to a quarter turn, after two filled gaps, and after up to four other faults and one filled gap.
 - **A rev limit,** on every wheel with drawn tables and allowances, from 1,000 to 10,000 rpm. A sound wheel gets just the charges and sparks that it would with no limit until a revolution is too fast, and the same reading of its speed throughout. Once it's back within the limit, it gets every spark that it has time for. One that's steadily over the limit gets none, even through false pulses and dropped teeth.
 - **Repeated faults with a rev limit** overcharge no coil and fire none twice in a revolution. Sync and the reports are as they are with no limit, unless a coil that's charging at a loss abandons the next count. One forgiven fault beside the gap costs no spark just under the limit, in the conditions given above.

@@ -272,6 +272,21 @@ test "a twin that's floored from idle keeps its sync, at any allowance" {
   }
 }
 
+// For a revolution after a fault, a tooth has to come near its time even under 400 rpm. README.md
+// gives the teeth that pass while the crank is too slow or too uneven to forgive one.
+test "so does one with a chipped tooth, unless that's just around top dead center" {
+  (degrees, chipped_tooth) = each((180, 0), (180, 15), (180, 25), (180, 34), (177, 9), (187, 9))
+  var idling = Engine(Setup { ..taxi(1), top_dead_center: degrees * degree, fault_allowance: 1 })
+  idling.run(2s, Controls { starter: true })
+  idling.run(4s, Controls { load: 0, chipped_tooth })
+  for _ in 0..60 {
+    var engine = copy idling
+    engine.run(500ms, Controls { load: 100, chipped_tooth })
+    expect engine.losses().is_empty() and engine.rpm > 700.0
+    idling.run(2ms, Controls { load: 0, chipped_tooth })
+  }
+}
+
 // Each stretch of the drive has the throttle shut, wide open or in between.
 test "an allowance changes nothing for a sound engine, however it's driven" (seed: u32) {
   var rng = random.new(seed)

@@ -92,11 +92,13 @@ const slowest_to_forgive = 150_000
 
 // While faults are forgiven, these are the hundredths of a period in which a tooth has to come. The
 // first two just take in a period that changes by a tenth at every slot. If they began any sooner,
-// a false pulse that passed for a tooth could move a spark by over two slots of a fine wheel.
+// a false pulse that passed for a tooth could move a spark by over two slots of a fine wheel. So
+// the room that a twin needs as it fires is only for a crank that may be surging.
 table Window  | from: Int | up_to: Int {
   one_slot    | 85        | 116
   two_slots   | 171       | 232
   three_slots | 275       | 350
+  surging     | 78        | 116
 }
 
 fn Window.fits(self, interval: Size, period: Period) -> Bool {
@@ -346,7 +348,9 @@ pub spec fn Wheel.expects(self, at: Tick) -> Bool {
   opaque
   passed = ticks.elapsed(@last_tooth, at)
   fits = if @may_forgive() or (@allowance > 0 and @is_synced() and @teeth_since_fault < @slots) {
-    (from, up_to) = if @is_gap_next() { (171, 232) } else { (85, 116) }
+    may_surge = 400 * @period * @slots > 60_000_000 or 100 * @period <= 95 * @earlier[0].period
+    soonest = if may_surge { 78 } else { 85 }
+    (from, up_to) = if @is_gap_next() { (171, 232) } else { (soonest, 116) }
     from * @period <= 100 * passed < up_to * @period
   } else if @is_gap_next() {
     6 * @period <= 4 * passed < 11 * @period
@@ -489,7 +493,12 @@ pub fn Wheel.on_pulse(edit self, at: Tick) -> Outcome {
 }
 
 fn Wheel.next_window(self) -> Window {
-  if @is_gap_next() { :two_slots } else { :one_slot }
+  if @is_gap_next() { :two_slots } else if @may_surge() { :surging } else { :one_slot }
+}
+
+// A crank gains speed sharply only if it's slow, or has already begun to.
+fn Wheel.may_surge(self) -> Bool {
+  not @is_fast(@period) or 20 * @period <= 19 * @earlier[0].period
 }
 
 fn Wheel.window_after_next(self) -> Window {

@@ -173,6 +173,14 @@ test "while faults are forgiven, a tooth has to come as near its time as the not
   ])
 }
 
+test "a tooth may come sooner once the period has shortened by a twentieth" {
+  (period, interval, verdict) =
+    each((950, 741, Verdict.tooth), (950, 740, Verdict.noise), (951, 808, Verdict.noise))
+
+  var wheel = forgiving_wheel(1000)
+  expect wheel.pulse_after(period) == :tooth and wheel.pulse_after(interval) == verdict
+}
+
 test "a dropped tooth puts the count in doubt for a revolution, and its period is the mean" {
   var wheel = forgiving_wheel(1000)
   expect wheel.pulse_after(2100) == :drop and wheel.period == 1050 and wheel.count == 2
@@ -207,8 +215,8 @@ test "nor can it settle one that false pulses began" {
 
 test "for a revolution after a forgiven fault, a slow crank has to keep to the windows" {
   (teeth_between, interval, reason) = each(
-    (1, 3570, none),
-    (1, 3569, some(LossReason.early_tooth)),
+    (1, 3276, none),
+    (1, 3275, some(LossReason.early_tooth)),
     (1, 4872, some(LossReason.late_tooth)),
     (1, 8400, some(LossReason.early_gap)),
     (35, 2500, none),
