@@ -3,7 +3,7 @@
 
 import ./ignition { Setup, degree }
 import ./rig { Spark }
-import ./spinner { Reading, Spinner, tooth_latency }
+import ./spinner { Reading, Spinner }
 import ./tables
 
 const revolution = 360 * degree
@@ -26,7 +26,9 @@ fn Course.tooth_from(self, time: Int) -> Int {
 }
 
 // How late the board may do anything, with a microsecond or two for rounding.
-fn slack(setup: Setup) -> Int { tooth_latency + setup.timer_latency + 2 }
+fn slack(spinner: Spinner) -> Int {
+  spinner.tooth_latency + spinner.rig.driver.setup.timer_latency + 2
+}
 
 // Whether the last full revolution before this slot was faster than the rev limit.
 pub fn is_over_limit(spinner: Spinner, slot: Int) -> Bool {
@@ -58,7 +60,7 @@ pub fn expect_every_spark(spinner: Spinner) {
   dwell = tables.dwell_at(setup.dwell, spinner.millivolts)
   half_dwell = dwell.ceil_div(2)
   spacing = revolution / setup.coils
-  late = slack(setup)
+  late = slack(spinner)
 
   // Turns go on while the limiter is on, so one may be left from just before the gap.
   from = course.angle_of(first) - if first == spinner.synced { 0 } else { 20 * degree - 1 }
@@ -122,7 +124,7 @@ fn expect_timed(spinner: Spinner, reading: Reading, spark: Spark) {
   top = angle + (first_top - angle + 180 * degree).floor_mod(revolution) - 180 * degree
   expect top - angle <= 150 * degree
   if top - angle <= -20 * degree {
-    expect spark.at == course.began + tooth_latency
+    expect spark.at == course.began + spinner.tooth_latency
     return
   }
 
@@ -143,7 +145,7 @@ fn expect_timed(spinner: Spinner, reading: Reading, spark: Spark) {
   forced = spark.charged_from + setup.charge_limit - setup.timer_latency
   earliest = max(course.time_of(target) + patience, half_charged)
   expect spark.at >= min(earliest, forced) - 2
-  expect spark.at <= max(earliest, held + patience) + slack(setup)
+  expect spark.at <= max(earliest, held + patience) + slack(spinner)
 }
 
 // The course that a tooth foretells, from the interval that led up to it.

@@ -1,7 +1,10 @@
 // Setting a timer may take back an interrupt that it has raised and that's still waiting, as on a
 // board that clears the timer's flag. The rig's board never does, so these tests have their own.
 
+import random
+
 import ./ignition { Board, Coil, Driver, Fault, Setup, SyncFailure, SyncLoss, Tick, Timer, degree }
+import ./spinner { draw_stock_setup }
 
 // Each interrupt is as late as `latency` allows. The clock doesn't get far enough to wrap.
 type RearmingBoard {
@@ -65,4 +68,24 @@ test "a tooth that's handled as the limit runs out doesn't hold the coil on" {
 
   steady = List.filled_by(76, slot => slot).filter(slot => slot % 36 != 35).map(slot => 1000 * slot)
   for last in 76_300..76_400 { expect charges(setup, steady + [last], lag: 50) == [3100] }
+}
+
+// On this board, a timer's interrupt has to take less time than a tooth does. Six more turns should
+// bring six more sparks from each coil.
+test "every coil fires in every turn, however late the teeth and timers may be" (seed: u32) {
+  var rng = random.new(seed)
+  for _ in 0..10 {
+    var setup = draw_stock_setup(edit rng)
+    period = 60_000_000 / ((1000 + rng.below(3001)) * setup.slots)
+    latency = min([period - 1, rng.below(period)][rng.below(2)], 500)
+    setup.timer_latency = u16(latency)
+    lag = [latency, rng.below(latency + 1)][rng.below(2)]
+    teeth = List
+      .filled_by(10 * setup.slots, slot => slot)
+      .filter(slot => (slot + 1) % setup.slots != 0)
+      .map(slot => period * slot)
+
+    settled = charges(setup, teeth[..4 * (setup.slots - 1)], lag).size
+    expect charges(setup, teeth, lag).size == settled + 6 * setup.coils
+  }
 }

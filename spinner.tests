@@ -5,9 +5,6 @@ import random
 import ./ignition { Coil, Load, Setup, degree }
 import ./rig { Rig, Spark }
 
-// The microseconds from a tooth's capture to its interrupt.
-pub const tooth_latency = 5
-
 // A pulse after which the driver had sync. `sparks` is how many had come before it.
 pub data Reading { slot: Int, millivolts: u16, load: Load, sparks: Int, is_sound: Bool }
 
@@ -18,6 +15,9 @@ pub data Spinner {
   millivolts: u16 = 14_000,
   load: Load = 50,
   passed: List<Int> = [0],
+
+  // The microseconds from a tooth's capture to its interrupt.
+  tooth_latency: Int = 5,
 
   // The slot at which the driver last gained sync.
   synced: Int = 0,
@@ -33,7 +33,7 @@ pub fn Spinner.false_pulse(edit self, at: Int) {
 }
 
 fn Spinner.pulse(edit self, at: Int) {
-  @rig.run_until(max(at + tooth_latency, @rig.now()))
+  @rig.run_until(max(at + @tooth_latency, @rig.now()))
   was_synced = @rig.driver.is_synced()
   sparks = @rig.sparks().size
   faults = @rig.faults().size
@@ -164,6 +164,7 @@ pub fn with_allowance(edit rng: random.Rng, setup: Setup) -> Setup {
 }
 
 // A crank at any speed from 60 to 7,000 rpm, and often a cranking one, with any battery and load.
+// Its teeth are often handled as late as its timers.
 pub fn draw_spinner(edit rng: random.Rng, setup: Setup) -> Spinner {
   rpm = 60 + rng.below([400, 6941, 6941][rng.below(3)])
   Spinner {
@@ -171,5 +172,6 @@ pub fn draw_spinner(edit rng: random.Rng, setup: Setup) -> Spinner {
     period: 60_000_000 / (rpm * setup.slots),
     millivolts: u16(5000 + rng.below(12_000)),
     load: rng.below(101),
+    tooth_latency: [5, setup.timer_latency, rng.below(setup.timer_latency + 1)][rng.below(3)],
   }
 }
