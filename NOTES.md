@@ -10,7 +10,7 @@ Each holds at any fault allowance and any rev limit.
 3. No coil charges beyond its limit, even if the engine stops or the sensor fails.
 4. Timer wraparound never changes a calculated interval.
 5. Every loss of synchronization is logged, once.
-6. A turning engine gets its sparks, or else the driver says that it can't sync or that the limiter is on.
+6. A turning engine gets its sparks, or else the driver says that it can't sync or that the limiter is on. README.md gives the limits on a slow board, and on the time that a coil has to charge.
 7. A tooth takes a few integer operations, and no signal can crash the driver.
 8. At a steady speed with the stock tables, one false pulse never brings a spark more than three slots ahead of the table's angle. A missed spark is better than an early one, but rules 2 and 3 come first.
 9. Once four times `slots` pulses in a row have come with no sync and no stall, that has been reported as a failure to sync, exactly once. Nothing else is reported in this way.
@@ -26,7 +26,7 @@ Each holds at any fault allowance and any rev limit.
 - A coil that's charging when sync is lost fires when it was already planned to, and not at once.
 - While faults aren't being forgiven, an interval from half the last period up to 1.5 times it is a tooth, and one from 1.5 up to 2.75 times it is the gap. Anything else, or either one at the wrong count, loses sync.
 - A gap at the wrong count starts a new count, unless it comes straight after another gap. A count is abandoned if a coil is still charging a third of the way through it.
-- Half a second without a tooth is a stall, and is logged even when the engine was just switched off. Until then `is_synced` and `rpm` keep their last values, but no charge starts once a tooth is overdue.
+- Half a second without a tooth is a stall, and is logged even when the engine was just switched off. Until then `is_synced` and `rpm` keep their last values, but no charge starts once a tooth is overdue by `timer_latency`. Until then it may be waiting for its interrupt.
 - A count that fails before there was sync isn't a loss of sync, and isn't logged by itself.
 - In a failure to sync, a gap is any interval that looks like one, at whatever count, even straight after another. It belongs to the pulse that ends it. So the gap that lost sync is left out, and one that ends at the stretch's first pulse, or at the reported one, counts.
 - A charge starts only after a tooth that's within 150 degrees of the coil's top dead center, and after the previous coil has fired or been skipped. At high speed, either can shorten the dwell.

@@ -56,7 +56,8 @@ The guarantees below depend on the board doing its part:
 - Its clock counts microseconds in 32 bits, and `on_timer` is given the present time.
 - A timer that's set for a time that has just passed expires at once.
 - A timer's interrupt switches the coil within `timer_latency`. A processor that hangs leaves the coil on, so use a watchdog.
-- Setting a timer may take back its interrupt if that's still waiting. Then interrupts have to take less time than a tooth does, or sparks will be missed. On a 36-1 at 6,500 rpm, that's 256 microseconds.
+- On any board, each tooth is handled within `timer_latency` of its capture too, so set that to the longer of the two delays. A tooth that's any later can seem overdue, and cost sparks with nothing logged.
+- Setting a timer may take back its interrupt if that's still waiting. Then `timer_latency` also has to be less than a slot's time, or sparks will be missed. On a 36-1 at 6,500 rpm, that's 256 microseconds.
 - Teeth are handled in order, and neither handler interrupts the other.
 
 | In the `Setup` | What it is | Default |
@@ -67,7 +68,7 @@ The guarantees below depend on the board doing its part:
 | `advance` | Degrees before top dead center, from -10 to 50. Five rows for 0 to 100% load, of twelve columns for 500 to 6,000 rpm | 4 to 40 |
 | `dwell` | Microseconds of charge at 6, 8, 10, 12, 14 and 16 volts | 7,000 to 2,600 |
 | `charge_limit` | The most microseconds that a coil may charge for | 9,000 |
-| `timer_latency` | The most microseconds that a timer's interrupt may be late | 100 |
+| `timer_latency` | The most microseconds that a timer's interrupt, or a tooth's, may be late | 100 |
 | `fault_allowance` | How many false pulses and dropped teeth may be forgiven in a revolution, from 0 to 4 | 0 |
 | `rev_limit` | The rpm above which the sparks are cut, from 1,000 to 10,000, or `none` | `none` |
 
@@ -79,7 +80,9 @@ The guarantees below depend on the board doing its part:
 
 **A crank that lurches enough can sync at the wrong place,** with nothing logged. It has to take half as long again over one slot as over the last, and speed up enough to hide the real gap, at the same places in every turn. The simulated engines do that with under 18 slots, so those wheels are refused. In a million dry starts on each finer wheel up to a 36-1, with the teeth timed to 40 microseconds, it happened once with an 18-1 and never with 20 slots or more. An engine with more compression or a lighter flywheel needs a finer wheel.
 
-**A V8 on a weak battery misses at high speed,** since a coil that has no time for half its dwell is skipped. With the stock dwell and a 36-1 wheel, it starts to miss at about 4,200 rpm on 6 volts, and 5,800 on 9. With timers that are never late, that's about 4,300 and 6,000. At 5,700 rpm on 6 volts it gets three sparks in five, and some of them are late.
+**At high speed, a coil that has no time for half its dwell is skipped,** with nothing logged. With the stock tables, a steady speed and a `timer_latency` of up to 500, none is skipped while half the dwell and twice `timer_latency` fit in a quarter of a turn, or in a fifth with a chipped tooth. On 14 volts with the default latency, that's up to 8,800 rpm, or 7,000. On 6 volts it's 4,000, or 3,200.
+
+**So a V8 on a weak battery misses at high speed.** With the stock dwell and a 36-1 wheel, it starts to miss at about 4,200 rpm on 6 volts, and 5,800 on 9. With timers that are never late, that's about 4,300 and 6,000. At 5,700 rpm on 6 volts it gets three sparks in five, and some of them are late.
 
 **One sensor can't tell which way the crank is turning.** A crank that rocks back off compression may keep sync, and get a spark as it turns backward. In a simulation that let it, a twin with a 36-1 wheel got one in 12 of 300 abandoned starts, at up to 125 degrees before top dead center.
 
@@ -122,7 +125,7 @@ Forgiving has limits:
   - false pulses that fill the gap in three revolutions running, or in two just after a stumble or another fault has moved the count, or in one just after the wheel has slipped on its hub
   - a fault that moves the count just as the tooth first chips, and doesn't show as a different dropped tooth. A stumble in the gap, and then a chipped last tooth, looks just like a chipped tooth 0
   - a slip of half a turn, with the chip opposite the gap
-- **A dropped tooth shortens the dwell at high speed.** For the next revolution, a charge starts only within 90 degrees of top dead center.
+- **A dropped tooth shortens the dwell at high speed.** For the next revolution, a charge starts only within 90 degrees of top dead center. On a weak battery, that can cost every spark, past the limit above.
 - **The crank has to turn more evenly than with no allowance.** From 400 rpm, a period that changes by more than about 15% from one tooth to the next is taken for a fault, and usually costs sync. So is one under 400 rpm, for a revolution after a fault. Away from the gap, a period may shrink by 22% if the last one shrank by 5% or showed under 400 rpm. That's enough for the simulated twin with a 36-1 to be floored from idle, unless its gap is mounted to pass just after top dead center.
 - **Flooring a twin from idle can still stop it if the chip is near top dead center.** Compression slows the simulated twin to 300 rpm there, where nothing is forgiven. With a 36-1 and top dead center at 180 degrees, that's teeth 16 to 24. So open the throttle gently.
 - **A crank that stumbles to half its speed for one slot passes for a dropped tooth,** and puts the count a slot ahead. Each such stumble since the count was last right counts as one of the false pulses that could fire a coil twice, above.
@@ -161,7 +164,7 @@ A coil's *turn* is its one chance to fire in a revolution. A recent tooth may ha
 - **One coil charges at a time, and starts as soon as its spark is a dwell away.** The charge timer is set to expire by that moment, and `on_timer` starts the charge then. It waits only:
   - for the limiter to go off, or for the coil before it
   - for a tooth within 150 degrees of top dead center, or 90 if the count is in doubt
-  - for a tooth that's overdue, or that should come before the charge
+  - for a tooth that's overdue by `timer_latency` or more, or that should come before the charge
   - until the charge limit wouldn't force its spark more than two slots ahead of the trusted pace
 - **No charge starts while its spark is a dwell or more beyond the next tooth.** So a crank that slows against compression isn't charged for a spark that it's known to be far short of.
 - **A charge starts only if it can have half its dwell by 20 degrees after top dead center.** It then gets that much, unless a tooth finds it still going at 20 degrees after, and fires it there.
@@ -188,8 +191,9 @@ The proofs leave these out:
 - Which pulses are forgiven and as what kind, which of two close pulses is the tooth, the period after that or after a dropped tooth, and how long a tooth has to keep to the narrow limits after a fault.
 - The time, tooth and reason that are logged for a loss, and the sentences that a loss, a failure and a fault print as.
 
-These are judged by the crank's true time and angle. The rig's timers are always as late as `timer_latency` allows, which retards its sparks. A trial has no allowance or rev limit unless it says so. A scripted wheel's slots each take a whole number of microseconds.
+These are judged by the crank's true time and angle. The rig's timers are always as late as `timer_latency` allows, which retards its sparks. Trials with drawn tables often handle their teeth as late too. A trial has no allowance or rev limit unless it says so. A scripted wheel's slots each take a whole number of microseconds.
 - **Steady speeds.** Every charge and spark agrees with a plain model, on every wheel from 60 to 7,000 rpm, with drawn batteries, tables and limits. With the stock tables and 18, 24, 36 or 60 slots, no spark is missed up to 4,000 rpm, or up to 6,500 on 12 volts or more. The speeds at which a V8 starts to miss are tried from either side.
+- **Slow boards.** With teeth and timers both up to 500 microseconds late, no spark is missed within the quarter or the fifth of a turn that's given above.
 - **Starts.** With a 36-1 or 60-1 wheel and its gap mounted as above, cranking sparks are within a degree on a weak battery. On about the weakest that starts the engine, they can be two degrees late. With any wheel of 18 to 40 slots, however it's mounted, they're within 12 degrees on five batteries from the weakest up.
 - **One fault.** With the stock tables, on 14 volts and up to 4,000 rpm, a dropped tooth makes no spark early or over a slot late, and a lurch of up to a quarter costs none and moves none by over half a slot. After a fault that costs sync, the sparks return at the end of the next full count.
 - **One false pulse** brings no spark more than three slots early, and costs only those until sync returns: with wheels of 18 to 120 slots and one to four coils, at steady speeds from 100 to 6,500 rpm. The three slots are tried with every allowance too.
@@ -201,7 +205,7 @@ These are judged by the crank's true time and angle. The rig's timers are always
 - **A wrong count is lost within a revolution** once a sound wheel turns steadily, after drawn runs of slips, lurches, false pulses and dropped teeth, with an allowance. With any one tooth chipped, that's tried after a slip of up to a quarter turn, after two filled gaps, and after up to four other faults and one filled gap.
 - **A rev limit,** on every wheel with drawn tables and allowances, from 1,000 to 10,000 rpm. A sound wheel gets just the charges and sparks that it would with no limit until a revolution is too fast, and the same reading of its speed throughout. Once it's back within the limit, it gets every spark that it has time for. One that's steadily over the limit gets none, even through false pulses and dropped teeth.
 - **Repeated faults with a rev limit** overcharge no coil and fire none twice in a revolution. Sync and the reports are as they are with no limit, unless a coil that's charging at a loss abandons the next count. One forgiven fault beside the gap costs no spark just under the limit, in the conditions given above.
-- **A board that takes back a waiting interrupt** is tried only at the charge limit. The other trials use the rig's, which doesn't.
+- **A board that takes back a waiting interrupt** is tried at the charge limit, and for a spark from each coil in every turn, from 1,000 to 4,000 rpm with delays of up to 500 microseconds. The other trials use the rig's, which doesn't.
 - **Wraparound.** The whole driver does the same thing wherever the clock wraps, at any allowance.
 
 The simulated board and engine are only tested, and the driver hasn't been run on real hardware.

@@ -13,8 +13,11 @@ pub data Forecast {
   slots: Slots,
   period: Period,
 
-  // The angle to the next tooth, and the delay at which that tooth would be too late to keep sync.
+  // The angle to the next tooth.
   next_sweep: Sweep,
+
+  // The delay at which that tooth is known to be too late to keep sync. Until then, it may have
+  // come in time and be waiting for its interrupt.
   overdue: Int,
   advance: Advance,
   dwell: Dwell,
@@ -92,12 +95,12 @@ inline fn Forecast.time_to(self, angle: Int) -> Int { angle * (@period * @slots)
 // that a slip in the code above can't change them too. The code rounds, so each `may_` allows a
 // microsecond more than its `should_`.
 
-// Whether it was made from the wheel as it is now.
-pub spec fn Forecast.is_for(self, wheel: Wheel) -> Bool {
+// Whether it was made from the wheel as it is now, on a board that may handle a tooth this late.
+pub spec fn Forecast.is_for(self, wheel: Wheel, latency: Int) -> Bool {
   @slots == wheel.slots
     and @period == wheel.period
     and @next_sweep == wheel.next_sweep()
-    and @overdue == wheel.overdue()
+    and @overdue == wheel.overdue() + latency
     and @trusted.map(((pace, _)) => pace) == wheel.trusted_pace()
 }
 

@@ -74,8 +74,8 @@ pub data Setup {
   // The most microseconds that a coil may charge for.
   charge_limit: Dwell = 9000,
 
-  // The most microseconds that the board takes from a timer's expiry to switching a coil. Every
-  // charge is planned to end this much short of the limit.
+  // The most microseconds that the board takes from a timer's expiry to switching a coil, or from a
+  // tooth's capture to handling it. Every charge is planned to end this much short of the limit.
   timer_latency: u16 = 100,
 
   // How many false pulses and dropped teeth may be forgiven in a revolution, at 400 rpm or more.
@@ -152,7 +152,7 @@ pub type Driver {
   claim if @charge is some(charge) { charge.length <= @longest_charge }
 
   // The forecast is always the last tooth's, and a charge always has the length that it calls for.
-  claim if @wheel.is_synced() { @forecast.is_for(@wheel) }
+  claim if @wheel.is_synced() { @forecast.is_for(@wheel, @setup.timer_latency) }
   claim if @charge is some(charge) and @wheel.is_synced() {
     began = ticks.offset(@wheel.last_tooth, charge.began)
     @forecast.may_fire(@rotor.lead, began, charge.length, @longest_charge)
@@ -549,7 +549,7 @@ inline fn make_forecast(setup: Setup, crank: Wheel, millivolts: u16, load: Load)
     slots: crank.slots,
     period: crank.period,
     next_sweep: crank.next_sweep(),
-    overdue: crank.overdue(),
+    overdue: crank.overdue() + setup.timer_latency,
     advance: tables.advance_at(setup.advance, crank.rpm(), load),
     dwell: tables.dwell_at(setup.dwell, millivolts),
     trusted: crank.trusted_pace()

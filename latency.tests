@@ -1,7 +1,11 @@
 // A slow board handles each tooth some time after its capture, and its timers are late too.
 
+import random
+
 import ./ignition { Setup, degree }
 import ./rig { Rig }
+import ./spinner { Spinner, draw_stock_setup, with_allowance }
+import ./tables
 
 // Turns a sound wheel 100 times, and handles each tooth as late as the timers are.
 fn play(setup: Setup, rpm: Int) -> Rig {
@@ -27,5 +31,35 @@ test "every coil fires in every turn, though the teeth are as late as the timers
   for turn in 4..=99 {
     sparks = rig.sparks().filter(spark => spark.at * rpm / 60_000_000 + 1 == turn)
     expect sparks.map(spark => spark.coil) == List.filled_by(coils, coil => coil)
+  }
+}
+
+// The crank often turns as fast as README.md's limit allows, on a board as slow as it allows.
+test "no spark is missed while a turn has room for half the dwell and both delays" (seed: u32) {
+  var rng = random.new(seed)
+  for _ in 0..20 {
+    var setup = draw_stock_setup(edit rng)
+    setup.timer_latency = u16([500, rng.below(501)][rng.below(2)])
+    is_chipped = rng.below(2) == 0
+    if is_chipped { setup = with_allowance(edit rng, setup) }
+    chip = if is_chipped { some(rng.below(setup.slots - 1)) } else { none }
+    millivolts = u16(5000 + rng.below(12_000))
+    needed = tables.dwell_at(setup.dwell, millivolts).ceil_div(2) + 2 * setup.timer_latency
+    shortest = ((if is_chipped { 5 } else { 4 }) * needed).ceil_div(setup.slots)
+    var crank = Spinner {
+      rig: Rig(setup),
+      period: shortest + rng.below(2) * rng.below(shortest),
+      millivolts,
+      load: rng.below(101),
+      tooth_latency: setup.timer_latency,
+    }
+
+    for slot in 1..=16 * setup.slots {
+      crank.spin(1, is_sensed: slot < 4 * setup.slots or slot % setup.slots != chip)
+    }
+
+    expect crank.rig.losses().is_empty()
+    expect crank.rig.sparks().count(spark => 4.0 <= crank.revolution_of(spark) < 14.0)
+      == 10 * setup.coils
   }
 }
