@@ -173,3 +173,24 @@ test "an engine that was cut has no charging coil to put off its sync" {
   expect play(pulses, setup).switches == [18_000, 43_500, 52_500]
   expect not play(pulses, Setup { ..setup, rev_limit: none }).rig.driver.is_synced()
 }
+
+// The teeth of a crank whose slots needn't take a whole number of microseconds.
+fn without_tooth_zero(slots: Int, rpm: Int, turns: Size, is_lacking: fn(Int) -> Bool) -> List<Int> {
+  List
+    .filled_by(turns * slots, slot => slot)
+    .filter(
+      slot => (slot + 1) % slots != 0 and not (slot % slots == 0 and is_lacking(slot / slots + 1))
+    )
+    .map(slot => slot * 60_000_000 / (rpm * slots))
+}
+
+test "a dropped tooth 0 doesn't trip the limiter of an engine that's exactly at its limit" {
+  pulses = without_tooth_zero(36, rpm: 2000, turns: 10, turn => turn == 5)
+  expect_unlimited(pulses, Setup { ..forgiving, slots: 36 })
+}
+
+test "nor does it give sparks to one that's an rpm over" {
+  pulses = without_tooth_zero(60, rpm: 6001, turns: 100, turn => turn >= 5)
+  run = play(pulses, Setup { ..forgiving, rev_limit: 6000 })
+  expect run.switches == [19_996] and not run.has_charged()
+}
