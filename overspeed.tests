@@ -5,7 +5,7 @@ import random { Rng }
 import ./ignition { Setup }
 import ./model
 import ./rig { Rig }
-import ./spinner { Spinner, draw_setup, draw_spinner, with_allowance }
+import ./spinner { Spinner, draw_setup, draw_spinner, draw_stock_setup, with_allowance }
 
 fn draw_limited(edit rng: Rng) -> Spinner {
   var setup = Setup { ..draw_setup(edit rng), rev_limit: 1000 + rng.below(9001) }
@@ -98,5 +98,33 @@ test "an engine that stays over its limit gets no spark, through false pulses an
     }
 
     expect crank.rig.sparks().is_empty() and not crank.rig.is_charging()
+  }
+}
+
+// A revolution takes a whole number of microseconds, or is at least one from the limit's. Any other
+// is timed as over the limit in some turns and not in others, even on a sound wheel.
+test "at a steady speed, a weak tooth doesn't change what the limiter decides" (seed: u32) {
+  var rng = random.new(seed)
+  for _ in 0..40 {
+    limit = [1000 + rng.below(9001), 1000 * (1 + rng.below(10))][rng.below(2)]
+    setup = Setup { ..with_allowance(edit rng, draw_stock_setup(edit rng)), rev_limit: limit }
+    nanos = [
+      1000 * (60_000_000 / limit + rng.below(5) - 2),
+      60_000_000_000.ceil_div(limit) + 1000 + rng.below(2000),
+      60_000_000_000 / limit - 1000 - rng.below(2000),
+    ][rng.below(3)]
+
+    weak = [0, 0, 0, 1, setup.slots - 2, rng.below(setup.slots - 1)][rng.below(6)]
+    rarity = 1 + rng.below(3)
+    var crank = Spinner { rig: Rig(setup), period: 0 }
+    for slot in 1..12 * setup.slots {
+      crank.period = slot * nanos / (1000 * setup.slots) - crank.last_slot()
+      is_weak = slot >= 4 * setup.slots and slot % setup.slots == weak
+      crank.spin(1, is_sensed: not is_weak or rng.below(rarity) > 0)
+      is_over = slot >= 2 * setup.slots and limit * nanos < 60_000_000_000
+      expect crank.rig.driver.is_limiting() == is_over
+    }
+
+    expect crank.rig.losses().is_empty()
   }
 }
