@@ -55,7 +55,7 @@ Each holds at any fault allowance and any rev limit.
 ## The rev limiter
 - The limit is a whole number of rpm from 1,000 to 10,000, or none.
 - The limiter is on while there's sync and the last full revolution, gap to gap, was faster than the limit by any fraction of an rpm. The count that gains sync is such a revolution. Nothing is logged for it.
-- A dropped tooth 0 ends its revolution at the time when it was due, though the limiter can't change until tooth 1 shows the drop. If a nearer pulse takes the place of tooth 0, the revolution is judged again.
+- A dropped tooth 0 ends its revolution at the time when it was due, though the limiter can't change until tooth 1 shows the drop. If that guess times a revolution to within 2 microseconds of the time between the teeth before its two gaps, the difference is put down to rounding, and those teeth's time stands. If a nearer pulse takes the place of tooth 0, the revolution is judged again.
 - No charge starts while the limiter is on. A coil that's already charging can only be stopped by a spark, so it fires at its usual time, and not at once. Rules 3 and 8 come first.
 - When the limiter goes off, a coil whose turn has begun is charged if it still has time for half its dwell.
 - A cut changes which coil, if any, is charging when sync is lost, and so whether the next count is abandoned. Sync can then return a revolution sooner or later than with no limit.

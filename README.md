@@ -94,7 +94,8 @@ With a `rev_limit`, the driver times each full revolution, gap to gap, so one lu
 - **A cut lasts for whole revolutions, so the engine overshoots a little.** Set the limit below what the engine can stand. At full load, the simulated four stays within 200 rpm of a limit of 2,000. A lower limit is overshot by more, since a revolution takes longer.
 - **The fuel isn't cut,** so it goes into the exhaust unburned while the limiter is on.
 - **A coil that's already charging still fires,** at its usual time. So one spark can come after the limiter does.
-- **The limiter knows the speed only by the teeth.** A forgiven tooth counts as though it had come on time. Just under the limit, a false pulse that passes for the end of the gap can turn the limiter on until the next teeth show it up.
+- **The limiter knows the speed only by the teeth.** A forgiven tooth counts as though it had come on time, and if it's tooth 0, the limiter changes at tooth 1. Just under the limit, a false pulse that passes for the end of the gap can turn the limiter on until the next teeth show it up.
+- **The clock leaves a margin of under a microsecond in a revolution,** which is 0.07 rpm at a limit of 2,000, 0.6 at 6,000 and 1.7 at 10,000. A steady engine that's as close as that to its limit may be cut in some turns and not in others. A dropped tooth doesn't widen the margin, though it may change which turns those are.
 
 ## Getting home with a fault
 With a `fault_allowance`, a running engine keeps its sync through a few false pulses and one dropped tooth in each revolution. With the stock tables and latency, on 14 volts, at a steady 500 to 4,000 rpm, and once sync has held for two clean revolutions, one of them costs no spark and moves none by more than two slots. A sound wheel whose period changes by at most a tenth from tooth to tooth gets just the same sparks as it does with no allowance. NOTES.md has the exact rules, such as how near its time a tooth must come.
@@ -178,7 +179,7 @@ A coil's *turn* is its one chance to fire in a revolution. A recent tooth may ha
 - **No more faults are forgiven in a revolution than the allowance,** which only the gap or a gain of sync renews. Forgiving needs sync, and the last period and the last revolution both have to show 400 rpm or more.
 
 **The rev limiter**
-- **It's on just when there's sync and the last revolution was timed as faster than the limit,** with no rounding of the rpm. The time runs from gap to gap, and the count that gains sync is timed too. A gap ends at the pulse that's taken for tooth 0. If that tooth was dropped, the end is a guess: two periods after the tooth before it. Close to the limit, that guess can turn the limiter on or off wrongly (REVIEWS.md).
+- **It's on just when there's sync and the last revolution was timed as faster than the limit,** with no rounding of the rpm. The time runs from gap to gap, and the count that gains sync is timed too. A gap ends at the pulse that's taken for tooth 0. If that tooth was dropped, the end is a guess: two periods after the tooth before it. If a guess times a revolution to within 2 microseconds of the teeth before its two gaps, their time is used. That this gives a steady engine its true speed is only tested.
 - **No coil begins charging while it's on.** The other rules here hold whether it's on or off.
 
 Last, **the handlers can't panic, loop forever or allocate,** apart from what your Board does.
@@ -203,7 +204,7 @@ These are judged by the crank's true time and angle. The rig's timers are always
 - **A sound wheel whose period changes by up to a tenth** at every slot gets the same charges and sparks with an allowance, and has nothing forgiven.
 - **A sound simulated engine,** with its gap mounted as above, gets the same sparks with an allowance on drawn drives. A twin is floored from idle at 60 moments in its turn, at every allowance and with six chipped wheels.
 - **A wrong count is lost within a revolution** once a sound wheel turns steadily, after drawn runs of slips, lurches, false pulses and dropped teeth, with an allowance. With any one tooth chipped, that's tried after a slip of up to a quarter turn, after two filled gaps, and after up to four other faults and one filled gap.
-- **A rev limit,** on every wheel with drawn tables and allowances, from 1,000 to 10,000 rpm. A sound wheel gets just the charges and sparks that it would with no limit until a revolution is too fast, and the same reading of its speed throughout. Once it's back within the limit, it gets every spark that it has time for. One that's steadily over the limit gets none, even through false pulses and dropped teeth.
+- **A rev limit,** on every wheel with drawn tables and allowances, from 1,000 to 10,000 rpm. A sound wheel gets just the charges and sparks that it would with no limit until a revolution is too fast, and the same reading of its speed throughout. Once it's back within the limit, it gets every spark that it has time for. One that's steadily over the limit gets none, even through false pulses and dropped teeth. Just outside the clock's margin, a steady crank is judged by its true speed, whichever tooth is dropped.
 - **Repeated faults with a rev limit** overcharge no coil and fire none twice in a revolution. Sync and the reports are as they are with no limit, unless a coil that's charging at a loss abandons the next count. One forgiven fault beside the gap costs no spark just under the limit, in the conditions given above.
 - **A board that takes back a waiting interrupt** is tried at the charge limit, and for a spark from each coil in every turn, from 1,000 to 4,000 rpm with delays of up to 500 microseconds. The other trials use the rig's, which doesn't.
 - **Wraparound.** The whole driver does the same thing wherever the clock wraps, at any allowance.

@@ -105,8 +105,11 @@ fn Window.fits(self, interval: Size, period: Period) -> Bool {
   @from * period <= 100 * interval < @up_to * period
 }
 
-// A revolution, which began with the first tooth after a gap, and the faults forgiven in it.
-data Lap { began: Tick = 0, faults: Allowance = 0 }
+// The times of the teeth on either side of a gap. If tooth 0 was dropped, its time is a guess.
+data Gap { start: Tick = 0, end: Tick = 0, is_guessed: Bool = false }
+
+// A revolution, which began at the end of this gap, and the faults forgiven in it.
+data Lap { gap: Gap = Gap {}, faults: Allowance = 0 }
 
 data Tooth { at: Tick = 0, period: Period = 0 }
 
@@ -258,7 +261,7 @@ pub fn Wheel.position(self) -> Angle {
 // Whether it has an allowance and sync, and its last revolution and period both show 400 rpm.
 pub spec fn Wheel.may_forgive(self) -> Bool {
   opaque
-  slowest = max(ticks.elapsed(@laps[1].began, @laps[0].began), @period * @slots)
+  slowest = max(@lap_time(), @period * @slots)
   @allowance > 0 and @is_synced() and 400 * slowest <= 60_000_000
 }
 
@@ -283,32 +286,54 @@ pub spec fn Wheel.has_tallied(self, before: Wheel, fault: Fault?) -> Bool {
   }
 }
 
-// Whether its last full revolution, gap to gap, was at more than this many rpm.
-pub spec fn Wheel.has_outrun(self, rpm: Int) -> Bool {
-  rpm * ticks.elapsed(@laps[1].began, @laps[0].began) < 60 * 1_000_000
+// The time between the ends of the last two gaps. If one is a guess, and the gaps' lengths differ
+// by no more than rounding, it's the time between their starts.
+spec fn Wheel.lap_time(self) -> Int {
+  (first, second) = (@laps[1].gap, @laps[0].gap)
+  growth = ticks.elapsed(first.end, second.end) - ticks.elapsed(first.start, second.start)
+  is_rounding = (first.is_guessed or second.is_guessed) and -2 <= growth <= 2
+  if is_rounding {
+    ticks.elapsed(first.start, second.start)
+  } else {
+    ticks.elapsed(first.end, second.end)
+  }
 }
+
+// Whether its last full revolution, gap to gap, was at more than this many rpm.
+pub spec fn Wheel.has_outrun(self, rpm: Int) -> Bool { rpm * @lap_time() < 60 * 1_000_000 }
 
 // Whether a count that's at tooth 0 times its revolution from that tooth.
 pub spec fn Wheel.is_timed_from_tooth_zero(self) -> Bool {
-  if @has_gap() and @count == 0 { @laps[0].began == @last_tooth }
+  if @has_gap() and @count == 0 {
+    @laps[0].gap.end == @last_tooth and not @laps[0].gap.is_guessed
+  }
 }
 
 // Whether it has the times of its last two gaps, after one pulse since the wheel was `before`. A
-// gap ends at the pulse that's taken for tooth 0, or if that was dropped, when it was due. A count
-// only has the gap that it started from.
+// gap runs from the pulse that's taken for the last tooth to the one that's taken for tooth 0. A
+// dropped tooth counts from when it was due. A count only has the gap that it started from.
 pub spec fn Wheel.has_timed_gaps(self, before: Wheel) -> Bool {
   opaque
   has_passed_gap = @count < before.count
   latest = if @count == 0 {
-    @last_tooth
+    start = if not @is_synced() or before.is_gap_next() {
+      before.last_tooth
+    } else if has_passed_gap {
+      ticks.later(before.last_tooth, before.period)
+    } else {
+      before.laps[0].gap.start
+    }
+
+    Gap { start, end: @last_tooth }
   } else if has_passed_gap {
-    ticks.later(before.last_tooth, 2 * before.period)
+    end = ticks.later(before.last_tooth, 2 * before.period)
+    Gap { start: before.last_tooth, end, is_guessed: true }
   } else {
-    before.laps[0].began
+    before.laps[0].gap
   }
 
-  previous = if has_passed_gap { before.laps[0].began } else { before.laps[1].began }
-  (not @has_gap() or @laps[0].began == latest) and (not @is_synced() or @laps[1].began == previous)
+  previous = if has_passed_gap { before.laps[0].gap } else { before.laps[1].gap }
+  (not @has_gap() or @laps[0].gap == latest) and (not @is_synced() or @laps[1].gap == previous)
 }
 
 // How far the count has turned since the wheel was `before`.
@@ -391,7 +416,16 @@ inline fn Wheel.rpm_at(self, period: Period) -> Int {
 }
 
 // The microseconds from gap to gap of the last full revolution. It only means something with sync.
-pub fn Wheel.last_revolution(self) -> Int { ticks.elapsed(@laps[1].began, @laps[0].began) }
+pub fn Wheel.last_revolution(self) -> Int {
+  [latest, before] = @laps
+  end_to_end = ticks.elapsed(before.gap.end, latest.gap.end)
+  if not (before.gap.is_guessed or latest.gap.is_guessed) { return end_to_end }
+
+  // A guess doubles a period that the clock has rounded, so at a steady speed it can put the time
+  // out by two microseconds. The teeth before the gaps are a revolution apart too, and really came.
+  start_to_start = ticks.elapsed(before.gap.start, latest.gap.start)
+  if (end_to_end - start_to_start).abs() <= 2 { start_to_start } else { end_to_end }
+}
 
 // Looks back to a tooth that one false pulse can't have touched. The last tooth may be the pulse.
 // So may the one before, if the two came in the time of one. The tooth after such a pair can still
@@ -557,6 +591,7 @@ fn Wheel.count_dropped_tooth(edit self, at: Tick) {
   _ = @on_tooth(at)
   @period = period
   @teeth_since_drop = 1
+  if @last_dropped == 0 { @laps[0].gap.is_guessed = true }
 }
 
 // Which of `laps` a fault counts against. A false pulse at the end of the gap can pass for tooth 0,
@@ -595,7 +630,7 @@ fn Wheel.move_last_tooth(edit self, at: Tick) {
   interval = ticks.elapsed(@earlier[0].at, at)
   @period = if @count == 0 { interval >> 1 } else { interval }
   @last_tooth = at
-  if @count == 0 { @laps[0].began = at }
+  if @count == 0 { @laps[0].gap.end = at }
 }
 
 // Takes in a tooth, and says why if it cost the wheel its sync. One that's refused always does.
@@ -674,7 +709,7 @@ inline fn Wheel.on_tooth(edit self, at: Tick, is_refused: Bool = false) -> SyncL
     @spans = proof_only(@spans + [span])
     if span is :gap {
       @phase = :synced
-      @laps = [Lap { began: at }, @laps[0]]
+      @laps = [Lap { gap: Gap { start: @earlier[0].at, end: at } }, @laps[0]]
       @count = 0
       @period = interval >> 1
     } else {
@@ -695,7 +730,7 @@ inline fn Wheel.on_tooth(edit self, at: Tick, is_refused: Bool = false) -> SyncL
   @spans = proof_only(@spans + [span])
   if span is :gap and not follows_gap {
     @phase = :counting
-    @laps[0] = Lap { began: at }
+    @laps[0] = Lap { gap: Gap { start: @earlier[0].at, end: at } }
     @count = 0
     @period = interval >> 1
   } else {
