@@ -121,6 +121,11 @@ test "of two pulses that could be a tooth, the nearer one is, and the other is o
   expect rig.sparks() == play(turns()).sparks()
 }
 
+test "of two pulses in the same microsecond, the first is the tooth" {
+  rig = play(without([190_000]) + [189_950, 189_950])
+  expect rig.faults() == [false_pulse(189_950, after: 10)] and rig.losses().is_empty()
+}
+
 test "a stall is timed from the pulse that was the tooth" {
   var rig = play(turns().filter(at => at <= 191_000) + [190_900])
   rig.run_until(1_000_000)
