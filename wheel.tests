@@ -181,6 +181,27 @@ test "a tooth may come sooner once the period has shortened by a twentieth" {
   expect wheel.pulse_after(period) == :tooth and wheel.pulse_after(interval) == verdict
 }
 
+test "of any two pulses that fit a tooth, the nearer is the tooth, or the first in a tie" {
+  (count, due, from, up_to) = each((5, 1000, 850, 1160), (34, 2000, 1710, 2320))
+  var ready = forgiving_wheel(1000)
+  _ = ready.feed(teeth(count))
+  for first in from..up_to by 5 {
+    for second in first..up_to by 5 {
+      var wheel = copy ready
+      expect wheel.pulse_after(first) == :tooth
+      (tooth, followed) = if (second - due).abs() < (first - due).abs() {
+        (second, ready.count)
+      } else {
+        (first, wheel.count)
+      }
+
+      at = ticks.later(ready.last_tooth, second)
+      expect wheel.on_pulse(at) == :forgiven(Fault { kind: :false_pulse, at, tooth: followed })
+      expect wheel.last_tooth == ticks.later(ready.last_tooth, tooth)
+    }
+  }
+}
+
 test "a dropped tooth puts the count in doubt for a revolution, and its period is the mean" {
   var wheel = forgiving_wheel(1000)
   expect wheel.pulse_after(2100) == :drop and wheel.period == 1050 and wheel.count == 2
