@@ -620,7 +620,9 @@ fn Wheel.is_nearer(self, at: Tick) -> Bool {
 
   first = ticks.elapsed(before.at, @last_tooth)
   second = ticks.elapsed(before.at, at)
-  @is_fast(before.period) and window.fits(second, before.period) and second - due < due - first
+  @is_fast(before.period)
+    and window.fits(second, before.period)
+    and (second - due).abs() < due - first
 }
 
 // Takes a pulse for the last tooth, in place of the one that was.
