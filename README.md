@@ -76,7 +76,16 @@ The guarantees below depend on the board doing its part:
 
 **Mount the gap midway between two top dead centers:** 90 degrees before one on a four, 60 on a six and 45 on a V8. Near compression, a weakly cranked engine changes speed enough to hide the gap.
 
-**Use a wheel of 36 slots or more,** though 18 will do. A crank that changes speed too much from one tooth to the next doesn't gain sync, so it gets no sparks, and the driver says that it can't sync. The simulated four turns over on 7.6 volts, but needs 7.8 to start with a 36-1 wheel, and 8.4 with an 18-1. With a weak battery and a badly mounted gap, cranking sparks can also be up to 10 degrees early on an 18-1, and 6 on a 36-1.
+**Use a wheel of 36 slots or more,** though 18 will do. A crank that changes speed too much from one tooth to the next doesn't gain sync, so it gets no sparks, and the driver says that it can't sync. With a weak battery and a badly mounted gap, cranking sparks can also be up to 10 degrees early on an 18-1, and 6 on a 36-1.
+
+**The weakest battery that starts an engine depends on where the crank rests, and on the wheel.** The resting angle decides whether it turns over, since a crank that's just past top dead center has the longest run at the next compression. The wheel decides whether it then gains sync. The simulated four, with top dead center at 90 degrees, was cranked for ten seconds from every tenth degree:
+
+| Volts | Of 36 resting angles, it turns over from | It starts with |
+|-|-|-|
+| 7.6 | 8 | Neither a 36-1 nor an 18-1 |
+| 7.8 | 14, and not from 0 degrees | A 36-1 |
+| 8.4 | 24 | Either |
+| 9.5 | All | Either |
 
 **A crank that lurches enough can sync at the wrong place,** with nothing logged. It has to take half as long again over one slot as over the last, and speed up enough to hide the real gap, at the same places in every turn. The simulated engines do that with under 18 slots, so those wheels are refused. In a million dry starts on each finer wheel up to a 36-1, with the teeth timed to 40 microseconds, it happened once with an 18-1 and never with 20 slots or more. An engine with more compression or a lighter flywheel needs a finer wheel.
 

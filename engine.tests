@@ -310,3 +310,25 @@ test "an allowance changes nothing for a sound engine, however it's driven" (see
   expect forgiving.faults().is_empty() and forgiving.losses() == strict.losses()
   expect forgiving.firings == strict.firings and not forgiving.firings.is_empty()
 }
+
+// A crank that rests just past top dead center has the longest run at the next compression.
+test "a four starts from as many resting angles as README.md says" {
+  set_time_limit(120s)
+  (slots, battery_millivolts, turning, starting) = each(
+    (36, 7600, 8, 0),
+    (36, 7800, 14, 14),
+    (36, 9500, 36, 36),
+    (18, 8300, 22, 0),
+    (18, 8400, 24, 24),
+    (18, 9500, 36, 36),
+  )
+
+  speeds = List.filled_by(36, tens => {
+    var engine = Engine(taxi(2, slots), angle: 10 * tens * degree)
+    engine.run(10s, Controls { starter: true, battery_millivolts: u16(battery_millivolts) })
+    engine.rpm
+  })
+
+  expect speeds.count(rpm => rpm > 0.0) == turning and speeds.count(rpm => rpm > 500.0) == starting
+  expect speeds[10] > 0.0 and (speeds[0] > 0.0) == (battery_millivolts > 7800)
+}
