@@ -1,7 +1,7 @@
 # Notes
 
 ## Open questions
-- **Is it enough that rule 13 goes by the teeth?** A false pulse that passes for the end of the gap gives the very signal of a faster revolution. So just under the limit, it can turn the limiter on until the next teeth show it up, and a charge that's due meanwhile starts late, or not at all if sync is lost. The other choice is to go on charging for a few teeth after every gap that trips the limiter. For now the cut starts at the gap.
+- **Should a known chip be forgiven under 400 rpm?** A twin that's floored from idle slows to 300 rpm around top dead center. It keeps its sync on a sound wheel, or with a chip elsewhere, but a chip that passes just then stops it for good. Forgiving that one tooth at any speed would need wider windows too, and make rule 11 harder to keep. For now nothing is forgiven under 400 rpm.
 
 ## Rules that must always hold
 Each holds at any fault allowance and any rev limit.
@@ -55,6 +55,7 @@ Each holds at any fault allowance and any rev limit.
 ## The rev limiter
 - The limit is a whole number of rpm from 1,000 to 10,000, or none.
 - The limiter is on while there's sync and the last full revolution, gap to gap, was faster than the limit by any fraction of an rpm. The count that gains sync is such a revolution. Nothing is logged for it.
+- The limiter goes by the teeth, and its cut starts at the gap, even if a false pulse passed for the end of that gap.
 - A dropped tooth 0 ends its revolution at the time when it was due, though the limiter can't change until tooth 1 shows the drop. If that guess times a revolution to within 2 microseconds of the time between the teeth before its two gaps, the difference is put down to rounding, and those teeth's time stands. If a nearer pulse takes the place of tooth 0, the revolution is judged again.
 - No charge starts while the limiter is on. A coil that's already charging can only be stopped by a spark, so it fires at its usual time, and not at once. Rules 3 and 8 come first.
 - When the limiter goes off, a coil whose turn has begun is charged if it still has time for half its dwell.
