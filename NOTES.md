@@ -26,7 +26,7 @@ Each holds at any fault allowance and any rev limit.
 - A coil that's charging when sync is lost fires when it was already planned to, and not at once.
 - While faults aren't being forgiven, an interval from half the last period up to 1.5 times it is a tooth, and one from 1.5 up to 2.75 times it is the gap. Anything else, or either one at the wrong count, loses sync.
 - A gap at the wrong count starts a new count, unless it comes straight after another gap. A count is abandoned if a coil is still charging a third of the way through it.
-- Half a second without a tooth is a stall, and is logged even when the engine was just switched off. Until then `is_synced` and `rpm` keep their last values, but no charge starts once a tooth is overdue by `timer_latency`. Until then it may be waiting for its interrupt.
+- Half a second without a tooth is a stall, and is logged even when the engine was just switched off. Until then `is_synced` and `rpm` keep their last values, but no charge starts once a tooth is overdue by `timer_latency`. Any sooner, it may only be waiting for its interrupt.
 - A count that fails before there was sync isn't a loss of sync, and isn't logged by itself.
 - In a failure to sync, a gap is any interval that looks like one, at whatever count, even straight after another. It belongs to the pulse that ends it. So the gap that lost sync is left out, and one that ends at the stretch's first pulse, or at the reported one, counts.
 - A charge starts only after a tooth that's within 150 degrees of the coil's top dead center, and after the previous coil has fired or been skipped. At high speed, either can shorten the dwell.
@@ -43,7 +43,7 @@ Each holds at any fault allowance and any rev limit.
 - A pulse that fits the next tooth is that tooth. One that fits the tooth after it shows a dropped tooth, which is counted as though it had come on time. A pulse that's too late for both loses sync, and any other is false.
 - A false pulse isn't counted, and doesn't put off a stall. Of two pulses that both fit a tooth, the one that's nearer to its expected time is the tooth, or the first in a tie. The report has the second one's time, and the number of the tooth that the false one followed.
 - A pulse where the missing tooth would be loses sync. That's from 0.5 up to 1.5 periods into the gap, even if the tooth before the gap was dropped.
-- A dropped tooth is forgiven only if it was due two revolutions or more after sync was gained, and after any other tooth was dropped. Otherwise it loses sync, as it would with no allowance.
+- A dropped tooth loses sync, as it would with no allowance, if it was due less than two revolutions after sync was gained, or after a different tooth was dropped.
 - One fault more than the allowance loses sync, and the reason is too many faults.
 - The allowance is renewed on gaining sync, and as the gap is passed. A dropped tooth beside the gap, or a false pulse inside it, counts against the revolution that's ending.
 - A crank that stumbles to half its speed looks like a dropped tooth, and would put the count ahead. So for a revolution after a dropped tooth, a charge starts only after a tooth that's within 90 degrees of top dead center.

@@ -18,7 +18,9 @@ import ./wheel { Wheel }
 // A reading of the board's clock, which counts microseconds and wraps.
 pub type Tick = ticks.Tick
 
+// `Driver.new` refuses the coarsest of these.
 pub type Slots = wheel.Slots
+
 pub type Allowance = wheel.Allowance
 pub type SyncLoss = wheel.SyncLoss
 pub type SyncFailure = wheel.SyncFailure
