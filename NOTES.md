@@ -1,8 +1,5 @@
 # Notes
 
-## Open questions
-- **Should a known chip be forgiven under 400 rpm?** A twin that's floored from idle slows to 300 rpm around top dead center. It keeps its sync on a sound wheel, or with a chip elsewhere, but a chip that passes just then stops it for good. Forgiving that one tooth at any speed would need wider windows too, and make rule 11 harder to keep. For now nothing is forgiven under 400 rpm.
-
 ## Rules that must always hold
 Each holds at any fault allowance and any rev limit.
 1. No coil begins charging until the gap has been confirmed by a full tooth count.
@@ -38,10 +35,10 @@ Each holds at any fault allowance and any rev limit.
 - Beyond the end of a table's axis, its last entry holds.
 
 ## Forgiving faults
-- The allowance is from 0 to 4 faults a revolution, and has to be 0 on a wheel of under 36 slots. Faults are forgiven only with an allowance, with sync, and while the last full revolution and the last tooth's period both show 400 rpm or more.
+- The allowance is from 0 to 4 faults a revolution, and has to be 0 on a wheel of under 36 slots. Faults are forgiven only with an allowance, with sync, and while the last full revolution and the last tooth's period both show 400 rpm or more. Nothing is forgiven under 400 rpm, even a known chip.
 - **How near a tooth must come.** Counting in the last tooth's periods, a tooth that's one slot away has to come from 0.85 up to 1.16, one that's two away from 1.71 up to 2.32, and one that's three away from 2.75 up to 3.5. The first two just take in a period that changes by a tenth at every slot. A tooth that's one slot away may come from 0.78 if the last period shows under 400 rpm, or was shorter than the one before by a twentieth or more.
 - A pulse that fits the next tooth is that tooth. One that fits the tooth after it shows a dropped tooth, which is counted as though it had come on time. A pulse that's too late for both loses sync, and any other is false.
-- A false pulse isn't counted, and doesn't put off a stall. Of two pulses that both fit a tooth, the one that's nearer to its expected time is the tooth, or the first in a tie. The report has the second one's time, and the number of the tooth that the false one followed.
+- A false pulse isn't counted, and doesn't put off a stall. Of two pulses that both fit a tooth, the first is the tooth, unless the second is nearer to the expected time and fits without the 0.78 edge, and the period before them showed 400 rpm or more. The report has the second one's time, and the number of the tooth that the false one followed.
 - A pulse where the missing tooth would be loses sync. That's from 0.5 up to 1.5 periods into the gap, even if the tooth before the gap was dropped.
 - A dropped tooth loses sync, as it would with no allowance, if it was due less than two revolutions after sync was gained, or after a different tooth was dropped.
 - One fault more than the allowance loses sync, and the reason is too many faults.
