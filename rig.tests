@@ -3,9 +3,9 @@
 import random
 
 import ./ignition { CoilCount, Slots, degree }
-import ./model
-import ./spinner { Spinner, draw_stock_setup, with_allowance }
 import ./tables
+import ./tests/helpers/model
+import ./tests/helpers/spinner { Spinner, draw_stock_setup, with_allowance }
 
 // A charge has to wait for a tooth within 150 degrees of top dead center. On a coarse wheel, the
 // gap can make that tooth late enough to shorten the dwell.

@@ -2,8 +2,8 @@
 
 import random
 
-import ./ignition { Coil, Load, Setup, degree }
-import ./rig { Rig, Spark }
+import ../../ignition { Coil, Load, Setup, degree }
+import ../../rig { Rig, Spark }
 
 // A pulse after which the driver had sync. `sparks` is how many had come before it.
 pub data Reading { slot: Int, millivolts: u16, load: Load, sparks: Int, is_sound: Bool }

@@ -3,8 +3,8 @@
 
 import random
 
-import ./ignition { Board, Coil, Driver, Fault, Setup, SyncFailure, SyncLoss, Tick, Timer, degree }
-import ./spinner { draw_stock_setup }
+import ../ignition { Board, Coil, Driver, Fault, Setup, SyncFailure, SyncLoss, Tick, Timer, degree }
+import ./helpers/spinner { draw_stock_setup }
 
 // Each interrupt is as late as `latency` allows. The clock doesn't get far enough to wrap.
 type RearmingBoard {

@@ -1,9 +1,9 @@
 // A crank that turns without sync has to say so. Unless a test says otherwise, a slot passes every
 // 1,000 us, and tooth 0 comes at time 0.
 
-import ./engine { Controls, Engine }
-import ./ignition { Setup, SyncFailure, Tick, degree }
-import ./rig { Rig }
+import ../engine { Controls, Engine }
+import ../ignition { Setup, SyncFailure, Tick, degree }
+import ../rig { Rig }
 
 const six = Setup { slots: 36, coils: 3, top_dead_center: 60 * degree }
 

@@ -2,10 +2,10 @@
 
 import random
 
-import ./ignition { Setup, degree }
-import ./rig { Rig }
-import ./spinner { Spinner, draw_stock_setup, with_allowance }
-import ./tables
+import ../ignition { Setup, degree }
+import ../rig { Rig }
+import ../tables
+import ./helpers/spinner { Spinner, draw_stock_setup, with_allowance }
 
 // Turns a sound wheel 100 times, and handles each tooth as late as the timers are.
 fn play(setup: Setup, rpm: Int) -> Rig {

@@ -1,8 +1,8 @@
 // The rev limiter holds a four to 2,000 rpm, which is a slot every 500 us. Tooth 0 comes at time 0,
 // and the wheel turns ten times.
 
-import ./ignition { Fault, RevLimit, Setup, Tick, degree }
-import ./rig { Rig, Spark }
+import ../ignition { Fault, RevLimit, Setup, Tick, degree }
+import ../rig { Rig, Spark }
 
 const four = Setup { slots: 60, coils: 2, top_dead_center: 90 * degree, rev_limit: 2000 }
 const forgiving = Setup { ..four, fault_allowance: 1 }

@@ -2,10 +2,10 @@
 
 import random
 
-import ./ignition { CoilCount, Setup, Slots, degree }
-import ./model
-import ./rig { Rig }
-import ./spinner { Spinner, draw_setup, draw_spinner }
+import ../ignition { CoilCount, Setup, Slots, degree }
+import ../rig { Rig }
+import ./helpers/model
+import ./helpers/spinner { Spinner, draw_setup, draw_spinner }
 
 // Spins a wheel until its sparks have settled, and counts them for five revolutions.
 fn settled_sparks(setup: Setup, rpm: Int, millivolts: Int) -> Int {

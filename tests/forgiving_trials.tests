@@ -2,9 +2,9 @@
 
 import random { Rng }
 
-import ./ignition { FaultKind, Setup, degree }
-import ./rig { Rig }
-import ./spinner { Spinner, draw_setup, draw_spinner, draw_stock_setup, with_allowance }
+import ../ignition { FaultKind, Setup, degree }
+import ../rig { Rig }
+import ./helpers/spinner { Spinner, draw_setup, draw_spinner, draw_stock_setup, with_allowance }
 
 // Spins a crank on to the end of its seventh turn.
 fn finish(take crank: Spinner) -> Rig {

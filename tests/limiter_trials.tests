@@ -2,10 +2,10 @@
 
 import random { Rng }
 
-import ./ignition { Setup }
-import ./model
-import ./rig { Rig }
-import ./spinner { Spinner, draw_setup, draw_spinner, draw_stock_setup, with_allowance }
+import ../ignition { Setup }
+import ../rig { Rig }
+import ./helpers/model
+import ./helpers/spinner { Spinner, draw_setup, draw_spinner, draw_stock_setup, with_allowance }
 
 fn draw_limited(edit rng: Rng) -> Spinner {
   var setup = Setup { ..draw_setup(edit rng), rev_limit: 1000 + rng.below(9001) }

@@ -1,8 +1,8 @@
 // A running engine keeps firing through a few faults. Unless a test says otherwise, a slot passes
 // every 1,000 us and tooth 0 comes at time 0, so sync is gained at 72,000.
 
-import ./ignition { Allowance, Fault, LossReason, Setup, Tick, degree }
-import ./rig { Rig, Spark }
+import ../ignition { Allowance, Fault, LossReason, Setup, Tick, degree }
+import ../rig { Rig, Spark }
 
 const six = Setup { slots: 36, coils: 3, top_dead_center: 60 * degree, fault_allowance: 2 }
 

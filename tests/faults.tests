@@ -3,12 +3,12 @@
 
 import random { Rng }
 
-import ./ignition { Fault, RevLimit, Setup, Tick, degree }
-import ./model
-import ./rig { Rig }
-import ./spinner { Spinner, draw_setup, draw_spinner, draw_stock_setup, with_allowance }
-import ./tables
-import ./wheel { Wheel }
+import ../ignition { Fault, RevLimit, Setup, Tick, degree }
+import ../rig { Rig }
+import ../tables
+import ../wheel { Wheel }
+import ./helpers/model
+import ./helpers/spinner { Spinner, draw_setup, draw_spinner, draw_stock_setup, with_allowance }
 
 // Anything that can go wrong, apart from a false pulse.
 fn upset(edit crank: Spinner, edit rng: Rng) {

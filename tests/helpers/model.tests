@@ -1,10 +1,10 @@
 // A plain version of the notes' rules on when a coil charges and fires. It works from where the
 // crank really was, and shares only the tables with the driver.
 
-import ./ignition { Setup, degree }
-import ./rig { Spark }
+import ../../ignition { Setup, degree }
+import ../../rig { Spark }
+import ../../tables
 import ./spinner { Reading, Spinner }
-import ./tables
 
 const revolution = 360 * degree
 

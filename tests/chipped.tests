@@ -5,10 +5,10 @@
 
 import random
 
-import ./ignition { Allowance, Setup, Tick, degree }
-import ./rig { Rig }
-import ./spinner { draw_stock_setup, with_allowance }
-import ./wheel { Wheel }
+import ../ignition { Allowance, Setup, Tick, degree }
+import ../rig { Rig }
+import ../wheel { Wheel }
+import ./helpers/spinner { draw_stock_setup, with_allowance }
 
 const four = Setup { slots: 36, coils: 2, top_dead_center: 90 * degree }
 
