@@ -1,56 +1,37 @@
 // A chipped tooth leaves a second hole in the wheel, which mustn't go on passing for the gap.
-// Unless a test says otherwise, a slot of a 36-1 passes every 1,000 us, and tooth 0 begins turn 1
-// at time
-// 0.
 
 import random
 
-import ../ignition { Allowance, Setup, Tick, degree }
-import ../rig { Rig }
+import ../ignition { Setup, Tick, degree }
 import ../wheel { Wheel }
+import ./helpers/pulses { Chip, Player, Run, steady }
 import ./helpers/spinner { draw_stock_setup, with_allowance }
 
-const four = Setup { slots: 36, coils: 2, top_dead_center: 90 * degree }
+const four = Player { setup: Setup { slots: 36, coils: 2, top_dead_center: 90 * degree } }
 
-// The times of the teeth of a wheel that lacks this one from turn 5 on.
-fn chipped(tooth: Int, turns: Size) -> List<Int> {
-  List
-    .filled_by(36 * turns, slot => slot)
-    .filter(slot => slot % 36 != 35 and (slot < 4 * 36 or slot % 36 != tooth))
-    .map(slot => 1000 * slot)
-}
-
-fn play(pulses: [Int], fault_allowance: Allowance) -> Rig {
-  var rig = Rig(Setup { ..four, fault_allowance })
-  for at in pulses.sorted() {
-    rig.run_until(at)
-    rig.tooth(at, 14_000, 30)
-  }
-
-  rig
-}
-
-fn expect_stopped_and_reported(rig: Rig) {
-  expect rig.sparks().count(spark => spark.at >= 324_000) == 0
-  expect not rig.driver.is_synced() and rig.sync_failures().size == 1
+fn expect_stopped_and_reported(run: Run) {
+  expect run.sparks().count(spark => spark.at >= 324_000) == 0
+  expect not run.is_synced() and run.sync_failures().size == 1
 }
 
 // The first pulse loses sync, and the second lets a count run from the chip to the chip.
 test "two false pulses in the gap don't leave a chipped tooth passing for it" {
-  rig = play(chipped(each(20, 32), turns: 200) + [215_000, 251_000], fault_allowance: 1)
-  expect_stopped_and_reported(rig)
-  expect rig.faults().all(fault => fault.at < 215_000)
+  teeth = steady(turns: 200, chip: Chip { tooth: each(20, 32), from_turn: 5 })
+  run = four.allowing(1).play(teeth + [215_000, 251_000])
+  expect_stopped_and_reported(run)
+  expect run.faults().all(fault => fault.at < 215_000)
 }
 
 // With the count a slot ahead, the hole that tooth 34 leaves looks like one that tooth 0 would.
 test "nor does a stumble" {
-  pulses = chipped(34, turns: 200).map(at => if at > 226_000 { at + 1000 } else { at })
-  expect_stopped_and_reported(play(pulses, fault_allowance: 2))
+  teeth = steady(turns: 200, chip: Chip { tooth: 34, from_turn: 5 })
+  stumbled = teeth.map(at => if at > 226_000 { at + 1000 } else { at })
+  expect_stopped_and_reported(four.allowing(2).play(stumbled))
 }
 
 test "any one tooth may chip once sync has held for two revolutions" {
-  rig = play(chipped(each(0..35), turns: 20), fault_allowance: 1)
-  expect rig.sparks().size == 36 and rig.losses().is_empty()
+  run = four.allowing(1).play(steady(turns: 20, chip: Chip { tooth: each(0..35), from_turn: 5 }))
+  expect run.sparks().size == 36 and run.losses().is_empty()
 }
 
 // A chipped wheel, and the slot that it has really got to.

@@ -4,6 +4,7 @@
 import random
 
 import ../ignition { Board, Coil, Driver, Fault, Setup, SyncFailure, SyncLoss, Tick, Timer, degree }
+import ./helpers/pulses { steady }
 import ./helpers/spinner { draw_stock_setup }
 
 // Each interrupt is as late as `latency` allows. The clock doesn't get far enough to wrap.
@@ -66,8 +67,8 @@ test "a tooth that's handled as the limit runs out doesn't hold the coil on" {
     charge_limit: 3100,
   }
 
-  steady = List.filled_by(76, slot => slot).filter(slot => slot % 36 != 35).map(slot => 1000 * slot)
-  for last in 76_300..76_400 { expect charges(setup, steady + [last], lag: 50) == [3100] }
+  teeth = steady(turns: 3).filter(at => at <= 75_000)
+  for last in 76_300..76_400 { expect charges(setup, teeth + [last], lag: 50) == [3100] }
 }
 
 // On this board, a timer's interrupt has to take less time than a tooth does. Six more turns should
@@ -80,12 +81,8 @@ test "every coil fires in every turn, however late the teeth and timers may be" 
     latency = min([period - 1, rng.below(period)][rng.below(2)], 500)
     setup.timer_latency = u16(latency)
     lag = [latency, rng.below(latency + 1)][rng.below(2)]
-    teeth = List
-      .filled_by(10 * setup.slots, slot => slot)
-      .filter(slot => (slot + 1) % setup.slots != 0)
-      .map(slot => period * slot)
-
-    settled = charges(setup, teeth[..4 * (setup.slots - 1)], lag).size
-    expect charges(setup, teeth, lag).size == settled + 6 * setup.coils
+    settled = charges(setup, steady(period, turns: 4, slots: setup.slots), lag).size
+    later = charges(setup, steady(period, turns: 10, slots: setup.slots), lag).size
+    expect later == settled + 6 * setup.coils
   }
 }
