@@ -1,15 +1,10 @@
 import random
 
 import ./ignition { CoilCount }
-
-// The gap is midway between two top dead centers, where the crank's speed changes least.
-fn taxi(coils: CoilCount, slots: ignition.Slots = 36) -> Setup {
-  Setup { slots, coils, top_dead_center: 180 * degree / coils }
-}
+import ./tests/helpers/engines { cranked, taxi }
 
 fn running_six() -> Engine {
-  var engine = Engine(Setup { ..taxi(3), timer_latency: 0 })
-  engine.run(1200ms, Controls { starter: true })
+  var engine = cranked(Setup { ..taxi(3), timer_latency: 0 }, 1200ms)
   engine.run(500ms, Controls {})
   engine
 }
@@ -35,8 +30,7 @@ test "a rough start keeps sync, and has no weak, missing or early sparks" {
 }
 
 test "a six starts on an 8 volt battery, with its sparks within a degree" {
-  var engine = Engine(taxi(3))
-  engine.run(4s, Controls { starter: true, battery_millivolts: 8000 })
+  engine = cranked(taxi(3), 4s, Controls { battery_millivolts: 8000 })
   expect engine.rpm > 500.0 and engine.losses().is_empty()
 
   slow = engine.firings.filter(firing => firing.rpm < 400.0)
@@ -70,8 +64,7 @@ test "the sparks of an engine that's catching aren't held back" {
 }
 
 test "a starter that stalls against compression makes no sparks" {
-  var engine = Engine(taxi(2))
-  engine.run(1s, Controls { starter: true, battery_millivolts: 6000 })
+  engine = cranked(taxi(2), 1s, Controls { battery_millivolts: 6000 })
   expect engine.rpm == 0.0 and engine.firings.is_empty()
 }
 
@@ -121,27 +114,21 @@ test "it makes no difference how a run is divided" (parts: List<Micros>) {
 const leaky = Controls { load: 40, has_leaky_leads: true }
 const chipped = Controls { load: 40, chipped_tooth: 20 }
 
-fn cranked_six(fault_allowance: ignition.Allowance) -> Engine {
-  var engine = Engine(Setup { ..taxi(3), fault_allowance })
-  engine.run(2s, Controls { starter: true })
-  engine
-}
-
 test "with an allowance, a six pulls away on leaky leads or a chipped tooth" {
-  var engine = cranked_six(4)
+  var engine = cranked(Setup { ..taxi(3), fault_allowance: 4 })
   engine.run(3s, each(leaky, chipped, Controls { ..leaky, chipped_tooth: 20 }))
   expect engine.losses().is_empty() and engine.rpm > 1800.0
   expect engine.firings.all(firing => firing.has_lit)
 }
 
 test "with no allowance, either fault loses sync" {
-  var engine = cranked_six(0)
+  var engine = cranked(taxi(3))
   engine.run(3s, each(leaky, chipped))
   expect not engine.losses().is_empty() and engine.faults().is_empty()
 }
 
 test "leaky leads give a false pulse 50 us after each spark, until they're mended" {
-  var engine = cranked_six(4)
+  var engine = cranked(Setup { ..taxi(3), fault_allowance: 4 })
   sound = engine.firings.size
   engine.run(1s, leaky)
   leaked = copy engine.firings[sound..]
@@ -157,8 +144,7 @@ test "leaky leads give a false pulse 50 us after each spark, until they're mende
 
 // A twin changes speed the most from one tooth to the next.
 test "an engine that's pulling away has only its chipped tooth reported" {
-  var engine = Engine(Setup { ..taxi(each(1, 3)), fault_allowance: 1 })
-  engine.run(2s, Controls { starter: true })
+  var engine = cranked(Setup { ..taxi(each(1, 3)), fault_allowance: 1 })
   expect engine.faults().is_empty()
 
   tooth = each(0, 9, 34)
@@ -167,14 +153,8 @@ test "an engine that's pulling away has only its chipped tooth reported" {
   expect engine.faults().all(fault => fault.kind is :dropped_tooth and fault.tooth == tooth)
 }
 
-fn cranked_four(rev_limit: ignition.RevLimit?) -> Engine {
-  var engine = Engine(Setup { ..taxi(2, slots: 60), rev_limit })
-  engine.run(2s, Controls { starter: true })
-  engine
-}
-
 test "the limiter holds a four at full throttle to within a tenth of its limit" {
-  var engine = cranked_four(2000), lamp = Set<Bool>()
+  var engine = cranked(Setup { ..taxi(2, slots: 60), rev_limit: 2000 }), lamp = Set<Bool>()
   engine.run(2s, Controls { load: 100 })
   for _ in 0..3000 {
     engine.run(1ms, Controls { load: 100 })
@@ -186,15 +166,14 @@ test "the limiter holds a four at full throttle to within a tenth of its limit" 
 }
 
 test "with no limit, the same four runs away" {
-  var engine = cranked_four(none)
+  var engine = cranked(taxi(2, slots: 60))
   engine.run(5s, Controls { load: 100 })
   expect engine.rpm > 3600.0 and engine.losses().is_empty() and not engine.is_limiting()
 }
 
 fn dry_twin(slots: ignition.Slots) -> Engine {
-  var engine = Engine(Setup { slots, coils: 1, top_dead_center: 270 * degree })
-  engine.run(10s, Controls { starter: true, battery_millivolts: 10_500, has_fuel: false })
-  engine
+  setup = Setup { slots, coils: 1, top_dead_center: 270 * degree }
+  cranked(setup, 10s, Controls { battery_millivolts: 10_500, has_fuel: false })
 }
 
 // On a 12-1, the slowing before top dead center passes for the gap, and the rush after it hides the
@@ -261,8 +240,7 @@ test "no wheel that's accepted gets a cranking spark far from its angle, however
 
 // Compression slows it to about 300 rpm, and then it gains up to a fifth of its speed in a slot.
 test "a twin that's floored from idle keeps its sync, at any allowance" {
-  var idling = Engine(Setup { ..taxi(1), fault_allowance: each(0..=4) })
-  idling.run(2s, Controls { starter: true })
+  var idling = cranked(Setup { ..taxi(1), fault_allowance: each(0..=4) })
   idling.run(4s, Controls { load: 0 })
   for _ in 0..60 {
     var engine = copy idling
@@ -276,8 +254,7 @@ test "a twin that's floored from idle keeps its sync, at any allowance" {
 // gives the teeth that pass while the crank is too slow or too uneven to forgive one.
 test "so does one with a chipped tooth, unless that's just around top dead center" {
   (degrees, chipped_tooth) = each((180, 0), (180, 15), (180, 25), (180, 34), (177, 9), (187, 9))
-  var idling = Engine(Setup { ..taxi(1), top_dead_center: degrees * degree, fault_allowance: 1 })
-  idling.run(2s, Controls { starter: true })
+  var idling = cranked(Setup { ..taxi(1), top_dead_center: degrees * degree, fault_allowance: 1 })
   idling.run(4s, Controls { load: 0, chipped_tooth })
   for _ in 0..60 {
     var engine = copy idling

@@ -24,8 +24,12 @@ fn teeth_of(passed: [Int], slots: Int, chip: Chip?) -> List<Int> {
 }
 
 // A slot passes every `period` microseconds.
-pub fn steady(period: Int = 1000, turns: Size = 10, slots: Size = 36, chip: Chip? = none)
-    -> List<Int> {
+pub fn steady(
+  period: Int = 1000,
+  turns: Size = 10,
+  slots: Size = 36,
+  chip: Chip? = none,
+) -> List<Int> {
   teeth_of(List.filled_by(turns * slots, slot => slot * period), slots, chip)
 }
 
@@ -93,6 +97,4 @@ pub fn Run.sync_failures(self) -> [SyncFailure] { @rig.sync_failures() }
 pub fn Run.faults(self) -> [Fault] { @rig.faults() }
 pub fn Run.has_charged(self) -> Bool { @rig.is_charging() or not @sparks().is_empty() }
 
-pub fn Run.has_logged(self) -> Bool {
-  @losses().size + @sync_failures().size + @faults().size > 0
-}
+pub fn Run.has_logged(self) -> Bool { @losses().size + @sync_failures().size + @faults().size > 0 }
