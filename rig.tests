@@ -6,6 +6,7 @@ import ./ignition { CoilCount, Slots, degree }
 import ./tables
 import ./tests/helpers/model
 import ./tests/helpers/spinner { Spinner, draw_stock_setup, with_allowance }
+import ./tests/helpers/upsets { Percent, Trial }
 
 // A charge has to wait for a tooth within 150 degrees of top dead center. On a coarse wheel, the
 // gap can make that tooth late enough to shorten the dwell.
@@ -41,73 +42,6 @@ test "a V8 that has no time for the whole dwell shortens it, and keeps its timin
   for spark in spinner.rig.sparks().last_items(24) {
     expect (spinner.advance_of(spark) - 35.0).abs() < 0.5
     expect 2200 < spark.at - spark.charged_from <= 2270
-  }
-}
-
-type Percent = Int where 1 <= it < 100
-type Wheel = small | common | fine
-
-type Upset =
-  | nothing
-  | slower(Percent)
-  | faster(Percent)
-  | battery(u16)
-  | dropped_tooth
-  | false_tooth(Percent)
-  | pause(u16)
-  | pause_for_a_wrap
-
-data Trial {
-  wheel: Wheel,
-  coils: CoilCount,
-  top_dead_center: ignition.Angle,
-  advance: ignition.AdvanceTable,
-  speed: Percent,
-  allowance: ignition.Allowance,
-  steps: List<(Upset, Percent)>,
-}
-
-// Runs each upset and then some good teeth, and ends by stopping the crank.
-fn Trial.run(self, clock: Tick) -> Spinner {
-  slots = [24, 36, 60][Int(@wheel)]
-  setup = Setup {
-    slots,
-    coils: @coils,
-    top_dead_center: @top_dead_center,
-    advance: @advance,
-    fault_allowance: if slots < 36 { 0 } else { @allowance },
-  }
-
-  var spinner = Spinner { rig: Rig(setup, clock), period: 600_000 / (@speed * slots) }
-
-  // The first gap ends at slot `slots`, and the count is full a revolution later.
-  spinner.spin(2 * slots - 1)
-  expect spinner.rig.sparks().is_empty() and not spinner.rig.is_charging()
-  spinner.spin(1)
-  expect spinner.rig.driver.is_synced()
-
-  for (upset, teeth) in @steps {
-    spinner.suffer(upset)
-    spinner.spin(teeth)
-  }
-
-  spinner.rig.run_until(spinner.rig.now() + 1_000_000)
-  spinner
-}
-
-fn Spinner.suffer(edit self, upset: Upset) {
-  match upset {
-    :nothing => {}
-    :slower(percent) => @period = min(@period * (100 + percent) / 100, 600_000)
-    :faster(percent) => @period = max(@period * 100 / (100 + percent), 20)
-    :battery(millivolts) => @millivolts = millivolts
-    :dropped_tooth => @spin(1, is_sensed: false)
-    :false_tooth(percent) => {
-      @false_pulse(@last_slot() + @period * percent / 100)
-      @spin(1)
-    }
-    :pause(tens) => @pause(10 * Int(tens))
-    :pause_for_a_wrap => @pause(1 << 32)
   }
 }
 

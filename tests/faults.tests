@@ -3,68 +3,13 @@
 
 import random { Rng }
 
-import ../ignition { Fault, RevLimit, Setup, Tick, degree }
+import ../ignition { Fault, Setup, Tick, degree }
 import ../rig { Rig }
 import ../tables
 import ../wheel { Wheel }
 import ./helpers/model
 import ./helpers/spinner { Spinner, draw_setup, draw_spinner, draw_stock_setup, with_allowance }
-
-// Anything that can go wrong, apart from a false pulse.
-fn upset(edit crank: Spinner, edit rng: Rng) {
-  percent = 101 + rng.below(99)
-  match rng.below(6) {
-    0 => crank.period = min(crank.period * percent / 100, 600_000)
-    1 => crank.period = max(crank.period * 100 / percent, 20)
-    2 => crank.spin(1 + rng.below(2), is_sensed: false)
-    3 => crank.pause(rng.below([crank.period, 4 * crank.period, 700_000][rng.below(3)]))
-    4 => crank.millivolts = u16(5000 + rng.below(12_000))
-    else => crank.load = rng.below(101)
-  }
-}
-
-// The delays of a burst of false pulses, which are scattered, evenly spaced, or placed where the
-// driver will take them all for teeth.
-fn draw_burst(edit rng: Rng, period: Int, most: Int) -> List<Int> {
-  count = if rng.below(2) == 0 { most } else { 1 + rng.below(most) }
-  first = rng.below(period)
-  step = rng.below(period)
-  span = period * (1 + rng.below(count))
-  match rng.below(4) {
-    0 => List.filled_by(count, _ => rng.below(span))
-    1 => List.filled_by(count, i => first + i * step)
-    else => List.filled_by(count, i => i * period + period.ceil_div(2) + rng.below(period / 12))
-  }
-}
-
-// A run of close pulses, such as a plug lead gives off.
-fn draw_ringing(edit rng: Rng, period: Int) -> List<Int> {
-  first = rng.below(period)
-  step = rng.below(period / 8)
-  List.filled_by(2 + rng.below(200), i => first + i * step)
-}
-
-// Gains sync, and then has faults that are often close enough together to meet.
-fn rough_run(
-  edit rng: Rng,
-  forgives: Bool,
-  fault: fn(edit Spinner, edit Rng),
-  rev_limit: RevLimit? = none,
-) -> Spinner {
-  var setup = Setup { ..draw_setup(edit rng), rev_limit }
-  if forgives { setup = with_allowance(edit rng, setup) }
-  var crank = draw_spinner(edit rng, setup)
-  crank.spin(2 * setup.slots + rng.below(2 * setup.slots))
-  for _ in 0..=rng.below(6) {
-    fault(edit crank, edit rng)
-    crank.spin(rng.below([2, 2, setup.slots, 3 * setup.slots][rng.below(4)]))
-  }
-
-  crank.spin(rng.below(3 * setup.slots))
-  crank.rig.run_until(crank.rig.now() + 1_000_000)
-  expect not crank.rig.is_charging() and not crank.rig.losses().is_empty()
-  crank
-}
+import ./helpers/upsets { draw_burst, draw_ringing, draw_upset, rough_run }
 
 // This leaves out noise that can't be told from a crank that's really turning faster: more false
 // pulses in a revolution than README.md allows, or one just as the crank slows. The next test has
@@ -76,7 +21,10 @@ test "no coil fires twice in a revolution, through faults and bursts of false pu
     spinner = rough_run(edit rng, forgives: run >= 40, (edit crank, edit draws) => {
       slots = crank.rig.driver.setup.slots
       kind = draws.below(4)
-      if kind < 2 or crank.passed.size < quiet_until { return upset(edit crank, edit draws) }
+      if kind < 2 or crank.passed.size < quiet_until {
+        return draw_upset(edit draws).happen_to(edit crank)
+      }
+
       crank.spin(2)
       crank.spin_through(
         if kind == 2 or draws.below(2) == 0 {
@@ -98,7 +46,7 @@ test "no coil is overcharged, whatever the noise" (seed: u32) {
   for run in 0..30 {
     spinner = rough_run(edit rng, forgives: run >= 20, (edit crank, edit draws) => {
       most = [1, 3, 2 * crank.rig.driver.setup.slots][draws.below(3)]
-      if draws.below(2) == 0 { upset(edit crank, edit draws) }
+      if draws.below(2) == 0 { draw_upset(edit draws).happen_to(edit crank) }
       crank.spin_through(draw_burst(edit draws, crank.period, most))
     })
 
@@ -111,7 +59,7 @@ test "each spark is timed by the last good tooth, through any faults" (seed: u32
   var sparks = 0, judged = 0
   for run in 0..45 {
     spinner = rough_run(edit rng, forgives: run >= 30, (edit crank, edit draws) => {
-      if draws.below(4) > 0 { return upset(edit crank, edit draws) }
+      if draws.below(4) > 0 { return draw_upset(edit draws).happen_to(edit crank) }
       crank.spin_through(draw_burst(edit draws, crank.period, most: 3))
     })
 
@@ -125,7 +73,7 @@ test "each spark is timed by the last good tooth, through any faults" (seed: u32
 // One of the faults that rule 2 covers, and sometimes a revolution or two for the limiter to
 // change.
 fn upset_or_pulse(edit crank: Spinner, edit rng: Rng) {
-  if rng.below(3) > 0 { return upset(edit crank, edit rng) }
+  if rng.below(3) > 0 { return draw_upset(edit rng).happen_to(edit crank) }
   crank.spin(2)
   crank.spin_through([rng.below(crank.period)])
   crank.spin(crank.rig.driver.setup.slots)
