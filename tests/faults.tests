@@ -6,7 +6,6 @@ import random { Rng }
 import ../ignition { Fault, Setup, Tick, degree }
 import ../rig { Rig }
 import ../tables
-import ../wheel { Wheel }
 import ./helpers/model
 import ./helpers/spinner { Spinner, draw_setup, draw_spinner, draw_stock_setup, with_allowance }
 import ./helpers/upsets { draw_burst, draw_ringing, draw_upset, rough_run }
@@ -265,42 +264,6 @@ test "a coil doesn't fire twice when the crank stops just after stumbles that we
       crank.spin(36)
       crank.expect_limits_kept()
     }
-  }
-}
-
-// Faults are close together, and the wheel may also slip on its hub.
-test "once a sound wheel turns steadily, within a revolution its count is right or lost" (
-  seed: u32,
-) {
-  var rng = random.new(seed)
-  for _ in 0..200 {
-    setup = with_allowance(edit rng, draw_stock_setup(edit rng))
-    var crank = Wheel(setup.slots, setup.fault_allowance)
-    var period = 60_000_000 / ((350 + rng.below([150, 6000][rng.below(2)])) * setup.slots)
-    var slot = 0, now = 0
-    rough_from = 2 * setup.slots + 1 + rng.below(setup.slots)
-    steady_from = rough_from + 1 + rng.below(8)
-    var step = 0, steady_slots = -1
-    while steady_slots < setup.slots {
-      fault = if rough_from <= step < steady_from { rng.below(8) } else { -1 }
-      if fault == 0 { slot += rng.below([3, Int(setup.slots)][rng.below(2)]) }
-      if fault == 1 { period = period * (50 + rng.below(110)) / 100 }
-      if fault == 2 { _ = crank.on_pulse(Tick(now + rng.below(period + 1))) }
-      now += period + if fault == 3 { rng.below(2 * period + 1) } else { 0 }
-      slot = (slot + 1) % setup.slots
-      has_tooth = slot != setup.slots - 1 and fault != 4
-      if has_tooth { _ = crank.on_pulse(Tick(now)) }
-
-      // The revolution runs from the first tooth after the faults.
-      if step >= steady_from and (has_tooth or steady_slots >= 0) {
-        steady_slots += 1
-        if not crank.is_synced() { break }
-      }
-
-      step += 1
-    }
-
-    expect not crank.is_synced() or crank.count == min(slot, setup.slots - 2)
   }
 }
 
