@@ -3,9 +3,46 @@
 import random
 
 import ../ignition { CoilCount, Setup, Slots, degree }
-import ../rig { Rig }
+import ../rig { Rig, Spark }
 import ./helpers/model
 import ./helpers/spinner { Spinner, draw_setup, draw_spinner }
+
+// A charge has to wait for a tooth within 150 degrees of top dead center. On a coarse wheel, the
+// gap can make that tooth late enough to shorten the dwell.
+fn Spinner.turn_began(self, spark: Spark) -> Int {
+  earliest = 360.0 * @revolution_of(spark) - 150.0
+  slot = @passed.partition_point(at => @degrees_at(at, spark.coil) < earliest)
+  @passed[if (slot + 1) % @rig.driver.setup.slots == 0 { slot + 1 } else { slot }]
+}
+
+test "at a steady speed every coil fires once a revolution, at the table's angle" {
+  slots: Slots = each(18, 36, 60)
+  coils: CoilCount = each(1..=4)
+  top_dead_center = each(0, 15, 65, 359) * degree
+  (rpm, advance) = each((100, 4.0), (1250, 13.0), (4000, 34.0))
+  setup = Setup { slots, coils, top_dead_center, timer_latency: 5 }
+  var spinner = Spinner { rig: Rig(setup), period: 60_000_000 / (rpm * slots) }
+  spinner.spin(8 * slots)
+
+  sparks = spinner.rig.sparks().filter(spark => spark.at > spinner.passed[3 * slots])
+  expect sparks.size >= 5 * coils - 1 and spinner.rig.losses().is_empty()
+  for i, spark in sparks {
+    expect (spinner.advance_of(spark) - advance).abs() < 0.5
+    start = max(spark.at - 3000, spinner.turn_began(spark))
+    expect (spark.charged_from - start).abs() < 30
+    expect spark.coil == (sparks[0].coil + i) % coils
+  }
+}
+
+test "a V8 that has no time for the whole dwell shortens it, and keeps its timing" {
+  setup = Setup { slots: 36, coils: 4, top_dead_center: 50 * degree, timer_latency: 5 }
+  var spinner = Spinner { rig: Rig(setup), period: 250 }
+  spinner.spin(10 * 36)
+  for spark in spinner.rig.sparks().last_items(24) {
+    expect (spinner.advance_of(spark) - 35.0).abs() < 0.5
+    expect 2200 < spark.at - spark.charged_from <= 2270
+  }
+}
 
 // Spins a wheel until its sparks have settled, and counts them for five revolutions.
 fn settled_sparks(setup: Setup, rpm: Int, millivolts: Int) -> Int {

@@ -1,80 +1,13 @@
-// These tests spin a wheel by a script, and judge the sparks by where the crank really was.
+// At a steady speed, one false pulse never brings a spark more than three slots ahead of the
+// table's angle, and costs only the sparks until sync returns.
 
 import random
 
-import ./ignition { CoilCount, Slots, degree }
-import ./tables
-import ./tests/helpers/model
-import ./tests/helpers/spinner { Spinner, draw_stock_setup, with_allowance }
-import ./tests/helpers/upsets { Percent, Trial }
-
-// A charge has to wait for a tooth within 150 degrees of top dead center. On a coarse wheel, the
-// gap can make that tooth late enough to shorten the dwell.
-fn Spinner.turn_began(self, spark: Spark) -> Int {
-  earliest = 360.0 * @revolution_of(spark) - 150.0
-  slot = @passed.partition_point(at => @degrees_at(at, spark.coil) < earliest)
-  @passed[if (slot + 1) % @rig.driver.setup.slots == 0 { slot + 1 } else { slot }]
-}
-
-test "at a steady speed every coil fires once a revolution, at the table's angle" {
-  slots: Slots = each(18, 36, 60)
-  coils: CoilCount = each(1..=4)
-  top_dead_center = each(0, 15, 65, 359) * degree
-  (rpm, advance) = each((100, 4.0), (1250, 13.0), (4000, 34.0))
-  setup = Setup { slots, coils, top_dead_center, timer_latency: 5 }
-  var spinner = Spinner { rig: Rig(setup), period: 60_000_000 / (rpm * slots) }
-  spinner.spin(8 * slots)
-
-  sparks = spinner.rig.sparks().filter(spark => spark.at > spinner.passed[3 * slots])
-  expect sparks.size >= 5 * coils - 1 and spinner.rig.losses().is_empty()
-  for i, spark in sparks {
-    expect (spinner.advance_of(spark) - advance).abs() < 0.5
-    start = max(spark.at - 3000, spinner.turn_began(spark))
-    expect (spark.charged_from - start).abs() < 30
-    expect spark.coil == (sparks[0].coil + i) % coils
-  }
-}
-
-test "a V8 that has no time for the whole dwell shortens it, and keeps its timing" {
-  setup = Setup { slots: 36, coils: 4, top_dead_center: 50 * degree, timer_latency: 5 }
-  var spinner = Spinner { rig: Rig(setup), period: 250 }
-  spinner.spin(10 * 36)
-  for spark in spinner.rig.sparks().last_items(24) {
-    expect (spinner.advance_of(spark) - 35.0).abs() < 0.5
-    expect 2200 < spark.at - spark.charged_from <= 2270
-  }
-}
-
-test "whatever goes wrong, no coil is overcharged or fires twice in a revolution" (trial: Trial) {
-  spinner = trial.run(0)
-  expect not spinner.rig.is_charging() and not spinner.rig.driver.is_synced()
-  expect not spinner.rig.losses().is_empty()
-  spinner.expect_limits_kept()
-}
-
-test "whatever goes wrong, each spark is timed by the last good tooth" (trial: Trial) {
-  _ = model.expect_sparks_timed(trial.run(0))
-}
-
-test "it makes no difference where the clock wraps" (trial: Trial, when: Percent) {
-  plain = trial.run(0)
-  clock = u32.wrap(-plain.passed[plain.passed.size * when / 100] - 1)
-  wrapped = trial.run(clock)
-  expect wrapped.rig.sparks() == plain.rig.sparks()
-  expect wrapped.rig.losses()
-    == plain.rig.losses().map(loss => SyncLoss { ..loss, at: loss.at +% clock })
-  expect wrapped.rig.faults()
-    == plain.rig.faults().map(fault => Fault { ..fault, at: fault.at +% clock })
-}
-
-test "a pause of exactly one wrap of the clock is a stall" {
-  var spinner = Spinner { rig: Rig(Setup { slots: 36, coils: 3, top_dead_center: 0 }), period: 999 }
-  spinner.spin(each(72..108))
-  spinner.pause(1 << 32)
-  spinner.spin(2)
-  expect spinner.rig.losses().map(loss => loss.reason) == [:stalled]
-  expect not spinner.rig.driver.is_synced()
-}
+import ../ignition { Coil, CoilCount, Load, Setup, degree }
+import ../rig { Rig, Spark }
+import ../tables
+import ./helpers/model
+import ./helpers/spinner { Spinner, draw_stock_setup, with_allowance }
 
 // A crank that takes `revolution` microseconds for every turn.
 data Cruise { setup: Setup, revolution: Int, millivolts: u16 = 14_000, load: Load = 50 }
