@@ -1,5 +1,3 @@
-import random
-
 import ./ignition { CoilCount }
 import ./tests/helpers/engines { cranked, taxi }
 
@@ -111,26 +109,10 @@ test "it makes no difference how a run is divided" (parts: List<Micros>) {
   expect total - step < divided.now() <= total
 }
 
-const leaky = Controls { load: 40, has_leaky_leads: true }
-const chipped = Controls { load: 40, chipped_tooth: 20 }
-
-test "with an allowance, a six pulls away on leaky leads or a chipped tooth" {
-  var engine = cranked(Setup { ..taxi(3), fault_allowance: 4 })
-  engine.run(3s, each(leaky, chipped, Controls { ..leaky, chipped_tooth: 20 }))
-  expect engine.losses().is_empty() and engine.rpm > 1800.0
-  expect engine.firings.all(firing => firing.has_lit)
-}
-
-test "with no allowance, either fault loses sync" {
-  var engine = cranked(taxi(3))
-  engine.run(3s, each(leaky, chipped))
-  expect not engine.losses().is_empty() and engine.faults().is_empty()
-}
-
 test "leaky leads give a false pulse 50 us after each spark, until they're mended" {
   var engine = cranked(Setup { ..taxi(3), fault_allowance: 4 })
   sound = engine.firings.size
-  engine.run(1s, leaky)
+  engine.run(1s, Controls { load: 40, has_leaky_leads: true })
   leaked = copy engine.firings[sound..]
   engine.run(500ms, Controls { load: 40 })
 
@@ -140,35 +122,6 @@ test "leaky leads give a false pulse 50 us after each spark, until they're mende
   delays = List.filled_by(faults.size, i => Int(faults[i].at) - leaked[i].at)
   expect delays.all(delay => 50 <= delay < 500)
     and 2 * delays.count(delay => delay == 50) > delays.size
-}
-
-// A twin changes speed the most from one tooth to the next.
-test "an engine that's pulling away has only its chipped tooth reported" {
-  var engine = cranked(Setup { ..taxi(each(1, 3)), fault_allowance: 1 })
-  expect engine.faults().is_empty()
-
-  tooth = each(0, 9, 34)
-  engine.run(1s, Controls { load: 100, chipped_tooth: tooth })
-  expect engine.losses().is_empty() and engine.faults().size > 15
-  expect engine.faults().all(fault => fault.kind is :dropped_tooth and fault.tooth == tooth)
-}
-
-test "the limiter holds a four at full throttle to within a tenth of its limit" {
-  var engine = cranked(Setup { ..taxi(2, slots: 60), rev_limit: 2000 }), lamp = Set<Bool>()
-  engine.run(2s, Controls { load: 100 })
-  for _ in 0..3000 {
-    engine.run(1ms, Controls { load: 100 })
-    expect 1800.0 < engine.rpm < 2200.0
-    lamp.add(engine.is_limiting())
-  }
-
-  expect lamp.size == 2 and engine.losses().is_empty()
-}
-
-test "with no limit, the same four runs away" {
-  var engine = cranked(taxi(2, slots: 60))
-  engine.run(5s, Controls { load: 100 })
-  expect engine.rpm > 3600.0 and engine.losses().is_empty() and not engine.is_limiting()
 }
 
 fn dry_twin(slots: ignition.Slots) -> Engine {
@@ -236,56 +189,6 @@ test "no wheel that's accepted gets a cranking spark far from its angle, however
 
   // On the weakest batteries, an engine may lurch too much to sync at all.
   expect sparks > 0 or spare < 400
-}
-
-// Compression slows it to about 300 rpm, and then it gains up to a fifth of its speed in a slot.
-test "a twin that's floored from idle keeps its sync, at any allowance" {
-  var idling = cranked(Setup { ..taxi(1), fault_allowance: each(0..=4) })
-  idling.run(4s, Controls { load: 0 })
-  for _ in 0..60 {
-    var engine = copy idling
-    engine.run(2s, Controls { load: 100 })
-    expect engine.losses().is_empty() and engine.faults().is_empty()
-    idling.run(2ms, Controls { load: 0 })
-  }
-}
-
-// For a revolution after a fault, a tooth has to come near its time even under 400 rpm. README.md
-// gives the teeth that pass while the crank is too slow or too uneven to forgive one.
-test "so does one with a chipped tooth, unless that's just around top dead center" {
-  (degrees, chipped_tooth) = each((180, 0), (180, 15), (180, 25), (180, 34), (177, 9), (187, 9))
-  var idling = cranked(Setup { ..taxi(1), top_dead_center: degrees * degree, fault_allowance: 1 })
-  idling.run(4s, Controls { load: 0, chipped_tooth })
-  for _ in 0..60 {
-    var engine = copy idling
-    engine.run(500ms, Controls { load: 100, chipped_tooth })
-    expect engine.losses().is_empty() and engine.rpm > 700.0
-    idling.run(2ms, Controls { load: 0, chipped_tooth })
-  }
-}
-
-// Each stretch of the drive has the throttle shut, wide open or in between.
-test "an allowance changes nothing for a sound engine, however it's driven" (seed: u32) {
-  var rng = random.new(seed)
-  setup = taxi([1, 1, 1, 2, 3, 4][rng.below(6)], slots: [36, 36, 40, 60][rng.below(4)])
-  var strict = Engine(setup)
-  var forgiving = Engine(Setup { ..setup, fault_allowance: 1 + rng.below(4) })
-  var drive: List<(Duration, Controls)> = [
-    (1500ms, Controls { starter: true }),
-    (1ms * rng.below(4000), Controls { load: 0 }),
-  ]
-  for _ in 0..3 {
-    load = [0, 100, 100, rng.below(101)][rng.below(4)]
-    drive.push((1ms * rng.below(300), Controls { load }))
-  }
-
-  for (time, controls) in drive {
-    strict.run(time, controls)
-    forgiving.run(time, controls)
-  }
-
-  expect forgiving.faults().is_empty() and forgiving.losses() == strict.losses()
-  expect forgiving.firings == strict.firings and not forgiving.firings.is_empty()
 }
 
 // A crank that rests just past top dead center has the longest run at the next compression.

@@ -1,9 +1,12 @@
-// How well faults are forgiven, on any wheel that can have an allowance.
+// How well faults are forgiven, on any wheel that can have an allowance, and on the simulated
+// engine.
 
 import random { Rng }
 
-import ../ignition { FaultKind, Setup, degree }
+import ../engine { Controls, Engine }
+import ../ignition { Fault, FaultKind, Setup, Tick, degree }
 import ../rig { Rig }
+import ./helpers/engines { cranked, taxi }
 import ./helpers/spinner { Spinner, draw_setup, draw_spinner, draw_stock_setup, with_allowance }
 
 // Spins a crank on to the end of its seventh turn.
@@ -28,9 +31,9 @@ fn expect_each_harmless(crank: Spinner, delays: [Int]) {
   sound = finish(crank)
   next = crank.passed.size % slots
   if next != slots - 1 {
-    var chipped = copy crank
-    chipped.spin(1, is_sensed: false)
-    expect_little_moved(sound, finish(chipped), crank.period, :dropped_tooth)
+    var weak = copy crank
+    weak.spin(1, is_sensed: false)
+    expect_little_moved(sound, finish(weak), crank.period, :dropped_tooth)
   }
 
   for delay in delays {
@@ -102,4 +105,118 @@ test "a sound wheel whose period changes by up to a tenth has nothing forgiven" 
     expect crank.rig.faults().is_empty() and crank.rig.losses().is_empty()
     expect crank.rig.sparks() == strict.rig.sparks() and crank.rig.driver.is_synced()
   }
+}
+
+// Each revolution has up to one fault more than the allowance, at teeth that are well apart. Only
+// one tooth is ever dropped, and not in the first two revolutions with sync.
+test "every forgiven fault is reported once, until one is over the allowance" (seed: u32) {
+  var rng = random.new(seed)
+  for _ in 0..20 {
+    setup = with_allowance(edit rng, draw_stock_setup(edit rng))
+    period = 60_000_000 / ((401 + rng.below(6000)) * setup.slots)
+    clock = u32.wrap(-rng.below(10 * setup.slots * period))
+    var crank = Spinner { rig: Rig(setup, clock), period }
+    var wanted = List<Fault>(), excess: Tick? = none
+    teeth = List.filled_by(5, number => 1 + 6 * number + rng.below(4))
+    weak = teeth[rng.below(setup.fault_allowance + 1)]
+    for turn in 2..10 {
+      if excess is not none { break }
+      for number in 0..rng.below(setup.fault_allowance + 2) {
+        tooth = teeth[number]
+        crank.spin(turn * setup.slots + tooth - crank.passed.size)
+        fault = if turn < 4 or tooth != weak or rng.below(4) == 0 {
+          at = crank.last_slot() + rng.below(period * 84 / 100)
+          crank.false_pulse(at)
+          Fault { kind: :false_pulse, at: clock +% Tick(at), tooth: tooth - 1 }
+        } else {
+          crank.spin(1, is_sensed: false)
+          crank.spin(1)
+          Fault { kind: :dropped_tooth, at: clock +% Tick(crank.last_slot()), tooth }
+        }
+
+        if number < setup.fault_allowance { wanted.push(fault) } else { excess = fault.at }
+      }
+    }
+
+    crank.spin(setup.slots)
+    expect crank.rig.faults() == wanted and crank.rig.losses().size == Int(excess is not none)
+    expect crank.rig.losses().all(loss => loss.at == excess and loss.reason is :too_many_faults)
+  }
+}
+
+const leaky = Controls { load: 40, has_leaky_leads: true }
+const chipped = Controls { load: 40, chipped_tooth: 20 }
+
+test "with an allowance, a six pulls away on leaky leads or a chipped tooth" {
+  var engine = cranked(Setup { ..taxi(3), fault_allowance: 4 })
+  engine.run(3s, each(leaky, chipped, Controls { ..leaky, chipped_tooth: 20 }))
+  expect engine.losses().is_empty() and engine.rpm > 1800.0
+  expect engine.firings.all(firing => firing.has_lit)
+}
+
+test "with no allowance, either fault loses sync" {
+  var engine = cranked(taxi(3))
+  engine.run(3s, each(leaky, chipped))
+  expect not engine.losses().is_empty() and engine.faults().is_empty()
+}
+
+// A twin changes speed the most from one tooth to the next.
+test "an engine that's pulling away has only its chipped tooth reported" {
+  var engine = cranked(Setup { ..taxi(each(1, 3)), fault_allowance: 1 })
+  expect engine.faults().is_empty()
+
+  tooth = each(0, 9, 34)
+  engine.run(1s, Controls { load: 100, chipped_tooth: tooth })
+  expect engine.losses().is_empty() and engine.faults().size > 15
+  expect engine.faults().all(fault => fault.kind is :dropped_tooth and fault.tooth == tooth)
+}
+
+// Compression slows it to about 300 rpm, and then it gains up to a fifth of its speed in a slot.
+test "a twin that's floored from idle keeps its sync, at any allowance" {
+  var idling = cranked(Setup { ..taxi(1), fault_allowance: each(0..=4) })
+  idling.run(4s, Controls { load: 0 })
+  for _ in 0..60 {
+    var engine = copy idling
+    engine.run(2s, Controls { load: 100 })
+    expect engine.losses().is_empty() and engine.faults().is_empty()
+    idling.run(2ms, Controls { load: 0 })
+  }
+}
+
+// For a revolution after a fault, a tooth has to come near its time even under 400 rpm. README.md
+// gives the teeth that pass while the crank is too slow or too uneven to forgive one.
+test "so does one with a chipped tooth, unless that's just around top dead center" {
+  (degrees, chipped_tooth) = each((180, 0), (180, 15), (180, 25), (180, 34), (177, 9), (187, 9))
+  var idling = cranked(Setup { ..taxi(1), top_dead_center: degrees * degree, fault_allowance: 1 })
+  idling.run(4s, Controls { load: 0, chipped_tooth })
+  for _ in 0..60 {
+    var engine = copy idling
+    engine.run(500ms, Controls { load: 100, chipped_tooth })
+    expect engine.losses().is_empty() and engine.rpm > 700.0
+    idling.run(2ms, Controls { load: 0, chipped_tooth })
+  }
+}
+
+// Each stretch of the drive has the throttle shut, wide open or in between.
+test "an allowance changes nothing for a sound engine, however it's driven" (seed: u32) {
+  var rng = random.new(seed)
+  setup = taxi([1, 1, 1, 2, 3, 4][rng.below(6)], slots: [36, 36, 40, 60][rng.below(4)])
+  var strict = Engine(setup)
+  var forgiving = Engine(Setup { ..setup, fault_allowance: 1 + rng.below(4) })
+  var drive: List<(Duration, Controls)> = [
+    (1500ms, Controls { starter: true }),
+    (1ms * rng.below(4000), Controls { load: 0 }),
+  ]
+  for _ in 0..3 {
+    load = [0, 100, 100, rng.below(101)][rng.below(4)]
+    drive.push((1ms * rng.below(300), Controls { load }))
+  }
+
+  for (time, controls) in drive {
+    strict.run(time, controls)
+    forgiving.run(time, controls)
+  }
+
+  expect forgiving.faults().is_empty() and forgiving.losses() == strict.losses()
+  expect forgiving.firings == strict.firings and not forgiving.firings.is_empty()
 }

@@ -1,11 +1,14 @@
-// How well the rev limiter works, on any wheel and with any limit.
+// How well the rev limiter works, on any wheel and with any limit, and on the simulated engine.
 
 import random { Rng }
 
+import ../engine { Controls }
 import ../ignition { Setup }
 import ../rig { Rig }
+import ./helpers/engines { cranked, taxi }
 import ./helpers/model
 import ./helpers/spinner { Spinner, draw_setup, draw_spinner, draw_stock_setup, with_allowance }
+import ./helpers/upsets { draw_upset, rough_run }
 
 fn draw_limited(edit rng: Rng) -> Spinner {
   var setup = Setup { ..draw_setup(edit rng), rev_limit: 1000 + rng.below(9001) }
@@ -127,4 +130,69 @@ test "at a steady speed, a weak tooth doesn't change what the limiter decides" (
 
     expect crank.rig.losses().is_empty()
   }
+}
+
+// One of the faults that rule 2 covers, and sometimes a revolution or two for the limiter to
+// change.
+fn upset_or_pulse(edit crank: Spinner, edit rng: Rng) {
+  if rng.below(3) > 0 { return draw_upset(edit rng).happen_to(edit crank) }
+  crank.spin(2)
+  crank.spin_through([rng.below(crank.period)])
+  crank.spin(crank.rig.driver.setup.slots)
+}
+
+// The first slot at which a coil was still charging a third of a turn after the last that had sync,
+// or else the end of the run.
+fn overlong_charge(crank: Spinner) -> Int {
+  for number, spark in crank.rig.sparks() {
+    reading = crank.readings[crank.readings.partition_point(each => each.sparks <= number) - 1]
+    slot = reading.slot + crank.rig.driver.setup.slots / 3
+    if crank.passed.get(slot) is some(at) and at <= spark.at { return slot }
+  }
+
+  crank.passed.size
+}
+
+fn synced_slots(crank: Spinner, until: Int) -> List<Int> {
+  crank.readings.map(each => each.slot).filter(slot => slot < until)
+}
+
+test "a rev limit changes no sync or report, and keeps the coils' limits, through faults" (
+  seed: u32,
+) {
+  var rng = random.new(seed)
+  for run in 0..40 {
+    rev_limit = 1000 + rng.below(6000)
+    var same = copy rng
+    free = rough_run(edit same, forgives: run >= 20, upset_or_pulse)
+    limited = rough_run(edit rng, forgives: run >= 20, upset_or_pulse, rev_limit)
+    limited.expect_limits_kept()
+    _ = model.expect_sparks_timed(limited)
+    expect limited.rig.losses().first() == free.rig.losses().first()
+
+    // A count is abandoned for a coil that's still charging, so the two can part after that loss.
+    until = min(overlong_charge(free), overlong_charge(limited))
+    expect synced_slots(limited, until) == synced_slots(free, until)
+    if until == free.passed.size {
+      expect limited.rig.losses() == free.rig.losses() and limited.rig.faults() == free.rig.faults()
+    }
+  }
+}
+
+test "the limiter holds a four at full throttle to within a tenth of its limit" {
+  var engine = cranked(Setup { ..taxi(2, slots: 60), rev_limit: 2000 }), lamp = Set<Bool>()
+  engine.run(2s, Controls { load: 100 })
+  for _ in 0..3000 {
+    engine.run(1ms, Controls { load: 100 })
+    expect 1800.0 < engine.rpm < 2200.0
+    lamp.add(engine.is_limiting())
+  }
+
+  expect lamp.size == 2 and engine.losses().is_empty()
+}
+
+test "with no limit, a four at full throttle runs away" {
+  var engine = cranked(taxi(2, slots: 60))
+  engine.run(5s, Controls { load: 100 })
+  expect engine.rpm > 3600.0 and engine.losses().is_empty() and not engine.is_limiting()
 }

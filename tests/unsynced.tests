@@ -1,10 +1,13 @@
 // A crank that turns without sync has to say so. Unless a test says otherwise, a slot passes every
 // 1,000 us, and tooth 0 comes at time 0.
 
+import random
+
 import ../engine { Controls }
 import ../ignition { Setup, SyncFailure, Tick, degree }
 import ./helpers/engines { cranked, taxi }
 import ./helpers/pulses { Chip, Player, steady }
+import ./helpers/spinner { draw_setup, draw_spinner, with_allowance }
 
 const six = Player { setup: taxi(3), load: 50 }
 
@@ -147,5 +150,26 @@ test "a sound wheel is never reported, wherever it starts and has one fault" {
         expect player.play(pulses).sync_failures().is_empty()
       }
     }
+  }
+}
+
+// Half of the cranks start just too late to see the first gap, which makes the longest wait for
+// sync.
+test "one false pulse or dropped tooth is never reported as a failure to sync" (seed: u32) {
+  var rng = random.new(seed)
+  for run in 0..60 {
+    var setup = draw_setup(edit rng)
+    if run >= 40 { setup = with_allowance(edit rng, setup) }
+    var crank = draw_spinner(edit rng, setup)
+    crank.spin([setup.slots - 3, rng.below(setup.slots)][rng.below(2)], is_sensed: false)
+    crank.spin(rng.below(4 * setup.slots))
+    if rng.below(2) == 0 {
+      crank.spin(1, is_sensed: false)
+    } else {
+      crank.spin_through([rng.below(crank.period)])
+    }
+
+    crank.spin(5 * setup.slots)
+    expect crank.rig.driver.is_synced() and crank.rig.sync_failures().is_empty()
   }
 }
