@@ -90,7 +90,7 @@ test "after a break in the sensor's wire, the sparks stop for a revolution and t
   expect engine.losses().size == 1 and engine.is_synced() and engine.firings.size > before
 }
 
-test "many short runs add up" {
+test "an engine's short runs add up" {
   var engine = Engine(taxi(3))
   micros = each(10, 100)
   for _ in 0..1000 { engine.run(1us * micros, Controls { starter: true }) }
@@ -99,7 +99,7 @@ test "many short runs add up" {
 
 type Micros = Int where 0 <= it <= 2000
 
-test "it makes no difference how a run is divided" (parts: List<Micros>) {
+test "an engine does the same however its run is divided" (parts: List<Micros>) {
   cranking = Controls { starter: true }
   var divided = Engine(taxi(3)), whole = Engine(taxi(3))
   for micros in parts { divided.run(1us * micros, cranking) }

@@ -1,4 +1,4 @@
-test "it starts with the coil whose top dead center is next" {
+test "a rotor starts with the coil whose top dead center is next" {
   (top_dead_center, coil, lead) = each((60, 0, 60), (130, 2, 10), (250, 1, 10), (240, 1, 0))
   rotor = Rotor(3, top_dead_center * degree)
   expect rotor.coil == coil and rotor.lead == lead * degree
@@ -21,7 +21,7 @@ test "a lone coil that has fired waits until 30 degrees after bottom dead center
   expect rotor.is_ready()
 }
 
-test "it stays in step with the crank" (
+test "a rotor stays in step with the crank" (
   coils: CoilCount,
   first: Angle,
   steps: List<(Sweep, Bool)>,

@@ -181,7 +181,7 @@ test "a tooth may come sooner once the period has shortened by a twentieth" {
   expect wheel.pulse_after(period) == :tooth and wheel.pulse_after(interval) == verdict
 }
 
-test "of any two pulses that fit a tooth, the nearer is the tooth, or the first in a tie" {
+test "at a steady speed, the nearer of any two pulses that fit is the tooth, or the first in a tie" {
   (count, due, from, up_to) = each((5, 1000, 850, 1160), (34, 2000, 1710, 2320))
   var ready = forgiving_wheel(1000)
   _ = ready.feed(teeth(count))
@@ -217,7 +217,8 @@ test "a period that a false pulse cut short doesn't make the next tooth a droppe
 }
 
 // The crank gains a third of its speed at once, so that three teeth pass for noise and the fourth
-// for tooth 0 at under 400 rpm. The count, which is one behind, used to last for 38 slots.
+// for tooth 0 at under 400 rpm. The count is then one behind, and without the windows it would last
+// for 38 slots.
 test "a lurch can't settle a wrong count that a dropped tooth began" {
   var wheel = forgiving_wheel(3949)
   _ = wheel.feed(List.filled(33, 3949))
@@ -225,9 +226,9 @@ test "a lurch can't settle a wrong count that a dropped tooth began" {
   expect wheel.pulse_after(12_830) == :drop and wheel.pulse_after(2566) == :loss
 }
 
-// Here it gains two fifths, so that every other tooth passes for noise until the period is too
-// slow.
-test "nor can it settle one that false pulses began" {
+// The crank gains two fifths of its speed, so that every other tooth passes for noise until the
+// period is too slow.
+test "a lurch can't settle a wrong count that false pulses began" {
   var wheel = forgiving_wheel(3787)
   _ = wheel.feed(List.filled(34, 3787))
   expect [5983, 8179, 2196, 4392, 4392, 2196].map(delay => wheel.pulse_after(delay))

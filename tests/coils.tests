@@ -16,8 +16,8 @@ test "whatever goes wrong, no coil is overcharged or fires twice in a revolution
 }
 
 // This leaves out noise that can't be told from a crank that's really turning faster: more false
-// pulses in a revolution than README.md allows, or one just as the crank slows. The next test has
-// it.
+// pulses in a revolution than README.md allows, or one just as the crank slows. The test of
+// overcharging has it.
 test "no coil fires twice in a revolution, through faults and bursts of false pulses" (seed: u32) {
   var rng = random.new(seed)
   for run in 0..60 {
@@ -58,9 +58,9 @@ test "no coil is overcharged, whatever the noise" (seed: u32) {
   }
 }
 
-// The pulses put the count more than 30 degrees ahead, so a charge used to start before bottom dead
-// center. When the crank stopped there, the coil had to fire in a revolution that had had its
-// spark.
+// The pulses put the count more than 30 degrees ahead, so a charge at the usual angle would start
+// before bottom dead center. If the crank stopped there, the coil would have to fire in a
+// revolution that has had its spark.
 test "a coil doesn't fire twice when the crank stops just after false pulses" {
   // The last two rows have as many pulses as README.md allows.
   (slots, period, first, count) = each(

@@ -162,7 +162,7 @@ test "no false pulse on any engine brings a spark over three slots early" (seed:
 }
 
 // At about 400 rpm, one tooth's period can be fast enough for forgiving, and the next too slow.
-test "nor does one at any allowance" (seed: u32) {
+test "no false pulse at any allowance brings a spark over three slots early" (seed: u32) {
   var rng = random.new(seed)
   cruise = Cruise {
     setup: with_allowance(edit rng, draw_stock_setup(edit rng)),

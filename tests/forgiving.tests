@@ -47,7 +47,7 @@ test "the allowance is renewed on gaining sync" {
   expect run.losses().size == 1
 }
 
-test "gaining sync still takes a clean count" {
+test "gaining sync takes a clean count, even with an allowance" {
   pulses = steady() + [50_300]
   expect not six.play(pulses.filter(at => at < 108_000)).is_synced()
   expect six.play(pulses).faults().is_empty()
@@ -153,7 +153,7 @@ test "two dropped teeth in a row lose sync, even across the gap" {
   expect losses(run) == [(Tick(lost), :late_tooth)] and run.faults().is_empty()
 }
 
-test "so do two with only one tooth between them" {
+test "two dropped teeth with only one tooth between them lose sync" {
   (first, second, report, lost) = each(
     (200_000, 202_000, dropped(201_000, 20), 203_000),
     (213_000, 216_000, dropped(214_000, 33), 217_000),
@@ -164,7 +164,7 @@ test "so do two with only one tooth between them" {
   expect run.faults() == [report] and run.losses().map(loss => Int(loss.at)) == [lost]
 }
 
-test "so do any two different teeth, unless they're two revolutions apart" {
+test "any two different dropped teeth lose sync, unless they're two revolutions apart" {
   second = each(203_000, 235_000, 237_000, 271_000, 273_000)
   run = six.allowing(4).play(without([200_000, second]))
   if second < 272_000 {

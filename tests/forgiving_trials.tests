@@ -62,7 +62,7 @@ test "one fault costs no sync and no spark, and moves none by over two slots" (s
 }
 
 // A false pulse that passes for the end of the gap can turn the limiter on until the real tooth.
-test "nor does one beside the gap, when the engine is just within its rev limit" (seed: u32) {
+test "one fault beside the gap costs no sync and no spark, just within the rev limit" (seed: u32) {
   var rng = random.new(seed)
   for _ in 0..20 {
     var setup = with_allowance(edit rng, draw_stock_setup(edit rng))
@@ -154,7 +154,7 @@ test "with an allowance, a six pulls away on leaky leads or a chipped tooth" {
   expect engine.firings.all(firing => firing.has_lit)
 }
 
-test "with no allowance, either fault loses sync" {
+test "with no allowance, leaky leads or a chipped tooth lose sync" {
   var engine = cranked(taxi(3))
   engine.run(3s, each(leaky, chipped))
   expect not engine.losses().is_empty() and engine.faults().is_empty()
@@ -185,7 +185,7 @@ test "a twin that's floored from idle keeps its sync, at any allowance" {
 
 // For a revolution after a fault, a tooth has to come near its time even under 400 rpm. README.md
 // gives the teeth that pass while the crank is too slow or too uneven to forgive one.
-test "so does one with a chipped tooth, unless that's just around top dead center" {
+test "a floored twin keeps its sync with a chipped tooth, unless that's near top dead center" {
   (degrees, chipped_tooth) = each((180, 0), (180, 15), (180, 25), (180, 34), (177, 9), (187, 9))
   var idling = cranked(Setup { ..taxi(1), top_dead_center: degrees * degree, fault_allowance: 1 })
   idling.run(4s, Controls { load: 0, chipped_tooth })

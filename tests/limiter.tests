@@ -30,7 +30,7 @@ fn expect_unlimited(player: Player, pulses: [Int]) {
 expect [999, 1000, 10_000, 10_001].map(rpm => RevLimit.of(rpm) is not none)
   == [false, true, true, false]
 
-test "exactly at the limit isn't faster" { expect_unlimited(four, at_limit) }
+test "an engine that's exactly at its limit isn't cut" { expect_unlimited(four, at_limit) }
 
 test "the count that gains sync can turn the limiter on, wherever the clock wraps" {
   player = Player { ..four, clock: each(Tick(0), u32.wrap(-45_000)) }
@@ -39,7 +39,7 @@ test "the count that gains sync can turn the limiter on, wherever the clock wrap
   expect not run.has_charged()
 }
 
-test "a higher limit, or none, lets the same engine run" {
+test "an engine at 2,004 rpm runs with a limit of 2,005, or none" {
   expect_unlimited(four.limited_to(each(some(RevLimit(2005)), none)), over_limit)
 }
 
@@ -52,7 +52,7 @@ test "the limiter comes on after a fast revolution, and goes off after one that 
     == [3, 3, 4, 4, 5, 5, 8, 8, 9, 9, 10, 10]
 }
 
-test "one microsecond in a revolution is enough" {
+test "a revolution that's one microsecond too fast turns the limiter on" {
   run = four.play(uneven(60, (turn, slot) => if turn == 5 and slot == 30 { 499 } else { 500 }))
   expect run.limiter_changes == [149_999, 179_999]
 }
@@ -87,7 +87,7 @@ test "a stall turns the limiter off" {
   expect not run.rig.driver.is_limiting()
 }
 
-test "a dropped tooth beside the gap counts as though it had come on time" {
+test "for the limiter, a dropped tooth beside the gap counts as though it had come on time" {
   chip = Chip { tooth: each(58, 0, 1), from_turn: 5 }
   within = forgiving.play(steady(period: 500, slots: 60, chip: chip))
   expect within.limiter_changes.is_empty() and within.losses().is_empty()
@@ -154,7 +154,7 @@ test "a dropped tooth 0 doesn't trip the limiter of an engine that's exactly at 
   expect_unlimited(Player { setup: Setup { ..forgiving.setup, slots: 36 } }, pulses)
 }
 
-test "nor does it give sparks to one that's an rpm over" {
+test "a dropped tooth 0 gives no sparks to an engine that's an rpm over its limit" {
   pulses = at_rpm(6001, turns: 100, slots: 60, chip: Chip { tooth: 0, from_turn: 5 })
   run = forgiving.limited_to(6000).play(pulses)
   expect run.limiter_changes == [19_996] and not run.has_charged()

@@ -132,7 +132,7 @@ test "at a steady speed, a weak tooth doesn't change what the limiter decides" (
   }
 }
 
-// One of the faults that rule 2 covers, and sometimes a revolution or two for the limiter to
+// A fault that mustn't fire a coil twice, and sometimes a revolution or two for the limiter to
 // change.
 fn upset_or_pulse(edit crank: Spinner, edit rng: Rng) {
   if rng.below(3) > 0 { return draw_upset(edit rng).happen_to(edit crank) }

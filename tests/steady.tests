@@ -64,14 +64,14 @@ test "with the stock tables no spark is missed, up to 4,000 rpm on any battery" 
 }
 
 // Half the dwell fits between two sparks, but not between the tooth that ends a turn and the end of
-// the next. So one skipped spark used to cost every later one.
+// the next. So if a skipped coil kept its turn to the end, every later spark would be lost too.
 test "a fast V8 gets over a skipped spark" {
   (slots, degrees, rpm, millivolts) = each((18, 11, 5800, 12_000), (36, 11, 6400, 10_000))
   setup = Setup { slots, coils: 4, top_dead_center: degrees * degree }
   expect settled_sparks(setup, rpm, millivolts) == 20
 }
 
-// Half the dwell takes 120 degrees, and a turn comes every 90. It used to get none of the 20.
+// Half the dwell takes 120 degrees, and a turn comes every 90.
 test "a V8 with no time for all of its sparks still gets some" {
   setup = Setup { slots: 36, coils: 4, top_dead_center: 45 * degree }
   expect settled_sparks(setup, rpm: 5700, millivolts: 6000) == 12

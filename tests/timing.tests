@@ -30,7 +30,7 @@ test "each spark is timed by the last good tooth, through any faults" (seed: u32
   expect 4 * judged > 3 * sparks
 }
 
-// The next three tests have one fault each, so they can say how the engine is affected.
+// The tests below have one fault each, so they can say how the engine is affected.
 
 // The degrees of advance that the table asks for at the crank's present speed.
 fn table_advance(crank: Spinner) -> F64 {

@@ -137,7 +137,7 @@ test "the first pulse after a stall counts, even if it's the one that loses sync
 }
 
 // The longest wait for sync is when the first gap is just missed, and the fault spoils the third.
-test "a sound wheel is never reported, wherever it starts and has one fault" {
+test "a sound wheel with one fault is never reported as failing to sync, wherever it starts" {
   set_time_limit(120s)
   slots = each(18, 20, 36)
   player = Player { ..six, setup: taxi(3, slots) }
