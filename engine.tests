@@ -124,6 +124,15 @@ test "leaky leads give a false pulse 50 us after each spark, until they're mende
     and 2 * delays.count(delay => delay == 50) > delays.size
 }
 
+test "chipping a tooth that the wheel doesn't have changes nothing" {
+  var engine = cranked(Setup { ..taxi(3), fault_allowance: 4 })
+  var sound = copy engine
+  engine.run(1s, Controls { load: 40, chipped_tooth: each(35, 36, -1) })
+  sound.run(1s, Controls { load: 40 })
+  expect engine.firings == sound.firings and engine.faults().is_empty()
+  expect engine.losses().is_empty() and engine.sync_failures().is_empty()
+}
+
 fn dry_twin(slots: ignition.Slots) -> Engine {
   setup = Setup { slots, coils: 1, top_dead_center: 270 * degree }
   cranked(setup, 10s, Controls { battery_millivolts: 10_500, has_fuel: false })

@@ -112,6 +112,18 @@ test "a wheel of under 18 slots is refused" {
   expect Driver(Setup { ..six, slots, fault_allowance: each(0, 1) }) fails WheelTooCoarse { slots }
 }
 
+test "a setup with too long a dwell and too coarse a wheel is refused for the dwell" {
+  (charge_limit, refusal) = each(
+    (7099, "a dwell of 7000 us is over the 6999 us that charge_limit and timer_latency allow"),
+    (7100, "the driver needs a wheel of 18 slots or more, and this one has 16"),
+  )
+
+  setup = Setup { slots: 16, coils: 2, top_dead_center: 90 * degree, charge_limit }
+  var printed = ""
+  _ = Driver(setup) catch e { printed = "{e}" }
+  expect printed == refusal
+}
+
 expect "{WheelTooCoarse { slots: 16 }}"
   == "the driver needs a wheel of 18 slots or more, and this one has 16"
 

@@ -1,14 +1,17 @@
 // A running engine keeps firing through a few faults. Unless a test says otherwise, a slot passes
 // every 1,000 us and tooth 0 comes at time 0, so sync is gained at 72,000.
 
-import ../ignition { Fault, LossReason, Setup, Tick, degree }
+import ../ignition { Fault, LossReason, Setup, SyncFailure, Tick, degree }
 import ../rig { Spark }
-import ./helpers/pulses { Chip, Player, Run, steady }
+import ./helpers/engines { taxi }
+import ./helpers/pulses { Chip, Player, Run, at_rpm, steady }
 
 const six = Player {
   setup: Setup { slots: 36, coils: 3, top_dead_center: 60 * degree, fault_allowance: 2 },
   load: 50,
 }
+
+const four = Player { setup: taxi(2) }.allowing(1)
 
 fn without(teeth: [Int]) -> List<Int> { steady().filter(at => not teeth.has(at)) }
 
@@ -34,6 +37,13 @@ test "one false pulse more than the allowance loses sync" {
   run = six.play(steady() + [190_300, 195_300, third])
   expect run.faults() == [false_pulse(190_300, after: 10), false_pulse(195_300, after: 15)]
   expect losses(run) == [(Tick(third), :too_many_faults)]
+}
+
+test "a loss for too many faults says so, and sync is back after the next full count" {
+  run = four.play(steady() + [190_300, 195_300])
+  expect run.losses().map(loss => "{loss}")
+    == ["lost sync at 195300 us, after tooth 15: there were too many faults in one revolution"]
+  expect run.sync_changes == [72_000, 195_300, 252_000] and run.sparks().size == 13
 }
 
 test "the allowance is renewed as the gap is passed" {
@@ -110,6 +120,29 @@ test "of two pulses that could be a tooth, the nearer one is, and the other is o
 test "of two pulses in the same microsecond, the first is the tooth" {
   run = six.play(without([190_000]) + [189_950, 189_950])
   expect run.faults() == [false_pulse(189_950, after: 10)] and run.losses().is_empty()
+}
+
+// The tooth that's due at this time comes 50 us early, and a slot then passes every `period`.
+fn surging(due: Int, period: Int) -> List<Int> {
+  steady().map(at => if at < due { at } else { due - 50 + (at - due) / 1000 * period })
+}
+
+// The false pulse passes for tooth 11 by the 0.78 edge, and the real one is at 0.83 or 0.85.
+test "the second of two pulses never takes the first's place by the 0.78 edge" {
+  (period, report) =
+    each((790, false_pulse(190_740, after: 11)), (810, false_pulse(190_760, after: 10)))
+
+  run = four.play(surging(190_000, period) + [190_700])
+  expect run.faults() == [report] and run.losses().is_empty()
+}
+
+test "the end of the gap can't come any sooner for a crank that's surging" {
+  kept = four.play(surging(214_000, period: 813))
+  expect not kept.has_logged() and kept.sparks().size == 16
+
+  lost = four.play(surging(214_000, period: 812))
+  expect lost.faults() == [false_pulse(215_574, after: 34)]
+  expect losses(lost) == [(216_386, :too_many_faults)]
 }
 
 test "a stall is timed from the pulse that was the tooth" {
@@ -215,6 +248,33 @@ test "a false pulse beside a dropped tooth is forgiven with it" {
   run = six.play(without([200_000]) + [pulse])
   expect run.faults().size == 2 and run.faults().has(dropped(Tick(shown), 20))
   expect run.losses().is_empty() and run.sparks() == six.play(steady()).sparks()
+}
+
+// The pulse passes for tooth 21. Up to 236,750 us, that's three quarters of a period or less after
+// tooth 20 was due, so no dropped tooth is forgiven for a revolution.
+test "a forgiven pulse just before the tooth after a chip can lose sync a turn later" {
+  teeth = steady(turns: 20, chip: Chip { tooth: 20, from_turn: 5 })
+  lost = four.allowing(4).play(teeth + [236_730])
+  expect losses(lost) == [(273_000, :early_gap)] and lost.sparks().size == 11
+  expect lost.sync_failures() == [SyncFailure { at: 425_000, teeth: 20, expected: 35 }]
+
+  kept = four.allowing(4).play(teeth + [236_760])
+  expect kept.losses().is_empty() and kept.sparks().size == 36
+}
+
+test "at 5,200 rpm on a weak battery, a chipped tooth makes the sparks late, and then costs them" {
+  (millivolts, sparks) = each((u16(9000), 196), (u16(6000), 5))
+  teeth = at_rpm(5200, turns: 100, chip: Chip { tooth: 20, from_turn: 5 })
+  run = Player { ..four, millivolts }.play(teeth)
+  expect run.sparks().size == sparks and run.losses().is_empty() and run.sync_failures().is_empty()
+  expect run.faults().size == 96 and run.faults().all(fault => fault.kind is :dropped_tooth)
+  if millivolts == 9000 {
+    for number, spark in run.sparks() {
+      turns = F64(spark.at) * 5200.0 / 60e6 - 0.25 - F64(spark.coil) / 2.0
+      wanted = if 1 <= number <= 5 { 34.0 } else { 7.0 }
+      expect (360.0 * (turns.round() - turns) - wanted).abs() <= 1.0
+    }
+  }
 }
 
 test "a wheel that slips on its hub loses sync within a revolution, and gains it again" {

@@ -154,6 +154,14 @@ test "with an allowance, a six pulls away on leaky leads or a chipped tooth" {
   expect engine.firings.all(firing => firing.has_lit)
 }
 
+test "leaky leads stop a six at an allowance of 4, if it has a chip where a spark falls" {
+  (chipped_tooth, losses) = each((15, 0), (16, 1))
+  var engine = cranked(Setup { ..taxi(3), fault_allowance: 4 })
+  engine.run(4s, Controls { ..leaky, chipped_tooth })
+  expect engine.losses().size == losses and engine.is_synced() == (losses == 0)
+  expect engine.losses().all(loss => engine.firings.all(firing => firing.at < loss.at + 9000))
+}
+
 test "with no allowance, leaky leads or a chipped tooth lose sync" {
   var engine = cranked(taxi(3))
   engine.run(3s, each(leaky, chipped))

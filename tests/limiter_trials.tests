@@ -191,6 +191,17 @@ test "the limiter holds a four at full throttle to within a tenth of its limit" 
   expect lamp.size == 2 and engine.losses().is_empty()
 }
 
+test "a four at full throttle overshoots a limit of 1,000 by about a quarter" {
+  var engine = cranked(Setup { ..taxi(2), rev_limit: 1000 }), peak = 0.0
+  engine.run(2s, Controls { load: 100 })
+  for _ in 0..3000 {
+    engine.run(1ms, Controls { load: 100 })
+    peak = max(peak, engine.rpm)
+  }
+
+  expect 1240.0 < peak < 1270.0 and engine.losses().is_empty()
+}
+
 test "with no limit, a four at full throttle runs away" {
   var engine = cranked(taxi(2, slots: 60))
   engine.run(5s, Controls { load: 100 })
