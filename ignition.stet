@@ -10,6 +10,7 @@ must only panic explicitly
 
 import ./angles
 import ./forecast { Forecast, Waited }
+import ./reports
 import ./rotor { Rotor }
 import ./tables
 import ./ticks
@@ -22,11 +23,11 @@ pub type Tick = ticks.Tick
 pub type Slots = wheel.Slots
 
 pub type Allowance = wheel.Allowance
-pub type SyncLoss = wheel.SyncLoss
-pub type SyncFailure = wheel.SyncFailure
-pub type Fault = wheel.Fault
-pub type FaultKind = wheel.FaultKind
-pub type LossReason = wheel.LossReason
+pub type SyncLoss = reports.SyncLoss
+pub type SyncFailure = reports.SyncFailure
+pub type Fault = reports.Fault
+pub type FaultKind = reports.FaultKind
+pub type LossReason = reports.LossReason
 pub type Load = tables.Load
 pub type AdvanceDegrees = tables.AdvanceDegrees
 pub type AdvanceTable = tables.AdvanceTable
