@@ -6,8 +6,9 @@
 
 import ./angles { Sweep, degree, revolution }
 import ./rotor { Lead, latest_spark }
+import ./slots { Slots }
 import ./tables { Advance, Dwell }
-import ./wheel { Pace, Period, Slots, Wheel }
+import ./wheel { Pace, Period, Wheel }
 
 pub data Forecast {
   slots: Slots,

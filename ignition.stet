@@ -12,6 +12,7 @@ import ./angles
 import ./forecast { Forecast, Waited }
 import ./reports
 import ./rotor { Rotor }
+import ./slots
 import ./tables
 import ./ticks
 import ./wheel { Wheel }
@@ -19,10 +20,11 @@ import ./wheel { Wheel }
 // A reading of the board's clock, which counts microseconds and wraps.
 pub type Tick = ticks.Tick
 
-// `Driver.new` refuses the coarsest of these.
-pub type Slots = wheel.Slots
+// slots.stet says which wheels `Driver.new` refuses, and why.
+pub type Slots = slots.Slots
+pub type WheelTooCoarse = slots.WheelTooCoarse
 
-pub type Allowance = wheel.Allowance
+pub type Allowance = slots.Allowance
 pub type SyncLoss = reports.SyncLoss
 pub type SyncFailure = reports.SyncFailure
 pub type Fault = reports.Fault
@@ -94,28 +96,6 @@ pub data DwellOverLimit { dwell: Dwell, longest: Int }
 pub DwellOverLimit is Shown {
   fn text(self) -> Text {
     "a dwell of {@dwell} us is over the {@longest} us that charge_limit and timer_latency allow"
-  }
-}
-
-// On a coarser wheel than this, a cranking engine can slow enough in one slot to pass for the gap,
-// and gain enough speed across the real gap to hide it.
-const fewest_slots = 18
-
-// On a coarser wheel than this, a spark that waits for a dropped tooth would be too far out.
-const fewest_slots_to_forgive = 36
-
-// The setup has too few slots to find the gap by, or too few for its fault allowance.
-pub data WheelTooCoarse { slots: Slots }
-
-pub WheelTooCoarse is Shown {
-  fn text(self) -> Text {
-    (needer, fewest) = if @slots < fewest_slots {
-      ("the driver", fewest_slots)
-    } else {
-      ("a fault allowance", fewest_slots_to_forgive)
-    }
-
-    "{needer} needs a wheel of {fewest} slots or more, and this one has {@slots}"
   }
 }
 
@@ -273,8 +253,7 @@ pub fn Driver.new(setup: Setup) -> Driver fails DwellOverLimit | WheelTooCoarse 
     if dwell > longest { fail DwellOverLimit { dwell, longest } }
   }
 
-  fewest = if setup.fault_allowance > 0 { fewest_slots_to_forgive } else { fewest_slots }
-  if setup.slots < fewest { fail WheelTooCoarse { slots: setup.slots } }
+  slots.check_wheel(setup.slots, setup.fault_allowance)
 
   crank = Wheel(setup.slots, setup.fault_allowance)
   Driver {

@@ -3,14 +3,8 @@
 
 import ./angles { Angle, Sweep, degree, revolution }
 import ./reports { Fault, LossReason, SyncFailure, SyncLoss }
+import ./slots { Allowance, Slots }
 import ./ticks { Tick }
-
-// The teeth that a wheel would have without its gap, so 36 for a 36-1 wheel. The angle from one
-// tooth to the next has to be exact.
-pub type Slots = Int where 12 <= it <= 120 and revolution % it == 0
-
-// How many faults may be forgiven in a revolution.
-pub type Allowance = Int where 0 <= it <= 4
 
 // After this many microseconds without a tooth, the engine has stopped.
 pub const stall_time = 500_000
