@@ -8,7 +8,8 @@ import ./angles { Sweep, degree, revolution }
 import ./rotor { Lead, latest_spark }
 import ./slots { Slots }
 import ./tables { Advance, Dwell }
-import ./wheel { Pace, Period, Wheel }
+import ./wheel { Pace, Wheel }
+import ./wheel/intervals { Period }
 
 pub data Forecast {
   slots: Slots,

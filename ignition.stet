@@ -16,6 +16,7 @@ import ./slots
 import ./tables
 import ./ticks
 import ./wheel { Wheel }
+import ./wheel/intervals { stall_time }
 
 // A reading of the board's clock, which counts microseconds and wraps.
 pub type Tick = ticks.Tick
@@ -189,7 +190,7 @@ pub type Driver {
     if @charge is none and @wheel.phase is not :stopped {
       last Board.set_timer(timer, time) returned _
         and timer is :spark
-        and time == ticks.later(@wheel.last_tooth, wheel.stall_time)
+        and time == ticks.later(@wheel.last_tooth, stall_time)
         and Board.stop_timer(timer: :spark) never called
     }
   }
@@ -378,7 +379,7 @@ pub fn Driver.on_tooth(edit self, at: Tick, battery_millivolts: u16, load: Load)
 
   // A stretch without sync begins with the first pulse of all, the first after a stall, or the one
   // after the pulse that lost sync. Every pulse counts, until one gains sync.
-  claim if old @wheel.phase is :stopped or passed >= wheel.stall_time {
+  claim if old @wheel.phase is :stopped or passed >= stall_time {
     @wheel.pulses_without_sync() == 1
   } else if (old self).is_synced() or @is_synced() {
     @wheel.pulses_without_sync() == 0
@@ -485,9 +486,7 @@ pub fn Driver.on_timer(edit self, now: Tick) uses Board {
 
   // Short of a stall, only a tooth changes the count or the forecast, and no coil loses its turn
   // without firing.
-  claim if ticks.elapsed(@wheel.last_tooth, now) < wheel.stall_time {
-    identical(@wheel, old @wheel)
-  }
+  claim if ticks.elapsed(@wheel.last_tooth, now) < stall_time { identical(@wheel, old @wheel) }
 
   claim @forecast == old @forecast
   claim every coil in 0..@setup.coils {
@@ -503,7 +502,7 @@ pub fn Driver.on_timer(edit self, now: Tick) uses Board {
     }
   }
 
-  claim if ticks.elapsed(@wheel.last_tooth, now) >= wheel.stall_time { @wheel.phase is :stopped }
+  claim if ticks.elapsed(@wheel.last_tooth, now) >= stall_time { @wheel.phase is :stopped }
   claim every coil in 0..@setup.coils {
     if @may_fire(coil) { (old self).may_fire(coil) }
   }
@@ -574,6 +573,6 @@ fn Driver.set_timers(self, waited: Waited) {
   if @wheel.phase is :stopped {
     Board.stop_timer(:spark)
   } else {
-    Board.set_timer(:spark, ticks.later(@wheel.last_tooth, wheel.stall_time))
+    Board.set_timer(:spark, ticks.later(@wheel.last_tooth, stall_time))
   }
 }

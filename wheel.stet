@@ -5,57 +5,17 @@ import ./angles { Angle, Sweep, degree, revolution }
 import ./reports { Fault, LossReason, SyncFailure, SyncLoss }
 import ./slots { Allowance, Slots }
 import ./ticks { Tick }
-
-// After this many microseconds without a tooth, the engine has stopped.
-pub const stall_time = 500_000
-
-// The microseconds that the crank takes to turn by one slot.
-pub type Period = Int where 0 <= it < stall_time
+import ./wheel/intervals { Period, Span, Window, gap_limit, span_of, stall_time, tooth_limit }
+import ./wheel/laps { Gap, Lap, time_between }
+import ./wheel/stretch { Stretch }
 
 pub type Phase = stopped | searching | counting | synced
 
 // What a pulse gives the board to log.
 pub type Outcome = nothing | forgiven(Fault) | lost(SyncLoss)
 
-type Span = too_short | tooth | gap | too_long
-
-// A gap's upper limit leaves room for a cranking engine to slow down, but stays under the three
-// periods that a gap and a dropped tooth would take together.
-fn span_of(interval: Period, period: Period) -> Span {
-  claim (result is :tooth) == (period <= 2 * interval < 3 * period)
-  claim (result is :gap) == (6 * period <= 4 * interval < 11 * period)
-
-  if 2 * interval < period { return :too_short }
-  if interval < tooth_limit(period) { return :tooth }
-  if interval < gap_limit(period) { :gap } else { :too_long }
-}
-
-fn tooth_limit(period: Period) -> Int { (3 * period + 1) >> 1 }
-fn gap_limit(period: Period) -> Int { (11 * period + 3) >> 2 }
-
 // The microseconds of a revolution at 400 rpm. A slower crank lurches too much to tell a fault by.
 const slowest_to_forgive = 150_000
-
-// While faults are forgiven, these are the hundredths of a period in which a tooth has to come. The
-// first two just take in a period that changes by a tenth at every slot. If they began any sooner,
-// a false pulse that passed for a tooth could move a spark by over two slots of a fine wheel. So
-// the room that a twin needs as it fires is only for a crank that may be surging.
-table Window  | from: Int | up_to: Int {
-  one_slot    | 85        | 116
-  two_slots   | 171       | 232
-  three_slots | 275       | 350
-  surging     | 78        | 116
-}
-
-fn Window.fits(self, interval: Size, period: Period) -> Bool {
-  @from * period <= 100 * interval < @up_to * period
-}
-
-// The times of the teeth on either side of a gap. If tooth 0 was dropped, its time is a guess.
-data Gap { start: Tick = 0, end: Tick = 0, is_guessed: Bool = false }
-
-// A revolution, which began at the end of this gap, and the faults forgiven in it.
-data Lap { gap: Gap = Gap {}, faults: Allowance = 0 }
 
 data Tooth { at: Tick = 0, period: Period = 0 }
 
@@ -68,19 +28,6 @@ fn Tooth.foretells(self, slots: u8, later: Tick) -> Bool {
 // The speed at an earlier tooth, and how many microseconds sooner the last tooth came than if the
 // crank had kept to it.
 pub data Pace { period: Period, rpm: Int, time_gained: i32 }
-
-// The pulses since the wheel last stalled or had sync, numbered from 0. `last_gap` is the one that
-// ended their latest gap, and `teeth` is how many came between that gap and the one before it.
-data Stretch { pulses: Size = 0, last_gap: Size? = none, teeth: Int? = none }
-
-fn Stretch.add(edit self, span: Span) {
-  if span is :gap {
-    @teeth = @last_gap.map(gap => @pulses - gap)
-    @last_gap = @pulses
-  }
-
-  @pulses += 1
-}
 
 pub type Wheel {
   pub readonly slots: Slots,
@@ -113,14 +60,11 @@ pub type Wheel {
   // The revolution that's under way, and the one before it.
   laps: [Lap; 2] = [Lap {}; 2],
 
-  // This stops one pulse after the one that's reported, so it can't overflow or be reported again.
-  stretch: Stretch = Stretch {},
+  // The pulses since the wheel last stalled or had sync.
+  stretch: Stretch,
 
   // What each interval so far has looked like, with the forgiven faults put right.
   spans: ProofOnly<List<Span>> = proof_only([]),
-
-  // The same, for each pulse since the wheel last stalled or had sync.
-  unsynced: ProofOnly<List<Span>> = proof_only([]),
 }
   claim @pitch * @slots == revolution and @pitch <= 30 * degree
   claim 0 <= @count <= @slots - 2
@@ -137,20 +81,7 @@ pub type Wheel {
   // Sync means that the latest gap came exactly a wheel's worth of teeth after the one before it.
   claim if @is_synced() { has_run(@spans, @spans.size - @count - 1, @slots - 2) }
 
-  // Until it's reported, the stretch agrees with the intervals that came.
-  claim @stretch.pulses == min(@unsynced.size, 4 * @slots + 1)
-  claim if @unsynced.size <= 4 * @slots { @stretch.is_of(@unsynced) }
-
-// Whether it has the place of the last gap in these spans, and of the one before that.
-spec fn Stretch.is_of(self, spans: [Span]) -> Bool {
-  last = @last_gap else return @teeth is none and every span in spans { span is not :gap }
-  earlier = last - (@teeth else 0)
-  0 <= earlier <= last < spans.size
-    and @teeth != 0
-    and every i in (if @teeth is none { 0 } else { earlier })..spans.size {
-      (spans[i] is :gap) == (i == earlier or i == last)
-    }
-}
+  claim @stretch.slots == @slots
 
 // Whether the spans before `end` finish with a gap and then just this many ordinary teeth.
 spec fn has_run(spans: [Span], end: Int, teeth: Int) -> Bool {
@@ -160,29 +91,15 @@ spec fn has_run(spans: [Span], end: Int, teeth: Int) -> Bool {
 }
 
 pub spec fn Wheel.pulses_without_sync(self) -> Int {
-  if @is_synced() { 0 } else { @unsynced.size }
+  if @is_synced() { 0 } else { @stretch.spans.size }
 }
 
-// Whether this many teeth came between the last two gaps of the stretch without sync, or it has had
-// fewer than two.
-pub spec fn Wheel.has_counted(self, teeth: Int?) -> Bool {
-  if teeth is some(apart) {
-    any last in 0..@unsynced.size {
-      0 < apart <= last and every i in last - apart..@unsynced.size {
-        (@unsynced[i] is :gap) == (i == last - apart or i == last)
-      }
-    }
-  } else {
-    every last in 0..@unsynced.size {
-      every i in 0..last { not (@unsynced[i] is :gap and @unsynced[last] is :gap) }
-    }
-  }
-}
+pub spec fn Wheel.has_counted(self, teeth: Int?) -> Bool { @stretch.has_counted(teeth) }
 
 pub fn Wheel.new(slots: Slots, allowance: Allowance = 0) -> Wheel {
   claim result.phase is :stopped and result.allowance == allowance
 
-  Wheel { slots, pitch: revolution / slots, allowance }
+  Wheel { slots, pitch: revolution / slots, allowance, stretch: Stretch(slots) }
 }
 
 pub fn Wheel.is_synced(self) -> Bool { @phase is :synced }
@@ -362,16 +279,7 @@ inline fn Wheel.rpm_at(self, period: Period) -> Int {
 }
 
 // The microseconds from gap to gap of the last full revolution. It only means something with sync.
-pub fn Wheel.last_revolution(self) -> Int {
-  [latest, before] = @laps
-  end_to_end = ticks.elapsed(before.gap.end, latest.gap.end)
-  if not (before.gap.is_guessed or latest.gap.is_guessed) { return end_to_end }
-
-  // A guess doubles a period that the clock has rounded, so at a steady speed it can put the time
-  // out by two microseconds. The teeth before the gaps are a revolution apart too, and really came.
-  start_to_start = ticks.elapsed(before.gap.start, latest.gap.start)
-  if (end_to_end - start_to_start).abs() <= 2 { start_to_start } else { end_to_end }
-}
+pub fn Wheel.last_revolution(self) -> Int { time_between(@laps[1].gap, @laps[0].gap) }
 
 // Looks back to a tooth that one false pulse can't have touched. The last tooth may be the pulse.
 // So may the one before, if the two came in the time of one. The tooth after such a pair can still
@@ -594,13 +502,13 @@ inline fn Wheel.on_tooth(edit self, at: Tick, is_refused: Bool = false) -> SyncL
 
   claim @spans == old @spans + [if is_first { :too_long } else { span_of(passed, old @period) }]
   claim (result is not none) == ((old self).is_synced() and not @is_synced())
-  claim @unsynced
+  claim @stretch.spans
     == if is_first {
       [:too_long]
     } else if (old self).is_synced() {
       []
     } else {
-      old @unsynced + [span_of(passed, old @period)]
+      old @stretch.spans + [span_of(passed, old @period)]
     }
 
   claim if not (old self).has_gap() { not @is_synced() and (@phase is :searching or @count == 0) }
@@ -636,21 +544,15 @@ inline fn Wheel.on_tooth(edit self, at: Tick, is_refused: Bool = false) -> SyncL
   if @phase is :stopped or interval >= stall_time {
     loss = @loss(at, :stalled)
     @spans = proof_only(@spans + [:too_long])
-    @unsynced = proof_only([:too_long])
-    @stretch = Stretch { pulses: 1 }
+    @stretch = Stretch(@slots)
+    @stretch.add(:too_long)
     @phase = :searching
     @period = 0
     return loss
   }
 
   span = span_of(interval, @period)
-  if @is_synced() {
-    @stretch = Stretch {}
-    @unsynced = proof_only([])
-  } else {
-    if @stretch.pulses <= @pulses_to_fail() { @stretch.add(span) }
-    @unsynced = proof_only(@unsynced + [span])
-  }
+  if @is_synced() { @stretch = Stretch(@slots) } else { @stretch.add(span) }
 
   expected: Span = if @is_gap_next() { :gap } else { :tooth }
   if @has_gap() and span == expected and not is_refused {
@@ -691,13 +593,8 @@ inline fn Wheel.on_tooth(edit self, at: Tick, is_refused: Bool = false) -> SyncL
 
 // The report that's due for the last tooth, if that one made a stretch without sync too long.
 pub fn Wheel.sync_failure(self) -> SyncFailure? {
-  if @is_synced() or @stretch.pulses != @pulses_to_fail() { return none }
-  SyncFailure { at: @last_tooth, teeth: @stretch.teeth, expected: @slots - 1 }
+  if @is_synced() { none } else { @stretch.failure(@last_tooth) }
 }
-
-// A sound wheel may need nearly this many, if it just misses one gap and a fault hides the second
-// after that.
-fn Wheel.pulses_to_fail(self) -> Int { 4 * @slots }
 
 // Forgets the last tooth once it's too old, so that the clock can't wrap all the way around and
 // make it look recent.
