@@ -1,7 +1,7 @@
 // Finds the crank's position from the times of its wheel's teeth, by comparing each interval with
 // the one before it.
 
-part wheel/rules
+part wheel/forgiving, wheel/pace, wheel/rules
 
 import ./angles { Angle, Sweep, degree, revolution }
 import ./reports { Fault, LossReason, SyncFailure, SyncLoss }
@@ -16,20 +16,7 @@ pub type Phase = stopped | searching | counting | synced
 // What a pulse gives the board to log.
 pub type Outcome = nothing | forgiven(Fault) | lost(SyncLoss)
 
-// The microseconds of a revolution at 400 rpm. A slower crank lurches too much to tell a fault by.
-const slowest_to_forgive = 150_000
-
 data Tooth { at: Tick = 0, period: Period = 0 }
-
-// Whether a later time is this many of the tooth's periods after it, to a sixteenth of one. A much
-// looser fit would take in an engine that's just catching.
-fn Tooth.foretells(self, slots: u8, later: Tick) -> Bool {
-  16 * (ticks.elapsed(@at, later) - slots * @period).abs() <= @period
-}
-
-// The speed at an earlier tooth, and how many microseconds sooner the last tooth came than if the
-// crank had kept to it.
-pub data Pace { period: Period, rpm: Int, time_gained: i32 }
 
 pub type Wheel {
   pub readonly slots: Slots,
@@ -133,30 +120,6 @@ inline fn Wheel.rpm_at(self, period: Period) -> Int {
 // The microseconds from gap to gap of the last full revolution. It only means something with sync.
 pub fn Wheel.last_revolution(self) -> Int { time_between(@laps[1].gap, @laps[0].gap) }
 
-// Looks back to a tooth that one false pulse can't have touched. The last tooth may be the pulse.
-// So may the one before, if the two came in the time of one. The tooth after such a pair can still
-// pass for the gap, but sync lasts no longer than that.
-//
-// It's none if the crank seems to have gained too little speed to matter: two slots a revolution at
-// most, when a spark is planned less than half a revolution ahead.
-pub fn Wheel.trusted_pace(self) -> Pace? {
-  slowest = max(@earlier[0].period, max(@earlier[1].period, @earlier[2].period))
-  if (slowest - @period) * @slots <= 2 * slowest { return none }
-
-  back = if @count == 0 and @earlier[2].foretells(1, @earlier[0].at) {
-    3
-  } else if @earlier[1].foretells(if @count == 1 { 2 } else { 1 }, @last_tooth) {
-    2
-  } else {
-    1
-  }
-
-  Tooth { at, period } = @earlier[back - 1]
-  slots_since = if @count < back { back + 1 } else { back }
-  time_gained = ticks.offset(@last_tooth, ticks.later(at, slots_since * period))
-  Pace { period, rpm: @rpm_at(period), time_gained: i32(time_gained) }
-}
-
 // Takes in a pulse from the sensor, which may be a tooth or show a fault.
 pub fn Wheel.on_pulse(edit self, at: Tick) -> Outcome {
   spec passed = ticks.elapsed(old @last_tooth, at)
@@ -232,113 +195,12 @@ pub fn Wheel.on_pulse(edit self, at: Tick) -> Outcome {
   :lost(if fault is none { loss } else { SyncLoss { ..loss, reason: :too_many_faults } })
 }
 
-fn Wheel.next_window(self) -> Window {
-  if @is_gap_next() { :two_slots } else if @may_surge() { :surging } else { :one_slot }
-}
-
-// A crank gains speed sharply only if it's slow, or has already begun to.
-fn Wheel.may_surge(self) -> Bool {
-  not @is_fast(@period) or 20 * @period <= 19 * @earlier[0].period
-}
-
-fn Wheel.window_after_next(self) -> Window {
-  if @count >= @slots - 3 { :three_slots } else { :two_slots }
-}
-
-fn Wheel.is_forgiving(self) -> Bool {
-  @allowance > 0 and @is_synced() and @last_revolution() <= slowest_to_forgive and @is_fast(@period)
-}
-
-fn Wheel.is_fast(self, period: Period) -> Bool { period * @slots <= slowest_to_forgive }
-
-// The fault that a pulse shows, if it's one that the allowance is for. Any other pulse is a tooth,
-// or loses sync, as it would with no allowance.
-fn Wheel.fault_at(self, at: Tick) -> Fault? {
-  if not @is_forgiving() { return none }
-
-  interval = ticks.elapsed(@last_tooth, at)
-  if @next_window().fits(interval, @period) { return none }
-
-  after_next = @window_after_next()
-  if after_next.fits(interval, @period) and @may_drop_tooth() {
-    return Fault { kind: :dropped_tooth, at, tooth: @next_count() }
-  }
-
-  if 100 * interval >= after_next.from * @period { return none }
-
-  // Only a pulse where the missing tooth would be can show that the count is wrong.
-  to_missing_tooth = (@slots - 1 - @count) * @period
-  if -@period <= 2 * (interval - to_missing_tooth) < @period { return none }
-  Fault { kind: :false_pulse, at, tooth: if @is_nearer(at) { @previous_count() } else { @count } }
-}
-
-fn Wheel.may_drop_tooth(self) -> Bool {
-  // If a false pulse has cut the period short, every real tooth looks as though it follows a
-  // dropped one. Counting those would put the count further ahead than the rotor leaves room for.
-  if @doubt > 0 { return false }
-
-  // A count that takes a chipped tooth for the gap takes the gap for a dropped tooth, and forgiving
-  // that would keep it wrong for good. So a hole is only forgiven where the last one was, or once
-  // two revolutions in sync have shown that the wheel has none but the gap.
-  teeth_between = 2 * (@slots - 1) - 1
-  @teeth_since_sync >= teeth_between
-    and (@teeth_since_drop >= teeth_between or @next_count() == @last_dropped)
-}
-
-// Counts the next tooth as though it had come on time, and then the one after it, which came at
-// `at`.
-fn Wheel.count_dropped_tooth(edit self, at: Tick) {
-  proved require @is_forgiving()
-    and @window_after_next().fits(ticks.elapsed(@last_tooth, at), @period)
-
-  @last_dropped = @next_count()
-  period = ticks.elapsed(@last_tooth, at) / (if @count >= @slots - 3 { 3 } else { 2 })
-  _ = @on_tooth(ticks.later(@last_tooth, if @is_gap_next() { 2 * @period } else { @period }))
-  _ = @on_tooth(at)
-  @period = period
-  @teeth_since_drop = 1
-  if @last_dropped == 0 { @laps[0].gap.is_guessed = true }
-}
-
-// Which of `laps` a fault counts against. A false pulse at the end of the gap can pass for tooth 0,
-// and only show once the next revolution has begun.
-fn Wheel.lap_of(self, fault: Fault) -> Int {
-  if fault.kind is :false_pulse and fault.tooth > @count { 1 } else { 0 }
-}
-
 fn Wheel.next_count(self) -> Int {
   if @is_gap_next() { 0 } else { @count + 1 }
 }
 
 fn Wheel.previous_count(self) -> Int {
   if @count == 0 { @slots - 2 } else { @count - 1 }
-}
-
-// Whether a pulse could be the last tooth, and is nearer to its expected time than the pulse that
-// was taken for it.
-fn Wheel.is_nearer(self, at: Tick) -> Bool {
-  before = @earlier[0]
-  (window, due) = if @count == 0 {
-    (Window.two_slots, 2 * before.period)
-  } else {
-    (Window.one_slot, before.period)
-  }
-
-  first = ticks.elapsed(before.at, @last_tooth)
-  second = ticks.elapsed(before.at, at)
-  @is_fast(before.period)
-    and window.fits(second, before.period)
-    and (second - due).abs() < due - first
-}
-
-// Takes a pulse for the last tooth, in place of the one that was.
-fn Wheel.move_last_tooth(edit self, at: Tick) {
-  proved require @is_synced() and @is_nearer(at)
-
-  interval = ticks.elapsed(@earlier[0].at, at)
-  @period = if @count == 0 { interval >> 1 } else { interval }
-  @last_tooth = at
-  if @count == 0 { @laps[0].gap.end = at }
 }
 
 // Takes in a tooth, and says why if it cost the wheel its sync. One that's refused always does.
