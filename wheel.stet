@@ -7,6 +7,7 @@ import ./angles { Angle, Sweep, degree, revolution }
 import ./reports { Fault, LossReason, SyncFailure, SyncLoss }
 import ./slots { Allowance, Slots }
 import ./ticks { Tick }
+import ./wheel/ages { Age, Ages, long_ago }
 import ./wheel/intervals { Period, Span, Window, gap_limit, span_of, stall_time, tooth_limit }
 import ./wheel/laps { Gap, Lap, time_between }
 import ./wheel/stretch { Stretch }
@@ -33,17 +34,9 @@ pub type Wheel {
 
   // The teeth before the last one, newest first.
   earlier: [Tooth; 3] = [Tooth {}; 3],
+  ages: Ages = Ages {},
 
-  // How many more teeth the count is in doubt for.
-  doubt: u8 = 0,
-
-  // How many teeth have come since sync was gained, since a fault was forgiven, and since a dropped
-  // tooth was. They stop at more than any wheel has in two revolutions.
-  teeth_since_sync: u8 = 0,
-  teeth_since_fault: u8 = 255,
-  teeth_since_drop: u8 = 255,
-
-  // The number of that dropped tooth.
+  // The number of the tooth that `ages.drop` is for.
   last_dropped: Int = 0,
 
   // The revolution that's under way, and the one before it.
@@ -65,7 +58,7 @@ pub type Wheel {
   // No revolution has more faults than the allowance, and the count that gains sync has none.
   claim @laps[0].faults <= @allowance and @laps[1].faults <= @allowance
   claim if @phase is :counting { @laps[0].faults == 0 }
-  claim if @allowance == 0 { @teeth_since_fault == 255 and @teeth_since_drop == 255 }
+  claim if @allowance == 0 { @ages.fault == long_ago and @ages.drop == long_ago }
 
   // Sync means that the latest gap came exactly a wheel's worth of teeth after the one before it.
   claim if @is_synced() { has_run(@spans, @spans.size - @count - 1, @slots - 2) }
@@ -79,6 +72,7 @@ pub fn Wheel.new(slots: Slots, allowance: Allowance = 0) -> Wheel {
 }
 
 pub fn Wheel.is_synced(self) -> Bool { @phase is :synced }
+fn Wheel.teeth(self) -> Int { @slots - 1 }
 pub fn Wheel.is_gap_next(self) -> Bool { @count == @slots - 2 }
 fn Wheel.has_gap(self) -> Bool { @phase is :counting | :synced }
 
@@ -86,7 +80,11 @@ fn Wheel.has_gap(self) -> Bool { @phase is :counting | :synced }
 // for a tooth by cutting an interval short. Its error can last until the count is full, and then
 // grow by a slot, if a tooth passes for the gap. So can that of a stumble that passed for a dropped
 // tooth.
-pub fn Wheel.is_in_doubt(self) -> Bool { @doubt > 0 or @teeth_since_drop < @slots }
+pub fn Wheel.is_in_doubt(self) -> Bool {
+  @is_within_a_revolution(min(@ages.short_interval, @ages.drop))
+}
+
+fn Wheel.is_within_a_revolution(self, age: Age) -> Bool { age < @teeth() }
 
 pub fn Wheel.position(self) -> Angle {
   claim result == @angle()
@@ -182,13 +180,13 @@ pub fn Wheel.on_pulse(edit self, at: Tick) -> Outcome {
       :dropped_tooth => @count_dropped_tooth(at)
     }
 
-    @teeth_since_fault = 1
+    @ages.fault = 0
     return :forgiven(found)
   }
 
   // A forgiven fault was a guess. A crank that then slows to under 400 rpm still has to keep to the
   // windows, or noise and lurches could add to a wrong count, or put off the gap that shows it.
-  is_misfit = @teeth_since_fault < @slots
+  is_misfit = @is_within_a_revolution(@ages.fault)
     and @is_synced()
     and not @next_window().fits(ticks.elapsed(@last_tooth, at), @period)
   loss = @on_tooth(at, is_refused: fault is not none or is_misfit) else return :nothing
@@ -250,10 +248,8 @@ inline fn Wheel.on_tooth(edit self, at: Tick, is_refused: Bool = false) -> SyncL
   interval = ticks.elapsed(@last_tooth, at)
   @earlier = [Tooth { at: @last_tooth, period: @period }, @earlier[0], @earlier[1]]
   @last_tooth = at
-  if 4 * interval <= 3 * @period { @doubt = u8(@slots - 1) } else if @doubt > 0 { @doubt -= 1 }
-  @teeth_since_sync = if @is_synced() { @teeth_since_sync.saturating_add(1) } else { 0 }
-  @teeth_since_fault = @teeth_since_fault.saturating_add(1)
-  @teeth_since_drop = @teeth_since_drop.saturating_add(1)
+  @ages.add_tooth()
+  if 4 * interval <= 3 * @period { @ages.short_interval = 0 }
 
   if @phase is :stopped or interval >= stall_time {
     loss = @loss(at, :stalled)
@@ -272,6 +268,7 @@ inline fn Wheel.on_tooth(edit self, at: Tick, is_refused: Bool = false) -> SyncL
   if @has_gap() and span == expected and not is_refused {
     @spans = proof_only(@spans + [span])
     if span is :gap {
+      if not @is_synced() { @ages.sync = 0 }
       @phase = :synced
       @laps = [Lap { gap: Gap { start: @earlier[0].at, end: at } }, @laps[0]]
       @count = 0

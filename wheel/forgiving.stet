@@ -48,14 +48,16 @@ fn Wheel.may_surge(self) -> Bool {
 fn Wheel.may_drop_tooth(self) -> Bool {
   // If a false pulse has cut the period short, every real tooth looks as though it follows a
   // dropped one. Counting those would put the count further ahead than the rotor leaves room for.
-  if @doubt > 0 { return false }
+  if @is_within_a_revolution(@ages.short_interval) { return false }
 
   // A count that takes a chipped tooth for the gap takes the gap for a dropped tooth, and forgiving
   // that would keep it wrong for good. So a hole is only forgiven where the last one was, or once
   // two revolutions in sync have shown that the wheel has none but the gap.
-  teeth_between = 2 * (@slots - 1) - 1
-  @teeth_since_sync >= teeth_between
-    and (@teeth_since_drop >= teeth_between or @next_count() == @last_dropped)
+  //
+  // This hole is one tooth after the last pulse, and the last hole was one before the pulse that
+  // showed it.
+  (since_sync, since_hole) = (Int(@ages.sync) + 1, Int(@ages.drop) + 2)
+  since_sync >= 2 * @teeth() and (since_hole >= 2 * @teeth() or @next_count() == @last_dropped)
 }
 
 // Whether a pulse could be the last tooth, and is nearer to its expected time than the pulse that
@@ -92,7 +94,7 @@ fn Wheel.count_dropped_tooth(edit self, at: Tick) {
   _ = @on_tooth(ticks.later(@last_tooth, if @is_gap_next() { 2 * @period } else { @period }))
   _ = @on_tooth(at)
   @period = period
-  @teeth_since_drop = 1
+  @ages.drop = 0
   if @last_dropped == 0 { @laps[0].gap.is_guessed = true }
 }
 

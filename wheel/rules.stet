@@ -33,7 +33,7 @@ pub spec fn Wheel.finds_gap(self, at: Tick) -> Bool {
 pub spec fn Wheel.expects(self, at: Tick) -> Bool {
   opaque
   passed = ticks.elapsed(@last_tooth, at)
-  fits = if @may_forgive() or (@allowance > 0 and @is_synced() and @teeth_since_fault < @slots) {
+  fits = if @may_forgive() or (@allowance > 0 and @is_synced() and @ages.fault < @slots - 1) {
     may_surge = 400 * @period * @slots > 60_000_000 or 100 * @period <= 95 * @earlier[0].period
     soonest = if may_surge { 78 } else { 85 }
     (from, up_to) = if @is_gap_next() { (171, 232) } else { (soonest, 116) }
