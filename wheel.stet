@@ -8,7 +8,9 @@ import ./reports { Fault, LossReason, SyncFailure, SyncLoss }
 import ./slots { Allowance, Slots }
 import ./ticks { Tick }
 import ./wheel/ages { Age, Ages, long_ago }
-import ./wheel/intervals { Period, Span, Window, gap_limit, span_of, stall_time, tooth_limit }
+import ./wheel/intervals {
+  Period, Span, Window, gap_limit, span_of, stall_time, tooth_limit, window,
+}
 import ./wheel/laps { Gap, Lap, time_between }
 import ./wheel/stretch { Stretch }
 
@@ -16,6 +18,12 @@ pub type Phase = stopped | searching | counting | synced
 
 // What a pulse gives the board to log.
 pub type Outcome = nothing | forgiven(Fault) | lost(SyncLoss)
+
+// A number of teeth after the last one, or before it if it's negative.
+type Step = Int where -3 <= it <= 2
+
+// The teeth on either side of the gap are this many slots apart.
+const gap_slots = 2
 
 data Tooth { at: Tick = 0, period: Period = 0 }
 
@@ -92,9 +100,13 @@ pub fn Wheel.position(self) -> Angle {
   @count * @pitch
 }
 
-pub fn Wheel.next_sweep(self) -> Sweep {
-  if @is_gap_next() { 2 * @pitch } else { @pitch }
+// How many slots lie between the last tooth and another.
+inline fn Wheel.slots_to(self, step: Step) -> Int {
+  is_across_gap = if step > 0 { @count + step >= @teeth() } else { @count + step < 0 }
+  step.abs() + if is_across_gap { gap_slots - 1 } else { 0 }
 }
+
+pub fn Wheel.next_sweep(self) -> Sweep { @slots_to(1) * @pitch }
 
 // How far the crank has turned since the tooth at this position.
 pub fn Wheel.sweep_since(self, position: Angle) -> Int {
@@ -188,7 +200,7 @@ pub fn Wheel.on_pulse(edit self, at: Tick) -> Outcome {
   // windows, or noise and lurches could add to a wrong count, or put off the gap that shows it.
   is_misfit = @is_within_a_revolution(@ages.fault)
     and @is_synced()
-    and not @next_window().fits(ticks.elapsed(@last_tooth, at), @period)
+    and not @window_to(1).fits(ticks.elapsed(@last_tooth, at), @period)
   loss = @on_tooth(at, is_refused: fault is not none or is_misfit) else return :nothing
   :lost(if fault is none { loss } else { SyncLoss { ..loss, reason: :too_many_faults } })
 }
@@ -272,7 +284,7 @@ inline fn Wheel.on_tooth(edit self, at: Tick, is_refused: Bool = false) -> SyncL
       @phase = :synced
       @laps = [Lap { gap: Gap { start: @earlier[0].at, end: at } }, @laps[0]]
       @count = 0
-      @period = interval >> 1
+      @period = interval / gap_slots
     } else {
       @count += 1
       @period = interval
@@ -281,7 +293,7 @@ inline fn Wheel.on_tooth(edit self, at: Tick, is_refused: Bool = false) -> SyncL
     return none
   }
 
-  is_early = interval < if @is_gap_next() { 2 * @period } else { @period }
+  is_early = interval < @slots_to(1) * @period
   misfit: Span = if span != expected { span } else if is_early { :too_short } else { :too_long }
   loss = @loss(at, reason_for(misfit))
 
@@ -293,7 +305,7 @@ inline fn Wheel.on_tooth(edit self, at: Tick, is_refused: Bool = false) -> SyncL
     @phase = :counting
     @laps[0] = Lap { gap: Gap { start: @earlier[0].at, end: at } }
     @count = 0
-    @period = interval >> 1
+    @period = interval / gap_slots
   } else {
     @phase = :searching
     @period = interval

@@ -17,9 +17,9 @@ fn Wheel.fault_at(self, at: Tick) -> Fault? {
   if not @is_forgiving() { return none }
 
   interval = ticks.elapsed(@last_tooth, at)
-  if @next_window().fits(interval, @period) { return none }
+  if @window_to(1).fits(interval, @period) { return none }
 
-  after_next = @window_after_next()
+  after_next = @window_to(2)
   if after_next.fits(interval, @period) and @may_drop_tooth() {
     return Fault { kind: :dropped_tooth, at, tooth: @next_count() }
   }
@@ -32,13 +32,7 @@ fn Wheel.fault_at(self, at: Tick) -> Fault? {
   Fault { kind: :false_pulse, at, tooth: if @is_nearer(at) { @previous_count() } else { @count } }
 }
 
-fn Wheel.next_window(self) -> Window {
-  if @is_gap_next() { :two_slots } else if @may_surge() { :surging } else { :one_slot }
-}
-
-fn Wheel.window_after_next(self) -> Window {
-  if @count >= @slots - 3 { :three_slots } else { :two_slots }
-}
+inline fn Wheel.window_to(self, step: Step) -> Window { window(@slots_to(step), @may_surge()) }
 
 // A crank gains speed sharply only if it's slow, or has already begun to.
 fn Wheel.may_surge(self) -> Bool {
@@ -62,18 +56,16 @@ fn Wheel.may_drop_tooth(self) -> Bool {
 
 // Whether a pulse could be the last tooth, and is nearer to its expected time than the pulse that
 // was taken for it.
+//
+// It gets no room for a surge. That room is there to keep sync, which the first pulse has already
+// done. A second that needed it would move the tooth by less than 0.07 of a period.
 fn Wheel.is_nearer(self, at: Tick) -> Bool {
   before = @earlier[0]
-  (window, due) = if @count == 0 {
-    (Window.two_slots, 2 * before.period)
-  } else {
-    (Window.one_slot, before.period)
-  }
-
+  due = @slots_to(-1) * before.period
   first = ticks.elapsed(before.at, @last_tooth)
   second = ticks.elapsed(before.at, at)
   @is_fast(before.period)
-    and window.fits(second, before.period)
+    and window(@slots_to(-1), may_surge: false).fits(second, before.period)
     and (second - due).abs() < due - first
 }
 
@@ -86,12 +78,11 @@ fn Wheel.lap_of(self, fault: Fault) -> Int {
 // Counts the next tooth as though it had come on time, and then the one after it, which came at
 // `at`.
 fn Wheel.count_dropped_tooth(edit self, at: Tick) {
-  proved require @is_forgiving()
-    and @window_after_next().fits(ticks.elapsed(@last_tooth, at), @period)
+  proved require @is_forgiving() and @window_to(2).fits(ticks.elapsed(@last_tooth, at), @period)
 
   @last_dropped = @next_count()
-  period = ticks.elapsed(@last_tooth, at) / (if @count >= @slots - 3 { 3 } else { 2 })
-  _ = @on_tooth(ticks.later(@last_tooth, if @is_gap_next() { 2 * @period } else { @period }))
+  period = ticks.elapsed(@last_tooth, at) / @slots_to(2)
+  _ = @on_tooth(ticks.later(@last_tooth, @slots_to(1) * @period))
   _ = @on_tooth(at)
   @period = period
   @ages.drop = 0
@@ -103,7 +94,7 @@ fn Wheel.move_last_tooth(edit self, at: Tick) {
   proved require @is_synced() and @is_nearer(at)
 
   interval = ticks.elapsed(@earlier[0].at, at)
-  @period = if @count == 0 { interval >> 1 } else { interval }
+  @period = interval / @slots_to(-1)
   @last_tooth = at
   if @count == 0 { @laps[0].gap.end = at }
 }

@@ -23,15 +23,21 @@ pub fn span_of(interval: Period, period: Period) -> Span {
 pub fn tooth_limit(period: Period) -> Int { (3 * period + 1) >> 1 }
 pub fn gap_limit(period: Period) -> Int { (11 * period + 3) >> 2 }
 
-// While faults are forgiven, these are the hundredths of a period in which a tooth has to come. The
-// first two just take in a period that changes by a tenth at every slot. If they began any sooner,
-// a false pulse that passed for a tooth could move a spark by over two slots of a fine wheel. So
-// the room that a twin needs as it fires is only for a crank that may be surging.
-pub table Window | from: Int | up_to: Int {
-  one_slot       | 85        | 116
-  two_slots      | 171       | 232
-  three_slots    | 275       | 350
-  surging        | 78        | 116
+// Of a period.
+pub type Hundredths = Int where 0 <= it <= 400
+
+// When a tooth has to come, while faults are forgiven.
+pub data Window { from: Hundredths, up_to: Hundredths }
+
+// The window of a tooth that's this many slots away. Those for one and two slots just take in a
+// period that changes by a tenth at every slot. If they began any sooner, a false pulse that passed
+// for a tooth could move a spark by over two slots of a fine wheel. So the room that a twin needs
+// as it fires is only for a crank that may be surging.
+pub table window(slots: Int, may_surge: Bool) -> Window {
+  1 | false => Window { from: 85, up_to: 116 }
+  1 | true  => Window { from: 78, up_to: 116 }
+  2 | _     => Window { from: 171, up_to: 232 }
+  _ | _     => Window { from: 275, up_to: 350 }
 }
 
 pub fn Window.fits(self, interval: Size, period: Period) -> Bool {

@@ -18,15 +18,14 @@ pub fn Wheel.trusted_pace(self) -> Pace? {
 
   back = if @count == 0 and @earlier[2].foretells(1, @earlier[0].at) {
     3
-  } else if @earlier[1].foretells(if @count == 1 { 2 } else { 1 }, @last_tooth) {
+  } else if @earlier[1].foretells(u8(@slots_to(-2) - @slots_to(-1)), @last_tooth) {
     2
   } else {
     1
   }
 
   Tooth { at, period } = @earlier[back - 1]
-  slots_since = if @count < back { back + 1 } else { back }
-  time_gained = ticks.offset(@last_tooth, ticks.later(at, slots_since * period))
+  time_gained = ticks.offset(@last_tooth, ticks.later(at, @slots_to(-back) * period))
   Pace { period, rpm: @rpm_at(period), time_gained: i32(time_gained) }
 }
 
