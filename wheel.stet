@@ -19,6 +19,10 @@ pub type Phase = stopped | searching | counting | synced
 // What a pulse gives the board to log.
 pub type Outcome = nothing | forgiven(Fault) | lost(SyncLoss)
 
+fn Outcome.of(loss: SyncLoss?) -> Outcome {
+  if loss is some(found) { :lost(found) } else { :nothing }
+}
+
 // A number of teeth after the last one, or before it if it's negative.
 type Step = Int where -3 <= it <= 2
 
@@ -165,9 +169,14 @@ pub fn Wheel.on_pulse(edit self, at: Tick) -> Outcome {
     old @phase is :counting and @angle() == 0
   }
 
-  // The search, the count and the stretch without sync go on as `on_tooth` says.
+  // A search compares each interval with the one before, and starts a count at the first gap.
   claim @phase is not :stopped
+  claim if is_first { @phase is :searching and @period == 0 }
+  claim if @phase is :searching and not is_first { @period == passed }
   claim if (old self).finds_gap(at) { @phase is :counting and @count == 0 }
+  claim if not (old self).has_gap() { not @is_synced() and (@phase is :searching or @count == 0) }
+
+  // A wheel that turns steadily is counted, and gains sync at the end of the count and keeps it.
   claim if (old self).expects(at) {
     if (old self).is_gap_next() {
       @is_synced()
@@ -176,6 +185,7 @@ pub fn Wheel.on_pulse(edit self, at: Tick) -> Outcome {
     }
   }
 
+  // A stretch without sync has each pulse since the wheel last stalled or had sync.
   claim if is_first {
     @pulses_without_sync() == 1
   } else if (old self).is_synced() or @is_synced() {
@@ -184,134 +194,119 @@ pub fn Wheel.on_pulse(edit self, at: Tick) -> Outcome {
     @pulses_without_sync() == (old self).pulses_without_sync() + 1
   }
 
-  fault = @fault_at(at)
-  if fault is some(found) and @laps[@lap_of(found)].faults < @allowance {
-    @laps[@lap_of(found)].faults += 1
-    match found.kind {
-      :false_pulse => if @is_nearer(at) { @move_last_tooth(at) }
-      :dropped_tooth => @count_dropped_tooth(at)
-    }
-
-    @ages.fault = 0
-    return :forgiven(found)
-  }
-
-  // A forgiven fault was a guess. A crank that then slows to under 400 rpm still has to keep to the
-  // windows, or noise and lurches could add to a wrong count, or put off the gap that shows it.
-  is_misfit = @is_within_a_revolution(@ages.fault)
-    and @is_synced()
-    and not @window_to(1).fits(ticks.elapsed(@last_tooth, at), @period)
-  loss = @on_tooth(at, is_refused: fault is not none or is_misfit) else return :nothing
-  :lost(if fault is none { loss } else { SyncLoss { ..loss, reason: :too_many_faults } })
-}
-
-fn Wheel.next_count(self) -> Int {
-  if @is_gap_next() { 0 } else { @count + 1 }
-}
-
-fn Wheel.previous_count(self) -> Int {
-  if @count == 0 { @slots - 2 } else { @count - 1 }
-}
-
-// Takes in a tooth, and says why if it cost the wheel its sync. One that's refused always does.
-inline fn Wheel.on_tooth(edit self, at: Tick, is_refused: Bool = false) -> SyncLoss? {
-  spec passed = ticks.elapsed(old @last_tooth, at)
-  spec is_first = old @phase is :stopped or passed >= stall_time
-
-  claim @last_tooth == at
-  claim if is_refused { not @is_synced() }
-  claim if @has_gap() {
-    @period == if @count == 0 { passed / 2 } else { passed }
-  }
-
-  claim @spans == old @spans + [if is_first { :too_long } else { span_of(passed, old @period) }]
-  claim (result is not none) == ((old self).is_synced() and not @is_synced())
-  claim @stretch.spans
-    == if is_first {
-      [:too_long]
-    } else if (old self).is_synced() {
-      []
-    } else {
-      old @stretch.spans + [span_of(passed, old @period)]
-    }
-
-  claim if not (old self).has_gap() { not @is_synced() and (@phase is :searching or @count == 0) }
-  claim if @is_synced() and (old self).is_synced() {
-    @angle() == ((old self).angle() + (old self).next_sweep()) % revolution
-  } else if @is_synced() {
-    @angle() == 0
-  }
-
-  // A search compares each interval with the one before, and starts a count at the first gap.
-  claim @phase is not :stopped
-  claim if is_first { @phase is :searching and @period == 0 }
-  claim if @phase is :searching and not is_first { @period == passed }
-  claim if (old self).finds_gap(at) { @phase is :counting and @count == 0 }
-
-  // A wheel that turns steadily is counted, and gains sync at the end of the count and keeps it.
-  claim if (old self).has_gap() and not is_first and not is_refused {
-    if (old self).is_gap_next() {
-      @is_synced() == (span_of(passed, old @period) is :gap)
-    } else if span_of(passed, old @period) is :tooth {
-      @phase == old @phase and @count == old @count + 1
-    }
+  claim if result is not :forgiven(_) {
+    @stretch.spans
+      == if is_first {
+        [:too_long]
+      } else if (old self).is_synced() {
+        []
+      } else {
+        old @stretch.spans + [span_of(passed, old @period)]
+      }
   }
 
   interval = ticks.elapsed(@last_tooth, at)
-  @earlier = [Tooth { at: @last_tooth, period: @period }, @earlier[0], @earlier[1]]
-  @last_tooth = at
-  @ages.add_tooth()
-  if 4 * interval <= 3 * @period { @ages.short_interval = 0 }
+  if @phase is :stopped or interval >= stall_time { return @start_afresh(at) }
 
-  if @phase is :stopped or interval >= stall_time {
-    loss = @loss(at, :stalled)
-    @spans = proof_only(@spans + [:too_long])
-    @stretch = Stretch(@slots)
-    @stretch.add(:too_long)
-    @phase = :searching
-    @period = 0
-    return loss
+  fault = @fault_at(at)
+  if fault is some(found) and @has_allowance_for(found) {
+    @forgive(found)
+    return :forgiven(found)
   }
 
   span = span_of(interval, @period)
   if @is_synced() { @stretch = Stretch(@slots) } else { @stretch.add(span) }
-
-  expected: Span = if @is_gap_next() { :gap } else { :tooth }
-  if @has_gap() and span == expected and not is_refused {
-    @spans = proof_only(@spans + [span])
-    if span is :gap {
-      if not @is_synced() { @ages.sync = 0 }
-      @phase = :synced
-      @laps = [Lap { gap: Gap { start: @earlier[0].at, end: at } }, @laps[0]]
-      @count = 0
-      @period = interval / gap_slots
-    } else {
-      @count += 1
-      @period = interval
-    }
-
-    return none
+  if fault is none and @has_gap() and span == @next_span() and not @misses_window(interval) {
+    @count_tooth(Tooth { at, period: interval / @slots_to(1) })
+    return :nothing
   }
 
-  is_early = interval < @slots_to(1) * @period
-  misfit: Span = if span != expected { span } else if is_early { :too_short } else { :too_long }
-  loss = @loss(at, reason_for(misfit))
+  loss = @loss(at, if fault is none { @reason_for(span, interval) } else { :too_many_faults })
+  @search(at, span, interval)
+  Outcome.of(loss)
+}
+
+fn Wheel.next_span(self) -> Span {
+  if @is_gap_next() { :gap } else { :tooth }
+}
+
+// Why an interval wasn't the next tooth's. If it has the right span, it missed its window.
+fn Wheel.reason_for(self, span: Span, interval: Period) -> LossReason {
+  if span == @next_span() {
+    return if interval < @slots_to(1) * @period { :early_tooth } else { :late_tooth }
+  }
+
+  match span {
+    :too_short => :early_tooth
+    :tooth => :missed_gap
+    :gap => :early_gap
+    :too_long => :late_tooth
+  }
+}
+
+// Takes in the tooth that the count calls for next. The one that ends a full count gains sync.
+inline fn Wheel.count_tooth(edit self, tooth: Tooth, is_guessed: Bool = false) {
+  proved require @has_gap() and tooth.period > 0 and @looks_like(tooth.at, @next_span())
+
+  if @is_gap_next() {
+    gains_sync = not @is_synced()
+    @begin_lap(tooth, :synced, is_guessed)
+    if gains_sync { @ages.sync = 0 }
+  } else {
+    @remember(tooth)
+    @count += 1
+    @spans = proof_only(@spans + [:tooth])
+  }
+}
+
+// Takes in a pulse that carries no count on.
+inline fn Wheel.search(edit self, at: Tick, span: Span, interval: Period) {
+  proved require interval == ticks.elapsed(@last_tooth, at) and @looks_like(at, span)
 
   // An unexpected gap may be the real one, unless it comes straight after another. Then the period
   // is half of what it should be, and halving it again would make every tooth look like a gap.
   follows_gap = @has_gap() and @count == 0
-  @spans = proof_only(@spans + [span])
   if span is :gap and not follows_gap {
-    @phase = :counting
-    @laps[0] = Lap { gap: Gap { start: @earlier[0].at, end: at } }
-    @count = 0
-    @period = interval / gap_slots
+    @begin_lap(Tooth { at, period: interval / gap_slots }, :counting)
   } else {
     @phase = :searching
-    @period = interval
+    @remember(Tooth { at, period: interval })
+    @spans = proof_only(@spans + [span])
   }
+}
 
-  loss
+// Takes in the first pulse of all, or the first after a stall. It has no period to go by.
+fn Wheel.start_afresh(edit self, at: Tick) -> Outcome {
+  loss = @loss(at, :stalled)
+  @phase = :searching
+  @remember(Tooth { at, period: 0 })
+  @spans = proof_only(@spans + [:too_long])
+  @stretch = Stretch(@slots)
+  @stretch.add(:too_long)
+  Outcome.of(loss)
+}
+
+// Takes in tooth 0, which starts a count or ends a full one.
+inline fn Wheel.begin_lap(edit self, tooth: Tooth, phase: Phase, is_guessed: Bool = false) {
+  proved require tooth.period > 0 and @looks_like(tooth.at, :gap)
+  proved require phase is :counting or (phase is :synced and @has_gap() and @is_gap_next())
+
+  @laps = [Lap { gap: Gap { start: @last_tooth, end: tooth.at, is_guessed } }, @laps[0]]
+  @remember(tooth)
+  @phase = phase
+  @count = 0
+  @spans = proof_only(@spans + [:gap])
+}
+
+// Makes this the last tooth.
+inline fn Wheel.remember(edit self, tooth: Tooth) {
+  proved require if @has_gap() { tooth.period > 0 }
+
+  @ages.add_tooth()
+  if 4 * ticks.elapsed(@last_tooth, tooth.at) <= 3 * @period { @ages.short_interval = 0 }
+  @earlier = [Tooth { at: @last_tooth, period: @period }, @earlier[0], @earlier[1]]
+  @last_tooth = tooth.at
+  @period = tooth.period
 }
 
 // The report that's due for the last tooth, if that one made a stretch without sync too long.
@@ -344,11 +339,4 @@ pub fn Wheel.restart_count(edit self) {
 // Only a wheel that has sync can lose it.
 fn Wheel.loss(self, at: Tick, reason: LossReason) -> SyncLoss? {
   if @is_synced() { SyncLoss { at, reason, count: @count } } else { none }
-}
-
-table reason_for(unexpected: Span) -> LossReason {
-  :too_short => :early_tooth
-  :tooth     => :missed_gap
-  :gap       => :early_gap
-  :too_long  => :late_tooth
 }

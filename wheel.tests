@@ -1,8 +1,8 @@
-// Gives the wheel a tooth after each interval, and returns why it lost sync, each time that it did.
+// Gives the wheel a pulse after each interval, and returns why it lost sync, each time that it did.
 fn Wheel.feed(edit self, intervals: [Int]) -> List<LossReason> {
   var reasons = List<LossReason>()
   for interval in intervals {
-    if @on_tooth(ticks.later(@last_tooth, interval)) is some(loss) { reasons.push(loss.reason) }
+    if @on_pulse(ticks.later(@last_tooth, interval)) is :lost(loss) { reasons.push(loss.reason) }
   }
 
   reasons

@@ -75,18 +75,32 @@ fn Wheel.lap_of(self, fault: Fault) -> Int {
   if fault.kind is :false_pulse and fault.tooth > @count { 1 } else { 0 }
 }
 
+fn Wheel.has_allowance_for(self, fault: Fault) -> Bool { @laps[@lap_of(fault)].faults < @allowance }
+
+// Counts a fault against the allowance, and puts the count right.
+inline fn Wheel.forgive(edit self, fault: Fault) {
+  proved require @fault_at(fault.at) == fault and @has_allowance_for(fault)
+
+  @laps[@lap_of(fault)].faults += 1
+  match fault.kind {
+    :false_pulse => if @is_nearer(fault.at) { @move_last_tooth(fault.at) }
+    :dropped_tooth => @count_dropped_tooth(fault.at)
+  }
+
+  @ages.fault = 0
+}
+
 // Counts the next tooth as though it had come on time, and then the one after it, which came at
-// `at`.
+// `at`. That one's period is the mean since the last tooth that really came.
 fn Wheel.count_dropped_tooth(edit self, at: Tick) {
   proved require @is_forgiving() and @window_to(2).fits(ticks.elapsed(@last_tooth, at), @period)
 
+  dropped = Tooth { at: ticks.later(@last_tooth, @slots_to(1) * @period), period: @period }
+  sensed = Tooth { at, period: ticks.elapsed(@last_tooth, at) / @slots_to(2) }
   @last_dropped = @next_count()
-  period = ticks.elapsed(@last_tooth, at) / @slots_to(2)
-  _ = @on_tooth(ticks.later(@last_tooth, @slots_to(1) * @period))
-  _ = @on_tooth(at)
-  @period = period
+  @count_tooth(dropped, is_guessed: true)
+  @count_tooth(sensed)
   @ages.drop = 0
-  if @last_dropped == 0 { @laps[0].gap.is_guessed = true }
 }
 
 // Takes a pulse for the last tooth, in place of the one that was.
@@ -97,4 +111,21 @@ fn Wheel.move_last_tooth(edit self, at: Tick) {
   @period = interval / @slots_to(-1)
   @last_tooth = at
   if @count == 0 { @laps[0].gap.end = at }
+}
+
+// Whether an interval loses sync, though it has the span of the next tooth's. A forgiven fault was
+// a guess. A crank that then slows to under 400 rpm still has to keep to the windows, or noise and
+// lurches could add to a wrong count, or put off the gap that shows it.
+fn Wheel.misses_window(self, interval: Period) -> Bool {
+  @is_within_a_revolution(@ages.fault)
+    and @is_synced()
+    and not @window_to(1).fits(interval, @period)
+}
+
+fn Wheel.next_count(self) -> Int {
+  if @is_gap_next() { 0 } else { @count + 1 }
+}
+
+fn Wheel.previous_count(self) -> Int {
+  if @count == 0 { @slots - 2 } else { @count - 1 }
 }

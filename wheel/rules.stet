@@ -22,6 +22,12 @@ pub spec fn Wheel.tooth_after(self, tooth: Int) -> Int {
   if tooth == @slots - 2 { 0 } else { tooth + 1 }
 }
 
+// Whether the interval from the last tooth to a pulse at this time has this span.
+spec fn Wheel.looks_like(self, at: Tick, span: Span) -> Bool {
+  passed = ticks.elapsed(@last_tooth, at)
+  passed < stall_time and span_of(passed, @period) == span
+}
+
 // Whether a wheel that's searching is right to take a pulse at this time for the end of the gap.
 pub spec fn Wheel.finds_gap(self, at: Tick) -> Bool {
   passed = ticks.elapsed(@last_tooth, at)
