@@ -15,7 +15,7 @@ import ./rotor { Rotor }
 import ./slots
 import ./tables
 import ./ticks
-import ./wheel { Wheel }
+import ./wheel { Outcome, Wheel }
 import ./wheel/intervals { stall_time }
 
 // A reading of the board's clock, which counts microseconds and wraps.
@@ -243,10 +243,11 @@ spec fn Driver.has_charge_timer(self, waited: Int) -> Bool {
 
 // The board should start with its coils off and its timers stopped.
 pub fn Driver.new(setup: Setup) -> Driver fails DwellOverLimit | WheelTooCoarse uses nothing {
-  spec is_over_limit = setup.dwell.any(dwell => dwell + setup.timer_latency > setup.charge_limit)
+  spec is_dwell_too_long =
+    setup.dwell.any(dwell => dwell + setup.timer_latency > setup.charge_limit)
 
   claim fails
-    == (is_over_limit or setup.slots < 18 or (setup.fault_allowance > 0 and setup.slots < 36))
+    == (is_dwell_too_long or setup.slots < 18 or (setup.fault_allowance > 0 and setup.slots < 36))
   claim if succeeds { result.wheel.phase is :stopped and result.charge is none }
 
   longest = setup.charge_limit - setup.timer_latency
@@ -393,70 +394,69 @@ pub fn Driver.on_tooth(edit self, at: Tick, battery_millivolts: u16, load: Load)
     failure.at == at and failure.expected == @setup.slots - 1 and @wheel.has_counted(failure.teeth)
   }
 
+  outcome = @follow_crank(at, battery_millivolts, load)
+  @fire_if_due(at)
+  @skip_coil_if_late()
+  @set_timers(waited: 0)
+  @log(outcome)
+}
+
+// Gives the wheel a pulse, and brings the rotor and the plans into line with it. It's one step
+// because Driver's claims tie them all together, and have to hold between steps.
+inline fn Driver.follow_crank(edit self, at: Tick, millivolts: u16, load: Load) -> Outcome {
   was_synced = @wheel.is_synced()
   position = @wheel.position()
   outcome = @wheel.on_pulse(at)
-  if @wheel.is_synced() {
-    // A false pulse leaves the crank where it was, and a dropped tooth adds its own sweep.
-    sweep = @wheel.sweep_since(position)
-
-    // Without these steps, the proofs about a coil's turn take a long search.
-    prove sweep == @wheel.angle_since(old @wheel)
-    prove every coil in 0..@setup.coils {
-      if was_synced and 0 < @rotor.lead_of(coil) - 150 * degree <= sweep {
-        (old @rotor).passes_turn_of(coil, (old @wheel).angle(), @wheel.angle_since(old @wheel))
-      }
-    } by {
-      rotor.turn_begins_at_its_place(@rotor, coil, position, sweep)
-    }
-
-    if not was_synced {
-      @rotor = Rotor(@setup.coils, @setup.top_dead_center)
-    } else if sweep > 0 and @rotor.turn(sweep) and @charge.take() is some(charge) {
-      Board.fire(charge.coil)
-    }
-
-    @forecast = make_forecast(@setup, @wheel, battery_millivolts, load)
-    if edit @charge is some(charge) {
-      began = ticks.offset(@wheel.last_tooth, charge.began)
-      charge.length = @forecast.charge_length(@rotor.lead, i32(began), @longest_charge)
-    }
-  } else if @charge is not none and 3 * @wheel.count >= @wheel.slots {
-    // This coil still has to fire. If the count went on, that spark and its first one after sync
-    // could fall in the same revolution.
-    @wheel.restart_count()
+  if not @wheel.is_synced() {
+    // A charging coil still has to fire, as it was planned to. If a count went on past a third,
+    // that spark and the coil's first one after sync could fall in the same revolution.
+    if @charge is not none and 3 * @wheel.count >= @wheel.slots { @wheel.restart_count() }
+    return outcome
   }
 
-  // Without sync, nothing has revised the plan.
-  prove if not @is_synced() { @charge == old @charge }
+  if was_synced {
+    turn_rotor(edit @rotor, edit @charge, @wheel.sweep_since(position))
+  } else {
+    @rotor = Rotor(@setup.coils, @setup.top_dead_center)
+  }
 
-  // The spark timer would see to this too, unless a flood of false teeth kept its interrupt out.
+  @forecast = make_forecast(@setup, @wheel, millivolts, load)
+  if edit @charge is some(charge) {
+    began = ticks.offset(@wheel.last_tooth, charge.began)
+    charge.length = @forecast.charge_length(@rotor.lead, i32(began), @longest_charge)
+  }
+
+  outcome
+}
+
+// A false pulse has no sweep, and a dropped tooth adds its own. If the sweep ends the turn of a
+// coil that's still charging, that coil fires. The rotor has moved on by then, so it mustn't be
+// moved on again, as `fire_and_move_on` would.
+inline fn turn_rotor(edit distributor: Rotor, edit charge: Charge?, sweep: Int) {
+  if sweep > 0 and distributor.turn(sweep) { fire(edit charge) }
+}
+
+// The spark timer would see to this too, unless a flood of false teeth kept its interrupt out. The
+// pulse may have been captured before the charge began.
+inline fn Driver.fire_if_due(edit self, at: Tick) {
   if @charge is some(charge) and ticks.offset(charge.began, at) >= charge.length {
-    // A spark that was allowed at its planned time is still allowed now.
-    spec lasted = ticks.offset(charge.began, at)
-    prove if @is_synced() {
-      @forecast.may_fire(
-        @rotor.lead,
-        ticks.offset(@wheel.last_tooth, charge.began),
-        lasted,
-        @longest_charge,
-      )
-    }
-
-    @fire()
+    @fire_and_move_on()
   }
+}
 
-  // Without sync, only that has ended a charge.
-  prove if old @charge is some(was) and not @is_synced() {
-    @charge == if ticks.offset(was.began, at) >= was.length { none } else { was }
-  }
-
-  // A coil that's too late to charge gives up its turn. If it waited for the turn to end, the next
-  // coil could be too late in the same way, and so could every one after that.
+// A coil that's too late to charge gives up its turn. If it waited for the turn to end, the next
+// coil could be too late in the same way, and so could every one after that.
+inline fn Driver.skip_coil_if_late(edit self) {
   if @is_coil_waiting() and @forecast.is_too_late(@rotor.lead, start: 0) { @rotor.move_on() }
-  @set_timers(waited: 0)
-  if outcome is :lost(loss) { Board.log_sync_loss(loss) }
-  if outcome is :forgiven(fault) { Board.log_fault(fault) }
+}
+
+fn Driver.log(self, outcome: Outcome) {
+  match outcome {
+    :nothing => {}
+    :forgiven(fault) => Board.log_fault(fault)
+    :lost(loss) => Board.log_sync_loss(loss)
+  }
+
   if @wheel.sync_failure() is some(failure) { Board.log_sync_failure(failure) }
 }
 
@@ -507,7 +507,10 @@ pub fn Driver.on_timer(edit self, now: Tick) uses Board {
     if @may_fire(coil) { (old self).may_fire(coil) }
   }
 
-  if @charge is some(charge) and ticks.elapsed(charge.began, now) >= charge.length { @fire() }
+  if @charge is some(charge) and ticks.elapsed(charge.began, now) >= charge.length {
+    @fire_and_move_on()
+  }
+
   loss = @wheel.check_for_stall(now)
   waited = ticks.elapsed(@wheel.last_tooth, now)
   if @charge_delay(waited) == waited {
@@ -551,10 +554,17 @@ fn Driver.charge_delay(self, waited: Waited) -> Waited? {
   @forecast.charge_delay(@rotor.lead, waited, @longest_charge)
 }
 
-fn Driver.fire(edit self) {
-  charge = @charge.take() else return
-  Board.fire(charge.coil)
+// Fires the charging coil within its turn, which that ends.
+fn Driver.fire_and_move_on(edit self) {
+  proved require @charge is not none
+
+  fire(edit @charge)
   if @wheel.is_synced() { @rotor.move_on() }
+}
+
+// Every spark is made here.
+inline fn fire(edit charge: Charge?) {
+  if charge.take() is some(ended) { Board.fire(ended.coil) }
 }
 
 fn Driver.set_timers(self, waited: Waited) {
