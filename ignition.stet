@@ -405,7 +405,7 @@ pub fn Driver.on_tooth(edit self, at: Tick, battery_millivolts: u16, load: Load)
 // because Driver's claims tie them all together, and have to hold between steps.
 inline fn Driver.follow_crank(edit self, at: Tick, millivolts: u16, load: Load) -> Outcome {
   was_synced = @wheel.is_synced()
-  position = @wheel.position()
+  last_count = @wheel.count
   outcome = @wheel.on_pulse(at)
   if not @wheel.is_synced() {
     // A charging coil still has to fire, as it was planned to. If a count went on past a third,
@@ -414,10 +414,14 @@ inline fn Driver.follow_crank(edit self, at: Tick, millivolts: u16, load: Load) 
     return outcome
   }
 
-  if was_synced {
-    turn_rotor(edit @rotor, edit @charge, @wheel.sweep_since(position))
-  } else {
+  // A false pulse leaves the crank where it was, and a dropped tooth adds its own sweep.
+  sweep = @wheel.sweep_since(last_count)
+  if not was_synced {
     @rotor = Rotor(@setup.coils, @setup.top_dead_center)
+  } else if sweep > 0 and @rotor.turn(sweep) {
+    // That ended a coil's turn, so it has to fire if it's still charging. The rotor has already
+    // moved on from it, and `fire_and_move_on` would skip the next coil.
+    fire(edit @charge)
   }
 
   @forecast = make_forecast(@setup, @wheel, millivolts, load)
@@ -429,16 +433,9 @@ inline fn Driver.follow_crank(edit self, at: Tick, millivolts: u16, load: Load) 
   outcome
 }
 
-// A false pulse has no sweep, and a dropped tooth adds its own. If the sweep ends the turn of a
-// coil that's still charging, that coil fires. The rotor has moved on by then, so it mustn't be
-// moved on again, as `fire_and_move_on` would.
-inline fn turn_rotor(edit distributor: Rotor, edit charge: Charge?, sweep: Int) {
-  if sweep > 0 and distributor.turn(sweep) { fire(edit charge) }
-}
-
 // The spark timer would see to this too, unless a flood of false teeth kept its interrupt out. The
 // pulse may have been captured before the charge began.
-inline fn Driver.fire_if_due(edit self, at: Tick) {
+fn Driver.fire_if_due(edit self, at: Tick) {
   if @charge is some(charge) and ticks.offset(charge.began, at) >= charge.length {
     @fire_and_move_on()
   }
@@ -446,7 +443,7 @@ inline fn Driver.fire_if_due(edit self, at: Tick) {
 
 // A coil that's too late to charge gives up its turn. If it waited for the turn to end, the next
 // coil could be too late in the same way, and so could every one after that.
-inline fn Driver.skip_coil_if_late(edit self) {
+fn Driver.skip_coil_if_late(edit self) {
   if @is_coil_waiting() and @forecast.is_too_late(@rotor.lead, start: 0) { @rotor.move_on() }
 }
 
@@ -563,7 +560,7 @@ fn Driver.fire_and_move_on(edit self) {
 }
 
 // Every spark is made here.
-inline fn fire(edit charge: Charge?) {
+fn fire(edit charge: Charge?) {
   if charge.take() is some(ended) { Board.fire(ended.coil) }
 }
 

@@ -3,7 +3,7 @@
 
 part wheel/forgiving, wheel/pace, wheel/rules
 
-import ./angles { Angle, Sweep, degree, revolution }
+import ./angles { Sweep, degree, revolution }
 import ./reports { Fault, LossReason, SyncFailure, SyncLoss }
 import ./slots { Allowance, Slots }
 import ./ticks { Tick }
@@ -23,6 +23,9 @@ fn Outcome.of(loss: SyncLoss?) -> Outcome {
   if loss is some(found) { :lost(found) } else { :nothing }
 }
 
+// The first tooth after the gap is number 0, and the last before it is number `slots - 2`.
+pub type ToothNumber = Int where 0 <= it <= 118
+
 // A number of teeth after the last one, or before it if it's negative.
 type Step = Int where -3 <= it <= 2
 
@@ -37,8 +40,8 @@ pub type Wheel {
   pub readonly allowance: Allowance,
   pub readonly phase: Phase = :stopped,
 
-  // The first tooth after the gap is number 0, and the last before it is number `slots - 2`.
-  pub readonly count: Int = 0,
+  // The last tooth's number.
+  pub readonly count: ToothNumber = 0,
   pub readonly last_tooth: Tick = 0,
 
   // This is 0 until there has been an interval, which makes the first one too long.
@@ -85,7 +88,7 @@ pub fn Wheel.new(slots: Slots, allowance: Allowance = 0) -> Wheel {
 
 pub fn Wheel.is_synced(self) -> Bool { @phase is :synced }
 fn Wheel.teeth(self) -> Int { @slots - 1 }
-pub fn Wheel.is_gap_next(self) -> Bool { @count == @slots - 2 }
+pub fn Wheel.is_gap_next(self) -> Bool { @count >= @slots - 2 }
 fn Wheel.has_gap(self) -> Bool { @phase is :counting | :synced }
 
 // Whether the count may be well ahead of the crank. At a steady speed, a false pulse can only pass
@@ -98,23 +101,19 @@ pub fn Wheel.is_in_doubt(self) -> Bool {
 
 fn Wheel.is_within_a_revolution(self, age: Age) -> Bool { age < @teeth() }
 
-pub fn Wheel.position(self) -> Angle {
-  claim result == @angle()
-
-  @count * @pitch
-}
-
 // How many slots lie between the last tooth and another.
 inline fn Wheel.slots_to(self, step: Step) -> Int {
-  is_across_gap = if step > 0 { @count + step >= @teeth() } else { @count + step < 0 }
+  is_across_gap = if step > 0 { @count >= @slots - (step + 1) } else { @count < -step }
   step.abs() + if is_across_gap { gap_slots - 1 } else { 0 }
 }
 
 pub fn Wheel.next_sweep(self) -> Sweep { @slots_to(1) * @pitch }
 
-// How far the crank has turned since the tooth at this position.
-pub fn Wheel.sweep_since(self, position: Angle) -> Int {
-  @position() - position + if @position() < position { revolution } else { 0 }
+// How far the crank has turned since the tooth with this number.
+pub fn Wheel.sweep_since(self, tooth: ToothNumber) -> Int {
+  claim result == @angle() - tooth * @pitch + if @count < tooth { revolution } else { 0 }
+
+  (@count - tooth) * @pitch + if @count < tooth { revolution } else { 0 }
 }
 
 // The shortest interval that would be too long for the next tooth.
@@ -194,7 +193,7 @@ pub fn Wheel.on_pulse(edit self, at: Tick) -> Outcome {
     @pulses_without_sync() == (old self).pulses_without_sync() + 1
   }
 
-  claim if result is not :forgiven(_) {
+  claim if not @is_synced() {
     @stretch.spans
       == if is_first {
         [:too_long]
@@ -208,22 +207,20 @@ pub fn Wheel.on_pulse(edit self, at: Tick) -> Outcome {
   interval = ticks.elapsed(@last_tooth, at)
   if @phase is :stopped or interval >= stall_time { return @start_afresh(at) }
 
-  fault = @fault_at(at)
-  if fault is some(found) and @has_allowance_for(found) {
-    @forgive(found)
-    return :forgiven(found)
+  if @fault_at(at) is some(fault) {
+    if not @has_allowance_for(fault) { return @search(at, interval, :too_many_faults) }
+    @forgive(fault)
+    return :forgiven(fault)
   }
 
   span = span_of(interval, @period)
-  if @is_synced() { @stretch = Stretch(@slots) } else { @stretch.add(span) }
-  if fault is none and @has_gap() and span == @next_span() and not @misses_window(interval) {
-    @count_tooth(Tooth { at, period: interval / @slots_to(1) })
-    return :nothing
+  if not @has_gap() or span != @next_span() or @misses_window(interval) {
+    return @search(at, interval, @reason_for(span, interval))
   }
 
-  loss = @loss(at, if fault is none { @reason_for(span, interval) } else { :too_many_faults })
-  @search(at, span, interval)
-  Outcome.of(loss)
+  if not @is_synced() { @stretch.add(span) }
+  @count_tooth(Tooth { at, period: interval / @slots_to(1) })
+  :nothing
 }
 
 fn Wheel.next_span(self) -> Span {
@@ -259,9 +256,13 @@ inline fn Wheel.count_tooth(edit self, tooth: Tooth, is_guessed: Bool = false) {
   }
 }
 
-// Takes in a pulse that carries no count on.
-inline fn Wheel.search(edit self, at: Tick, span: Span, interval: Period) {
-  proved require interval == ticks.elapsed(@last_tooth, at) and @looks_like(at, span)
+// Takes in a pulse that carries no count on. If the wheel had sync, that's lost for this reason.
+inline fn Wheel.search(edit self, at: Tick, interval: Period, reason: LossReason) -> Outcome {
+  proved require interval == ticks.elapsed(@last_tooth, at)
+
+  loss = @loss(at, reason)
+  span = span_of(interval, @period)
+  if @is_synced() { @stretch = Stretch(@slots) } else { @stretch.add(span) }
 
   // An unexpected gap may be the real one, unless it comes straight after another. Then the period
   // is half of what it should be, and halving it again would make every tooth look like a gap.
@@ -273,6 +274,8 @@ inline fn Wheel.search(edit self, at: Tick, span: Span, interval: Period) {
     @remember(Tooth { at, period: interval })
     @spans = proof_only(@spans + [span])
   }
+
+  Outcome.of(loss)
 }
 
 // Takes in the first pulse of all, or the first after a stall. It has no period to go by.

@@ -14,10 +14,9 @@ fn Wheel.is_fast(self, period: Period) -> Bool { period * @slots <= slowest_to_f
 // The fault that a pulse shows, if it's one that the allowance is for. Any other pulse is a tooth,
 // or loses sync, as it would with no allowance.
 fn Wheel.fault_at(self, at: Tick) -> Fault? {
-  if not @is_forgiving() { return none }
-
+  // Nearly every pulse leaves here, so the cheapest test comes first.
   interval = ticks.elapsed(@last_tooth, at)
-  if @window_to(1).fits(interval, @period) { return none }
+  if @allowance == 0 or @window_to(1).fits(interval, @period) or not @is_forgiving() { return none }
 
   after_next = @window_to(2)
   if after_next.fits(interval, @period) and @may_drop_tooth() {
