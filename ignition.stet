@@ -404,6 +404,27 @@ pub fn Driver.on_tooth(edit self, at: Tick, battery_millivolts: u16, load: Load)
 // Gives the wheel a pulse, and brings the rotor and the plans into line with it. It's one step
 // because Driver's claims tie them all together, and have to hold between steps.
 inline fn Driver.follow_crank(edit self, at: Tick, millivolts: u16, load: Load) -> Outcome {
+  // Without sync, nothing revises the plan.
+  claim if not @is_synced() { @charge == old @charge }
+
+  // With sync, a charge goes on unless this pulse is 20 degrees after its top dead center.
+  claim if old @charge is some(was) and @is_synced() {
+    lead = old @rotor.lead - @wheel.angle_since(old @wheel)
+    if lead <= -20 * degree {
+      @charge is none
+    } else {
+      @rotor.lead == lead and @charge?.began == was.began
+    }
+  }
+
+  // A coil loses its turn here only if it's too late for half its dwell.
+  claim if (old self).is_synced() and @is_synced() {
+    every coil in 0..@setup.coils {
+      lead = (old @rotor).lead_of(coil) - @wheel.angle_since(old @wheel)
+      @rotor.lead_of(coil) == lead or not @forecast.has_time(lead, 0)
+    }
+  }
+
   was_synced = @wheel.is_synced()
   last_count = @wheel.count
   outcome = @wheel.on_pulse(at)
@@ -417,6 +438,7 @@ inline fn Driver.follow_crank(edit self, at: Tick, millivolts: u16, load: Load) 
   // A false pulse leaves the crank where it was, and a dropped tooth adds its own sweep.
   sweep = @wheel.sweep_since(last_count)
   if not was_synced {
+    prove @charge is none
     @rotor = Rotor(@setup.coils, @setup.top_dead_center)
   } else if sweep > 0 and @rotor.turn(sweep) {
     // That ended a coil's turn, so it has to fire if it's still charging. The rotor has already
@@ -436,6 +458,16 @@ inline fn Driver.follow_crank(edit self, at: Tick, millivolts: u16, load: Load) 
 // The spark timer would see to this too, unless a flood of false teeth kept its interrupt out. The
 // pulse may have been captured before the charge began.
 fn Driver.fire_if_due(edit self, at: Tick) {
+  claim if old @charge is some(was) {
+    @charge == if ticks.offset(was.began, at) >= was.length { none } else { was }
+  }
+
+  // A spark that was allowed at its planned time is still allowed now.
+  claim if old @charge is some(was) and @charge is none and @is_synced() {
+    began = ticks.offset(@wheel.last_tooth, was.began)
+    @forecast.may_fire(old @rotor.lead, began, ticks.offset(was.began, at), @longest_charge)
+  }
+
   if @charge is some(charge) and ticks.offset(charge.began, at) >= charge.length {
     @fire_and_move_on()
   }
@@ -444,6 +476,11 @@ fn Driver.fire_if_due(edit self, at: Tick) {
 // A coil that's too late to charge gives up its turn. If it waited for the turn to end, the next
 // coil could be too late in the same way, and so could every one after that.
 fn Driver.skip_coil_if_late(edit self) {
+  claim every coil in 0..@setup.coils {
+    lead = (old @rotor).lead_of(coil)
+    @rotor.lead_of(coil) == lead or not @forecast.has_time(lead, 0)
+  }
+
   if @is_coil_waiting() and @forecast.is_too_late(@rotor.lead, start: 0) { @rotor.move_on() }
 }
 

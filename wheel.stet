@@ -165,7 +165,7 @@ pub fn Wheel.on_pulse(edit self, at: Tick) -> Outcome {
       @angle_since(old self) == (old self).next_sweep()
     }
   } else if @is_synced() {
-    old @phase is :counting and @angle() == 0
+    old @phase is :counting and (old self).is_gap_next() and @angle() == 0
   }
 
   // A search compares each interval with the one before, and starts a count at the first gap.

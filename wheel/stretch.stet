@@ -26,14 +26,16 @@ pub type Stretch {
 pub fn Stretch.new(slots: Slots) -> Stretch { Stretch { slots } }
 
 pub fn Stretch.add(edit self, span: Span) {
-  @spans = proof_only(@spans + [span])
-  if @pulses > @pulses_to_fail() { return }
-  if span is :gap {
-    @teeth = @last_gap.map(gap => @pulses - gap)
-    @last_gap = @pulses
+  if @pulses <= @pulses_to_fail() {
+    if span is :gap {
+      @teeth = @last_gap.map(gap => @pulses - gap)
+      @last_gap = @pulses
+    }
+
+    @pulses += 1
   }
 
-  @pulses += 1
+  @spans = proof_only(@spans + [span])
 }
 
 // The report that's due, if the last pulse made the stretch too long. That pulse came at `at`.
