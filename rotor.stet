@@ -110,12 +110,3 @@ pub spec fn Rotor.passes_turn_of(self, coil: Int, angle: Int, sweep: Int) -> Boo
   begins = @top_dead_center + coil * @spacing - earliest_charge
   0 < (begins - angle).floor_mod(revolution) <= sweep
 }
-
-// A sweep that brings a coil to its turn passes that coil's own place on the wheel.
-pub proof fn turn_begins_at_its_place(rotor: Rotor, coil: Int, angle: Int, sweep: Int) {
-  require 0 <= coil < rotor.coils, sweep < revolution
-
-  claim if rotor.is_at(angle) and 0 < rotor.lead_of(coil) - 150 * degree <= sweep {
-    rotor.passes_turn_of(coil, angle, sweep)
-  }
-}

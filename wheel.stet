@@ -101,7 +101,8 @@ pub fn Wheel.is_in_doubt(self) -> Bool {
 
 fn Wheel.is_within_a_revolution(self, age: Age) -> Bool { age < @teeth() }
 
-// How many slots lie between the last tooth and another.
+// How many slots lie between the last tooth and another. For the next tooth this is the same test
+// as `is_gap_next`, so the compiler makes it only once.
 inline fn Wheel.slots_to(self, step: Step) -> Int {
   is_across_gap = if step > 0 { @count >= @slots - (step + 1) } else { @count < -step }
   step.abs() + if is_across_gap { gap_slots - 1 } else { 0 }
