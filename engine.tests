@@ -27,6 +27,15 @@ test "a rough start keeps sync, and has no weak, missing or early sparks" {
   }
 }
 
+test "the example in README.md gets the sparks that it shows" {
+  var setup = taxi(3)
+  setup.advance[0][0] = 8
+  engine = cranked(setup, 2s, Controls { battery_millivolts: 9000, load: 0 })
+  sparks = engine.firings.first_items(3)
+  expect sparks.map(spark => (spark.coil, spark.advance.round(), spark.rpm.round()))
+    == [(0, 8.0, 136.0), (1, 8.0, 258.0), (2, 8.0, 317.0)]
+}
+
 test "a six starts on an 8 volt battery, with its sparks within a degree" {
   engine = cranked(taxi(3), 4s, Controls { battery_millivolts: 8000 })
   expect engine.rpm > 500.0 and engine.losses().is_empty()
