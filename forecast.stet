@@ -93,7 +93,7 @@ fn Forecast.least_charge(self) -> Dwell { (@dwell + 1) >> 1 }
 
 inline fn Forecast.time_to(self, angle: Int) -> Int { angle * (@period * @slots) / revolution }
 
-// The rest is the notes' rules, for claims. They take their own numbers and do their own sums, so
+// The rest is README.md's rules, for claims. They take their own numbers and do their own sums, so
 // that a slip in the code above can't change them too. The code rounds, so each `may_` allows a
 // microsecond more than its `should_`.
 

@@ -1,4 +1,4 @@
-// A plain version of the notes' rules on when a coil charges and fires. It works from where the
+// A plain version of README.md's rules on when a coil charges and fires. It works from where the
 // crank really was, and shares only the tables with the driver.
 
 import ../../ignition { Setup, degree }
