@@ -88,7 +88,7 @@ pub fn Wheel.new(slots: Slots, allowance: Allowance = 0) -> Wheel {
 
 pub fn Wheel.is_synced(self) -> Bool { @phase is :synced }
 fn Wheel.teeth(self) -> Int { @slots - 1 }
-pub fn Wheel.is_gap_next(self) -> Bool { @count >= @slots - 2 }
+pub fn Wheel.is_gap_next(self) -> Bool { @count == @slots - 2 }
 fn Wheel.has_gap(self) -> Bool { @phase is :counting | :synced }
 
 // Whether the count may be well ahead of the crank. At a steady speed, a false pulse can only pass
@@ -101,10 +101,10 @@ pub fn Wheel.is_in_doubt(self) -> Bool {
 
 fn Wheel.is_within_a_revolution(self, age: Age) -> Bool { age < @teeth() }
 
-// How many slots lie between the last tooth and another. For the next tooth this is the same test
-// as `is_gap_next`, so the compiler makes it only once.
+// How many slots lie between the last tooth and another. Every pulse asks about the next tooth, and
+// sharing `is_gap_next` for that one lets the compiler make the test only once.
 inline fn Wheel.slots_to(self, step: Step) -> Int {
-  is_across_gap = if step > 0 { @count >= @slots - (step + 1) } else { @count < -step }
+  is_across_gap = if step == 1 { @is_gap_next() } else { not (0 <= @count + step < @teeth()) }
   step.abs() + if is_across_gap { gap_slots - 1 } else { 0 }
 }
 
